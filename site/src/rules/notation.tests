@@ -1,0 +1,20 @@
+// Tests write a line as text, with `o` for a coin, `g` for a gem, `u` for a cup and `.` for
+// nothing. A grid is its rows with spaces between them.
+import ./grid { Grid }
+import ./slide { Floor, Thing }
+
+pub table thing_for(letter: u8) -> Thing {
+  'o'  => :coin
+  'g'  => :gem
+  'u'  => :cup
+  else => :empty
+}
+
+pub fn line_of(text: Str) -> List<Thing> { text.bytes.map(thing_for) }
+
+pub fn grid_of<T>(text: Str, read_letter: fn(u8) -> T) -> Grid<T> {
+  rows = text.split(' ').list()
+  Grid.filled_by(rows.size, spot => read_letter(rows[spot.row][spot.column]))
+}
+
+pub fn floor_of(text: Str) -> Floor { grid_of(text, thing_for) }
