@@ -1,6 +1,7 @@
 // Tests write a line as text, with `o` for a coin, `g` for a gem, `u` for a cup and `.` for
 // nothing. A grid is its rows with spaces between them.
 import ./grid { Grid }
+import ./sketch { Mark }
 import ./slide { Floor, Thing }
 
 pub table thing_for(letter: u8) -> Thing {
@@ -18,3 +19,12 @@ pub fn grid_of<T>(text: Str, read_letter: fn(u8) -> T) -> Grid<T> {
 }
 
 pub fn floor_of(text: Str) -> Floor { grid_of(text, thing_for) }
+
+// In a sketch, `?` is a smudge and `#` is a burn.
+pub fn marks_of(text: Str) -> List<Mark> {
+  text.bytes.map(letter => match letter {
+    '?' => Mark.smudged
+    '#' => Mark.burnt
+    else => Mark.clear(thing_for(letter))
+  })
+}

@@ -1,0 +1,76 @@
+// The two sketches, and what it means for a floor to fit them.
+import ./grid { Grid, Spot, Wall }
+import ./slide { Floor, Thing, slide }
+
+// What one place in a sketch shows. A smudge hides which treasure was there, and a burn hides
+// whether there was one at all.
+pub type Mark = clear(Thing) | smudged | burnt
+
+pub fn Mark.allows(self, thing: Thing) -> Bool {
+  match self {
+    :clear(shown) => thing == shown
+    :smudged => thing != :empty
+    :burnt => true
+  }
+}
+
+// Whether a line would look like these marks once it had slid.
+pub fn slides_into(line: [Thing], marks: [Mark]) -> Bool {
+  claim result
+    == (line.size == marks.size
+      and every depth in 0..marks.size { marks[depth].allows(slide(line)[depth]) })
+
+  slid = slide(line)
+  line.size == marks.size and every depth in 0..marks.size { marks[depth].allows(slid[depth]) }
+}
+
+pub type Sketches { left: Grid<Mark>, door: Grid<Mark> }
+  claim @left.size() == @door.size()
+
+// Sketches with nothing hidden. Each is drawn from the hoard as it first lay, and not from the
+// other's slide.
+pub fn Sketches.of(hoard: Floor) -> Sketches {
+  claim result.fit(hoard)
+
+  Sketches {
+    left: Grid.filled_by(
+      hoard.size(),
+      spot => mark_after_slide(hoard, :left, spot.row, spot.column),
+    ),
+    door: Grid.filled_by(
+      hoard.size(),
+      spot => mark_after_slide(hoard, :door, spot.column, spot.row),
+    ),
+  }
+}
+
+fn mark_after_slide(hoard: Floor, wall: Wall, index: Size, depth: Size) -> Mark {
+  :clear(slide(hoard.line(wall, index))[depth])
+}
+
+pub fn Sketches.size(self) -> Size { @left.size() }
+
+// One line of the sketch for this wall, beginning at the wall.
+pub fn Sketches.line(self, wall: Wall, index: Size) -> List<Mark> {
+  match wall {
+    :left => @left.line(:left, index)
+    :door => @door.line(:door, index)
+  }
+}
+
+pub fn Sketches.set(edit self, wall: Wall, spot: Spot, mark: Mark) {
+  match wall {
+    :left => @left.set(spot, mark)
+    :door => @door.set(spot, mark)
+  }
+}
+
+// Whether a floor, tilted toward this wall, would agree with all that its sketch shows.
+pub fn Sketches.fit_toward(self, wall: Wall, floor: Floor) -> Bool {
+  floor.size() == @size()
+    and every index in 0..@size() { slides_into(floor.line(wall, index), @line(wall, index)) }
+}
+
+pub fn Sketches.fit(self, floor: Floor) -> Bool {
+  @fit_toward(:left, floor) and @fit_toward(:door, floor)
+}
