@@ -1,0 +1,70 @@
+// Reasoning about a single line: what each of its squares could hold, given its sketch.
+import ./sketch { Mark, slides_into }
+import ./slide { Thing, treasures, treasures_in }
+
+// The things that a square might still hold.
+pub type Choices = List<Thing>
+
+pub spec fn is_among(line: [Thing], choices: [Choices]) -> Bool {
+  line.size == choices.size and every depth in 0..line.size { choices[depth].has(line[depth]) }
+}
+
+// Drops each choice that no way of laying out the line would use.
+pub fn narrow(choices: [Choices], marks: [Mark]) -> List<Choices> {
+  claim result.size == choices.size
+
+  // No layout that fits the marks is lost.
+  claim every line: List<Thing> {
+    if is_among(line, choices) and slides_into(line, marks) { is_among(line, result) }
+  }
+
+  List.filled_by(choices.size, depth => {
+    choices[depth].filter(thing => can_hold(choices, marks, depth, thing))
+  })
+}
+
+fn can_hold(choices: [Choices], marks: [Mark], depth: Size, thing: Thing) -> Bool {
+  require depth < choices.size
+  claim every line: List<Thing> {
+    if is_among(line, choices) and slides_into(line, marks) and line[depth] == thing { result }
+  }
+
+  var pinned = choices.list()
+  pinned[depth] = [thing]
+  prove every line: List<Thing> {
+    if is_among(line, pinned) and slides_into(line, marks) { can_lay_out(pinned, marks) }
+  } by {
+    finds_layout(line, pinned, marks)
+  }
+
+  can_lay_out(pinned, marks)
+}
+
+// Whether some pick of one choice for each square slides into these marks. The first square either
+// stays empty, or holds the treasure that ends up on the first mark.
+fn can_lay_out(choices: [Choices], marks: [Mark]) -> Bool {
+  if choices.is_empty() { return marks.all(mark => mark.allows(:empty)) }
+  if choices[0].has(:empty) and can_lay_out(choices[1..], marks) { return true }
+  mark = marks.first() else return false
+  choices[0].any(thing => thing != :empty and mark.allows(thing))
+    and can_lay_out(choices[1..], marks[1..])
+}
+
+// The marks show this pile of treasures, with nothing behind it.
+spec fn shows_pile(marks: [Mark], pile: [Thing]) -> Bool {
+  pile.size <= marks.size and every depth in 0..marks.size {
+    marks[depth].allows(if depth < pile.size { pile[depth] } else { :empty })
+  }
+}
+
+// If there's a layout, the search says so.
+proof fn finds_layout(line: [Thing], choices: [Choices], marks: [Mark]) {
+  claim if is_among(line, choices) and shows_pile(marks, treasures_in(line)) {
+    can_lay_out(choices, marks)
+  }
+
+  if line.is_empty() or choices.is_empty() { return }
+  prove line == [line[0]] + line[1..]
+  finds_layout(line[1..], choices[1..], marks)
+  if not marks.is_empty() { finds_layout(line[1..], choices[1..], marks[1..]) }
+}
