@@ -1,7 +1,9 @@
 // Tests write a line as text, with `o` for a coin, `g` for a gem, `u` for a cup and `.` for
 // nothing. A grid is its rows with spaces between them.
 import ./grid { Grid }
-import ./sketch { Mark }
+import ./notes { Notes }
+import ./puzzle { Puzzle }
+import ./sketch { Mark, Sketches }
 import ./slide { Floor, Thing }
 
 pub table thing_for(letter: u8) -> Thing {
@@ -27,4 +29,14 @@ pub fn marks_of(text: Str) -> List<Mark> {
     '#' => Mark.burnt
     else => Mark.clear(thing_for(letter))
   })
+}
+
+// In notes, `_` is a square that's undecided.
+pub fn notes_of(text: Str) -> Notes {
+  grid_of(text, letter => if letter == '_' { none } else { some(thing_for(letter)) })
+}
+
+// The puzzle whose sketches show all of this hoard.
+pub fn puzzle_of(text: Str) -> Puzzle {
+  Puzzle.of(floor_of(text), Sketches.of(floor_of(text))) else panic("{text} isn't a fair hoard")
 }
