@@ -1,6 +1,6 @@
 // Tests write a line as text, with `o` for a coin, `g` for a gem, `u` for a cup and `.` for
 // nothing. A grid is its rows with spaces between them.
-import ./grid { Grid }
+import ./grid { Grid, Wall }
 import ./notes { Notes }
 import ./puzzle { Puzzle }
 import ./sketch { Mark, Sketches }
@@ -39,4 +39,29 @@ pub fn notes_of(text: Str) -> Notes {
 // The puzzle whose sketches show all of this hoard.
 pub fn puzzle_of(text: Str) -> Puzzle {
   Puzzle.of(floor_of(text), Sketches.of(floor_of(text))) else panic("{text} isn't a fair hoard")
+}
+
+pub fn text_of(floor: Floor) -> Text {
+  floor.rows.map(row => row.map(letter_for).join("")).join(" ")
+}
+
+pub fn sketch_text(sketches: Sketches, wall: Wall) -> Text {
+  List
+    .filled_by(sketches.size(), index => sketches.line(wall, index).map(letter_for_mark).join(""))
+    .join(" ")
+}
+
+table letter_for(thing: Thing) -> Str {
+  :empty => "."
+  :coin  => "o"
+  :gem   => "g"
+  :cup   => "u"
+}
+
+fn letter_for_mark(mark: Mark) -> Text {
+  match mark {
+    :clear(thing) => letter_for(thing)
+    :smudged => "?"
+    :burnt => "#"
+  }
 }

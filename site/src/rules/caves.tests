@@ -1,0 +1,71 @@
+import ./notation { sketch_text, text_of }
+import ./sketch { Mark }
+
+fn show(cave: Cave, number: Int) -> List<Text> {
+  puzzle = cave.puzzle(number)
+  [text_of(puzzle.hoard), sketch_text(puzzle.sketches, :left), sketch_text(puzzle.sketches, :door)]
+}
+
+// Saved games name a hoard by its number, so a change here would put their notes on another hoard.
+test "numbered hoards stay as they are" {
+  expect show(:nook, 1) == [".go o.g ..u", "go. og. u..", "o.. g.. o?u"]
+  expect show(:nook, 2)[0] == "g.. ou. .uo"
+  expect show(:den, 1) == [".u.u gg.o ogg. g...", "u?.. g?o. ogg. g...", "?og. ugg. ?... uo.."]
+  expect show(:vault, 1) == [
+    "ug.u. uo..o u.g.u ..ugu g..oo",
+    "??u## uo?.. ugu.. ugu.. go?..",
+    "uuu## go... gu... ug?.. o??o.",
+  ]
+  expect show(:hall, 1)[0] == "g.gu.. u.o... uuo.ou ...g.o ggugug .o.goo"
+  expect show(:abyss, 1)[0] == ".ouu... .g.goo. ..oggo. .og.ouu oo..og. .ou.uog gg.goug"
+}
+
+fn sketch_lines(puzzle: Puzzle) -> List<List<Mark>> {
+  Wall.all.flat_map(
+    wall => List.filled_by(puzzle.size(), index => puzzle.sketches.line(wall, index))
+  )
+}
+
+test "a hoard has its cave's size, treasures and damage" {
+  (cave, number) = (each(Cave.all), each(1..=12))
+  puzzle = cave.puzzle(number)
+  expect puzzle.size() == cave.size
+  expect puzzle.hoard.rows.sum(row => row.count(thing => thing != :empty)) == cave.treasure_count
+  expect sketch_lines(puzzle).sum(marks => marks.count(mark => mark == :smudged)) == cave.smudges
+  expect sketch_lines(puzzle).count(marks => marks.has(:burnt)) == cave.burns
+}
+
+// This works on text, and shares no code with the sliding and fitting that the proofs are about.
+fn contradicts(line: [u8], sketch: [u8]) -> Bool {
+  pile = line.filter(letter => letter != '.')
+  any depth in 0..sketch.size {
+    match sketch[depth] {
+      '#' => false
+      '?' => depth >= pile.size
+      else => sketch[depth] != (pile.get(depth) else '.')
+    }
+  }
+}
+
+fn shows_a_change(squares: [u8], left: [Str], door: [Str]) -> Bool {
+  size = left.size
+  any i in 0..size {
+    contradicts(squares[i * size..(i + 1) * size], left[i])
+      or contradicts(List.filled_by(size, row => squares[row * size + i]), door[i])
+  }
+}
+
+test "no two things can trade places unseen" {
+  (cave, number) = (each(Cave.all), each(1..=4))
+  [hoard, left_sketch, door_sketch] = show(cave, number) else panic("there are three pictures")
+  (left, door) = (left_sketch.split(' ').list(), door_sketch.split(' ').list())
+  var squares = hoard.bytes.filter(letter => letter != ' ')
+  expect not shows_a_change(squares, left, door)
+  for a in 0..squares.size {
+    for b in 0..a {
+      squares.swap(a, b)
+      expect shows_a_change(squares, left, door) == (squares[a] != squares[b])
+      squares.swap(a, b)
+    }
+  }
+}
