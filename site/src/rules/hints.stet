@@ -1,0 +1,81 @@
+// Hints, which only say what the player could have worked out from the sketches, unless it's to
+// point out a mistake.
+import ./deduce { column_offers, deduce }
+import ./grid { Spot }
+import ./narrow { Choices }
+import ./notes { Notes, is_true_of }
+import ./puzzle { Puzzle }
+import ./slide { Thing }
+
+pub data Find { spot: Spot, thing: Thing }
+
+// What the columns could leave in each square of a row, and what matching the row to that settles.
+pub data RowMatch { row: Size, offers: List<Choices>, finds: List<Find> }
+
+pub type Hint = mistake(Spot) | row(RowMatch)
+
+pub fn hint_for(puzzle: Puzzle, notes: Notes) -> Hint? {
+  require notes.size() == puzzle.size()
+
+  // A square is only called a mistake if it is one, and a mistake is never passed over.
+  claim if result is some(:mistake(spot)) { is_mistake(puzzle, notes, spot) }
+  claim (result is some(:mistake(_))) == not is_true_of(notes, puzzle.hoard)
+
+  // Each square that a hint settles was undecided, and gets what really lay there.
+  claim if result is some(:row(matched)) {
+    matched.finds.size > 0 and every find in matched.finds {
+      notes.at(find.spot) is none and puzzle.hoard.at(find.spot) == find.thing
+    }
+  }
+
+  if first_mistake(puzzle, notes) is some(spot) { return some(:mistake(spot)) }
+
+  deduced = deduce(puzzle.sketches, notes)
+  row = try best_row(notes, deduced)
+  offers = column_offers(puzzle.sketches, notes).line(:left, row)
+  some(:row(RowMatch { row, offers, finds: finds_in(row, notes, deduced) }))
+}
+
+fn is_mistake(puzzle: Puzzle, notes: Notes, spot: Spot) -> Bool {
+  notes.at(spot) is some(thing) and thing != puzzle.hoard.at(spot)
+}
+
+fn first_mistake(puzzle: Puzzle, notes: Notes) -> Spot? {
+  for row in 0..notes.size() {
+    for column in 0..notes.size() {
+      if is_mistake(puzzle, notes, Spot { row, column }) { return Spot { row, column } }
+    }
+  }
+
+  none
+}
+
+// Placing a treasure feels more like progress than marking a gap, so treasures count first.
+fn best_row(notes: Notes, deduced: Notes) -> Size? {
+  rows =
+    List.filled_by(notes.size(), row => row).filter(row => finds_in(row, notes, deduced).size > 0)
+  rows.max_by(row => {
+    finds = finds_in(row, notes, deduced)
+    (finds.count(find => find.thing != :empty), finds.size, -row)
+  })
+}
+
+fn finds_in(row: Size, notes: Notes, deduced: Notes) -> List<Find> {
+  var finds = List<Find>()
+  for column in 0..notes.size() {
+    spot = Spot { row, column }
+    if notes.at(spot) is none and deduced.at(spot) is some(thing) {
+      finds.push(Find { spot, thing })
+    }
+  }
+
+  finds
+}
+
+// Takes back the mistake, or fills in the squares that the row settles.
+pub fn Hint.carry_out(self, edit notes: Notes) {
+  match self {
+    :mistake(spot) => notes.set(spot, none)
+    :row(matched) => for find in matched.finds { notes.set(find.spot, find.thing) }
+  }
+}
