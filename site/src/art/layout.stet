@@ -1,0 +1,42 @@
+// Where everything is on the board. The floor is at the bottom right, and each sketch lies beyond
+// its own wall, so that its lines continue the floor's.
+import ../rules/grid { Spot, Wall }
+
+// The board is drawn in these units, whatever size it's shown at.
+pub const width = 1000.0
+pub const height = 1060.0
+
+pub const floor_left = 434.0
+pub const floor_top = 494.0
+pub const floor_side = 520.0
+
+// A sketch's lines are shorter than the floor's, since their treasures are packed together.
+pub const sketch_length = 316.0
+
+pub data Point { x: F64, y: F64 }
+
+pub fn square_side(size: Size) -> F64 { floor_side / F64(size) }
+
+// The point that's this many squares across and down the floor.
+pub fn floor_point(size: Size, across: F64, down: F64) -> Point {
+  Point { x: floor_left + across * square_side(size), y: floor_top + down * square_side(size) }
+}
+
+pub fn square_center(size: Size, spot: Spot) -> Point {
+  floor_point(size, F64(spot.column) + 0.5, F64(spot.row) + 0.5)
+}
+
+pub fn mark_spacing(size: Size) -> F64 { sketch_length / F64(size) }
+
+// The point in a sketch that's this many lines along its wall, and this many marks away from it.
+pub fn sketch_point(size: Size, wall: Wall, along: F64, away: F64) -> Point {
+  on_floor = floor_point(size, along, along)
+  match wall {
+    :left => Point { x: 48.0 + away * mark_spacing(size), y: on_floor.y }
+    :door => Point { x: on_floor.x, y: 76.0 + away * mark_spacing(size) }
+  }
+}
+
+pub fn mark_center(size: Size, wall: Wall, line: Size, depth: Size) -> Point {
+  sketch_point(size, wall, F64(line) + 0.5, F64(depth) + 0.5)
+}

@@ -1,0 +1,30 @@
+// The floor's flagstones, and what's been put on them.
+import browser
+import ../rules/grid { Spot }
+import ../rules/notes { Notes }
+import ./layout { Point, floor_point, square_center, square_side }
+import ./pen { Pen, noise, outline, polygon }
+import ./treasure { draw_thing }
+
+pub fn draw_slab(pen: Pen, notes: Notes) {
+  size = notes.size()
+  for spot in notes.spots() {
+    lightness =
+      29.0 + 3.5 * F64((spot.row + spot.column) % 2) + 2.5 * noise(spot.row * 9 + spot.column)
+    color = "hsl(254 20% {lightness}%)"
+    outline(pen, flagstone(size, spot), color, color, 10.0)
+  }
+
+  for spot in notes.spots() {
+    thing = notes.at(spot) else continue
+    draw_thing(pen, thing, square_center(size, spot), 0.8 * square_side(size))
+  }
+}
+
+fn flagstone(size: Size, spot: Spot) -> Text {
+  near = 7.0 / square_side(size)
+  far = 1.0 - near
+  polygon([(near, near), (far, near), (far, far), (near, far)].map(((across, down)) => {
+    floor_point(size, F64(spot.column) + across, F64(spot.row) + down)
+  }))
+}

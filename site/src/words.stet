@@ -1,0 +1,26 @@
+// How the page names the things on the board.
+import ./rules/grid { Spot, Wall }
+import ./rules/sketch { Mark }
+
+pub fn row_name(row: Size) -> Text { "{row + 1}" }
+
+pub fn column_name(column: Size) -> Text { "{Char('A' + u8(column))}" }
+
+pub fn line_name(wall: Wall, index: Size) -> Text {
+  match wall {
+    :left => "Row {row_name(index)}"
+    :door => "Column {column_name(index)}"
+  }
+}
+
+// A line of a sketch, without the empty places at its far end.
+pub fn sequence(marks: [Mark]) -> Text {
+  marks
+    .filter_map(mark => match mark {
+      :clear(:empty) => none
+      :clear(thing) => some(thing.name)
+      :smudged => some("smudge")
+      :burnt => some("burn")
+    })
+    .join(", ")
+}
