@@ -4,20 +4,116 @@
 
 :root {
   --font-heading: "Iowan Old Style", "Palatino Linotype", Palatino, Georgia, "Liberation Serif", serif;
+  --radius: 0.7rem;
   background: #140f1f;
 }
 
-body {
-  background: radial-gradient(ellipse at 35% 45%, #2a1f42, #140f1f 75%);
+/* On a wide screen the board is as tall as the window, and the rest stands beside it. */
+.game {
+  --gold: #f2c14e;
+  --stone: #2b2340;
+  --stone-edge: #4a3f68;
+  --panel-width: clamp(17rem, 30vw, 24rem);
+  --board-width: max(20rem, min((100dvh - 2rem) / 1.06, 100vw - var(--panel-width) - 5rem, 60rem));
+
+  display: grid;
+  grid-template:
+    "board header" auto
+    "board speech" 1fr
+    "board controls" auto
+    / var(--board-width) var(--panel-width);
+  place-content: center;
+  gap: 1rem 2.25rem;
+  min-height: 100dvh;
+  padding: 1rem;
+  color: #ece6f7;
+  background: radial-gradient(ellipse at 25% 25%, #33224d, #140f1f 70%);
 }
 
-.stage {
+header { grid-area: header }
+
+h1 {
+  color: var(--gold);
+  font-size: 2.4rem;
+  line-height: 1.05;
+}
+
+/* The board */
+
+.board {
+  grid-area: board;
   position: relative;
-  width: min(100vw, 100dvh / 1.06 - 2rem);
+  align-self: center;
+  user-select: none;
 }
 
 #board {
   display: block;
   width: 100%;
   aspect-ratio: 1000 / 1060;
+}
+
+.squares {
+  position: absolute;
+  display: grid;
+  aspect-ratio: 1;
+  cursor: pointer;
+  touch-action: none;
+  -webkit-tap-highlight-color: transparent;
+}
+
+.squares button {
+  min-width: 0;
+  min-height: 0;
+  padding: 0;
+  background: none;
+  outline-offset: -3px;
+}
+
+/* The panel */
+
+.speech { grid-area: speech }
+
+.controls {
+  grid-area: controls;
+  display: grid;
+  gap: 0.6rem;
+}
+
+.controls > div {
+  display: grid;
+  grid-auto-columns: 1fr;
+  grid-auto-flow: column;
+  gap: 0.5rem;
+}
+
+.controls button {
+  min-width: 0;
+  min-height: 2.75rem;
+  padding-inline: 0.4rem;
+}
+
+.controls button:not(.ghost, .primary) {
+  border: 2px solid var(--stone-edge);
+  background: var(--stone);
+}
+
+.controls button:not(.ghost, .primary):hover:enabled { background: #372d52 }
+
+.controls button:not(.ghost, .primary)[aria-pressed="true"] {
+  border-color: var(--gold);
+  background: #4a3a52;
+  box-shadow: 0 0 1rem rgb(242 193 78 / 0.25);
+}
+
+.things button {
+  flex-direction: column;
+  gap: 0.15rem;
+  height: auto;
+  padding-block: 0.6rem 0.4rem;
+}
+
+.things canvas {
+  width: 3rem;
+  height: 3rem;
 }

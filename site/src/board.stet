@@ -1,35 +1,21 @@
-// The canvas that shows the floor and the sketches.
-import browser
-import ./art/layout
-import ./art/pen { pen_for }
+// The floor and the sketches, as a picture and in words.
 import ./art/scene { Scene }
 import ./game
+import ./picture { Picture }
 import ./rules/grid { Wall }
+import ./squares { Squares }
 import ./words { line_name, sequence }
 
-live scene = Scene { sketches: game.puzzle.sketches, notes: game.notes }
+live scene = Scene { sketches: game.puzzle.sketches, notes: game.notes, pointed: squares.pointed }
 
 pub view Board() {
-  var resizes = 0
-
-  task paint {
-    restart on @scene, @resizes
-
-    await next_draw()
-    canvas = document.element("canvas#board")
-    @scene.draw(pen_for(canvas, layout.width) else return)
-  }
-
-  <canvas
-    id="board"
-    role="img"
-    aria-label="The cave floor"
-    on.mount={ResizeObserver(_ => @resizes += 1).observe(element)}
-  ></canvas>
-  <SketchesInWords/>
+  <div class="board">
+    <Picture id="board" subject={:board(@scene)}/>
+    <SketchesInWords/>
+    <Squares/>
+  </div>
 }
 
-// The same clues as the canvas shows, for a screen reader.
 view SketchesInWords() {
   <ul class="sr-only" id="sketches" aria-label="The sketches, each line read from its wall">
     for wall in Wall.all {

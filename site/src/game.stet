@@ -1,7 +1,82 @@
 // The game that's being played.
+import extra/undo
 import ./rules/caves { Cave }
-import ./rules/notes { blank_notes }
+import ./rules/grid { Spot }
+import ./rules/notes { Notes, blank_notes }
+import ./rules/slide { Thing }
+import ./rules/stroke { Stroke }
 
 pub var cave = Cave.nook
 pub live puzzle = @cave.puzzle(1)
 pub var notes = blank_notes(Cave.nook.size)
+pub live is_restored = @puzzle.is_solved_by(@notes)
+
+// What a press on the floor puts down.
+pub var chosen = Thing.coin
+
+var stroke: Stroke? = none
+var history = undo.History<Notes>.new()
+
+// A restored hoard stays as it is, so that a stray press can't spoil it.
+pub live can_undo = @history.can_undo() and not @is_restored
+pub live can_redo = @history.can_redo() and not @is_restored
+pub live can_clear = @notes != blank_notes(@notes.size()) and not @is_restored
+
+pub fn choose(thing: Thing) { @chosen = thing }
+
+pub fn begin_stroke(spot: Spot, thing: Thing) {
+  if @is_restored { return }
+  @history.record(@notes)
+  @stroke = Stroke(@notes, spot, thing)
+  extend_stroke(spot)
+}
+
+pub fn extend_stroke(spot: Spot) {
+  var going = @stroke else return
+  var changed = copy @notes
+  going.extend_to(edit changed, spot)
+  @stroke = going
+  write(changed)
+}
+
+pub fn end_stroke() { @stroke = none }
+
+pub fn press(spot: Spot, thing: Thing) {
+  begin_stroke(spot, thing)
+  end_stroke()
+}
+
+pub fn take_back(spot: Spot) {
+  if @notes.at(spot) is some(thing) { press(spot, thing) }
+}
+
+pub fn clear() {
+  if @can_clear { step_to(blank_notes(@notes.size())) }
+}
+
+pub fn undo_step() {
+  var earlier = copy @notes
+  if @can_undo and @history.undo(edit earlier) { jump_to(earlier) }
+}
+
+pub fn redo_step() {
+  var later = copy @notes
+  if @can_redo and @history.redo(edit later) { jump_to(later) }
+}
+
+fn step_to(changed: Notes) {
+  @history.record(@notes)
+  jump_to(changed)
+}
+
+// A key can be pressed in the middle of a drag, and the drag mustn't go on over what it did.
+fn jump_to(changed: Notes) {
+  end_stroke()
+  write(changed)
+}
+
+// Every change to the floor comes through here.
+fn write(changed: Notes) {
+  if @is_restored or changed == @notes { return }
+  @notes = changed
+}

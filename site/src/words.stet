@@ -1,6 +1,7 @@
 // How the page names the things on the board.
 import ./rules/grid { Spot, Wall }
 import ./rules/sketch { Mark }
+import ./rules/slide { Thing }
 
 pub fn row_name(row: Size) -> Text { "{row + 1}" }
 
@@ -23,4 +24,13 @@ pub fn sequence(marks: [Mark]) -> Text {
       :burnt => some("burn")
     })
     .join(", ")
+}
+
+pub fn square_name(spot: Spot) -> Text { column_name(spot.column) + row_name(spot.row) }
+
+pub table title_of(thing: Thing) -> Str {
+  :empty => "Empty"
+  :coin  => "Coin"
+  :gem   => "Gem"
+  :cup   => "Cup"
 }

@@ -25,10 +25,14 @@ fn sheet_for(wall: Wall) -> Sheet {
   }
 }
 
-pub fn draw_sketch(pen: Pen, sketches: Sketches, wall: Wall) {
+pub fn draw_sketch(pen: Pen, sketches: Sketches, wall: Wall, lit_line: Size?) {
   sheet = sheet_for(wall)
   draw_paper(pen, sheet)
   write(pen, sheet.title, sheet.title_at, "italic 600 30px", ink)
+  if lit_line is some(line) {
+    fill(pen, band(sketches.size(), wall, line), "rgb(255 255 255 / 0.5)")
+  }
+
   draw_ruling(pen, sketches.size(), wall)
   draw_burns(pen, sketches, wall)
   for line in 0..sketches.size() {
@@ -60,6 +64,11 @@ fn torn_edge(from: Point, to: Point) -> Text {
       y: start.y + (end.y - start.y) * part + 5.0 * (noise(i + 200) - 0.5),
     }
   }))
+}
+
+fn band(size: Size, wall: Wall, line: Size) -> Text {
+  corners = [(line, 0), (line + 1, 0), (line + 1, size), (line, size)]
+  polygon(corners.map(((along, away)) => sketch_point(size, wall, F64(along), F64(away))))
 }
 
 // Faint rules keep the lines apart, and a hatched one stands for the wall.

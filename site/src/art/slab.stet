@@ -1,17 +1,15 @@
 // The floor's flagstones, and what's been put on them.
 import browser
-import ../rules/grid { Spot }
+import ../rules/grid { Spot, Wall }
 import ../rules/notes { Notes }
 import ./layout { Point, floor_point, square_center, square_side }
 import ./pen { Pen, noise, outline, polygon }
 import ./treasure { draw_thing }
 
-pub fn draw_slab(pen: Pen, notes: Notes) {
+pub fn draw_slab(pen: Pen, notes: Notes, pointed: Spot?) {
   size = notes.size()
   for spot in notes.spots() {
-    lightness =
-      29.0 + 3.5 * F64((spot.row + spot.column) % 2) + 2.5 * noise(spot.row * 9 + spot.column)
-    color = "hsl(254 20% {lightness}%)"
+    color = "hsl(254 20% {lightness(spot, pointed)}%)"
     outline(pen, flagstone(size, spot), color, color, 10.0)
   }
 
@@ -27,4 +25,15 @@ fn flagstone(size: Size, spot: Spot) -> Text {
   polygon([(near, near), (far, near), (far, far), (near, far)].map(((across, down)) => {
     floor_point(size, F64(spot.column) + across, F64(spot.row) + down)
   }))
+}
+
+// The row and the column that are pointed at are lit, to lead the eye to their sketches.
+fn lightness(spot: Spot, pointed: Spot?) -> F64 {
+  lit_lines = Wall.all.count(
+    wall => pointed is some(other) and wall.line_through(other) == wall.line_through(spot)
+  )
+  26.0
+    + 2.5 * F64((spot.row + spot.column) % 2)
+    + 2.0 * noise(spot.row * 9 + spot.column)
+    + 6.0 * F64(lit_lines)
 }

@@ -15,6 +15,13 @@ pub fn Wall.spot(self, line: Size, depth: Size) -> Spot {
   }
 }
 
+pub fn Wall.line_through(self, spot: Spot) -> Size {
+  match self {
+    :left => spot.row
+    :door => spot.column
+  }
+}
+
 pub type Grid<T> { pub readonly rows: List<List<T>> }
   claim every row in @rows { row.size == @rows.size }
 

@@ -1,0 +1,33 @@
+// The buttons beside the board.
+import icons { Icon }
+import ./game
+import ./picture { Picture }
+import ./rules/slide { Thing }
+import ./words { title_of }
+
+pub const things_to_place: List<Thing> = [:coin, :gem, :cup, :empty]
+
+pub view Things() {
+  <div class="things" role="group" aria-label="What to put down">
+    for thing in things_to_place {
+      <button aria-pressed={game.chosen == thing} on.click={game.choose(thing)}>
+        <Picture subject={:thing(thing)}/>
+        {title_of(thing)}
+      </button>
+    }
+  </div>
+}
+
+pub view Edits() {
+  <div class="edits">
+    <button class="ghost" disabled={not game.can_undo} on.click={game.undo_step()}>
+      <Icon name={icons.undo_2}/>"Undo"
+    </button>
+    <button class="ghost" disabled={not game.can_redo} on.click={game.redo_step()}>
+      <Icon name={icons.redo_2}/>"Redo"
+    </button>
+    <button class="ghost" disabled={not game.can_clear} on.click={game.clear()}>
+      <Icon name={icons.eraser}/>"Clear"
+    </button>
+  </div>
+}

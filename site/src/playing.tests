@@ -1,0 +1,54 @@
+// What the page tests share. The first hoard, in the Nook, is:
+//
+//     . g o
+//     o . g
+//     . . u
+import test_tabs { BrowserTab, css }
+
+pub const first_hoard = "_go o_g __u"
+
+pub fn square(name: Str) -> Text { css(".squares [aria-label^='{name}:']") }
+
+// Reads the floor back in the notation of rules/notation.tests.
+pub fn floor(tab: BrowserTab) -> Text {
+  squares = tab.count(css(".squares button"))
+  size = F64(squares).sqrt().to_int_clamped(1, 9)
+  List
+    .filled_by(size, row => {
+      List
+        .filled_by(size, column => {
+          label = tab.attribute(css("#square-{row}-{column}"), "aria-label") else ""
+          letter_for(label.cut(' ').1 else "")
+        })
+        .join("")
+    })
+    .join(" ")
+}
+
+fn letter_for(name: Str) -> Text {
+  match name {
+    "coin" => "o"
+    "gem" => "g"
+    "cup" => "u"
+    "empty" => "."
+    "undecided" => "_"
+    else => panic("a square is labeled {name}")
+  }
+}
+
+// Puts down everything in this floor, by the buttons.
+pub fn lay_out(tab: BrowserTab, text: Str) {
+  for (letter, button) in [("o", "Coin"), ("g", "Gem"), ("u", "Cup"), (".", "Empty")] {
+    if not text.contains(letter) { continue }
+    tab.click(button)
+    for row, squares in text.split(' ').list() {
+      for column, found in squares.bytes {
+        if found == letter[0] { tab.click(css("#square-{row}-{column}")) }
+      }
+    }
+  }
+}
+
+pub fn speech(tab: BrowserTab) -> Text {
+  tab.texts(css(".speech [role=status], .speech[role=status]")).join("")
+}

@@ -1,0 +1,13 @@
+import ./notation { notes_of }
+
+fn drag_along_top_row(text: Str, chosen: Thing, from: Size, to: Size) -> Notes {
+  var notes = notes_of("{text} ____ ____ ____")
+  var stroke = Stroke(notes, Spot { row: 0, column: from }, chosen)
+  stroke.extend_to(edit notes, Spot { row: 0, column: to })
+  notes
+}
+
+expect drag_along_top_row("g___", :coin, 0, 0) == notes_of("o___ ____ ____ ____")
+expect drag_along_top_row("_g__", :empty, 0, 3) == notes_of(".g.. ____ ____ ____")
+expect drag_along_top_row("oog.", :coin, 1, 0) == notes_of("__g. ____ ____ ____")
+expect drag_along_top_row("ogo.", :coin, 0, 3) == notes_of("_g_. ____ ____ ____")

@@ -1,0 +1,102 @@
+// An unseen button lies over each square of the floor. The canvas does all the drawing, and these
+// give the floor its pointer, its keys and its names for a screen reader.
+import ./art/layout
+import ./game
+import ./rules/grid { Spot }
+import ./words { square_name }
+
+// The square that the pointer or the keyboard is on.
+pub var pointed: Spot? = none
+
+// The one square that Tab stops at.
+var cursor = Spot { row: 0, column: 0 }
+
+// Only the pointer that began a drag can carry it on.
+var dragging_pointer: Int? = none
+
+const main_button = 0
+const right_button = 2
+
+fn spot_under(event: PointerEvent) -> Spot? {
+  if not (0.0 <= event.x < event.width and 0.0 <= event.y < event.height) { return none }
+  size = game.notes.size()
+  Spot {
+    row: (event.y / event.height * F64(size)).floor().to_int_clamped(0, size - 1),
+    column: (event.x / event.width * F64(size)).floor().to_int_clamped(0, size - 1),
+  }
+}
+
+fn press(event: PointerEvent) {
+  spot = spot_under(event) else return
+  if event.button != main_button and event.button != right_button { return }
+  @dragging_pointer = event.id
+  game.begin_stroke(spot, if event.button == right_button { :empty } else { game.chosen })
+}
+
+fn move(event: PointerEvent) {
+  spot = spot_under(event)
+  @pointed = spot
+  if @dragging_pointer != event.id { return }
+  if spot is some(reached) { game.extend_stroke(reached) } else { game.end_stroke() }
+}
+
+fn release(event: PointerEvent) {
+  if @dragging_pointer != event.id { return }
+  @dragging_pointer = none
+  game.end_stroke()
+}
+
+fn press_key(event: KeyEvent, spot: Spot) {
+  last = game.notes.size() - 1
+  match event.key {
+    "ArrowLeft" => focus(Spot { ..spot, column: max(spot.column - 1, 0) })
+    "ArrowRight" => focus(Spot { ..spot, column: min(spot.column + 1, last) })
+    "ArrowUp" => focus(Spot { ..spot, row: max(spot.row - 1, 0) })
+    "ArrowDown" => focus(Spot { ..spot, row: min(spot.row + 1, last) })
+    "Backspace" | "Delete" => game.take_back(spot)
+    else => return
+  }
+
+  event.prevent_default()
+}
+
+fn focus(spot: Spot) { Window.focus("square-{spot.row}-{spot.column}") }
+
+pub view Squares() {
+  <div
+    class="squares"
+    role="group"
+    aria-label="The floor"
+    style.left="{100.0 * layout.floor_left / layout.width}%"
+    style.top="{100.0 * layout.floor_top / layout.height}%"
+    style.width="{100.0 * layout.floor_side / layout.width}%"
+    style.grid-template-columns="repeat({game.notes.size()}, 1fr)"
+    on.pointerdown={press(event)}
+    on.pointermove={move(event)}
+    on.pointerup={release(event)}
+    on.pointercancel={release(event)}
+    on.pointerleave={@pointed = none}
+    on.contextmenu={event.prevent_default()}
+  >
+    for spot in game.notes.spots() key (spot.row, spot.column) { <Square spot={spot}/> }
+  </div>
+}
+
+view Square(spot: Spot) {
+  live tab_stop = if game.notes.has_spot(@cursor) { @cursor } else { Spot { row: 0, column: 0 } }
+
+  // A click that no pointer made has a count of 0. A pointer's was dealt with when it went down.
+  <button
+    id="square-{spot.row}-{spot.column}"
+    class="plain"
+    aria-label="{square_name(spot)}: {game.notes.at(spot)?.name else "undecided"}"
+    tabindex={if spot == @tab_stop { 0 } else { -1 }}
+    on.click={if event.click_count == 0 { game.press(spot, game.chosen) }}
+    on.keydown={press_key(event, spot)}
+    on.focus={
+      @cursor = spot
+      @pointed = spot
+    }
+    on.blur={if @pointed == spot { @pointed = none }}
+  ></button>
+}

@@ -1,0 +1,93 @@
+import test_tabs { css, open_blank_tab, open_tab }
+import ./playing { first_hoard, floor, lay_out, speech, square }
+
+with test_tabs
+
+test "a press puts down the chosen thing, replaces another, and takes back the same" {
+  tab = open_tab("/")
+  tab.click(square("B1"))
+  expect floor(tab) == "_o_ ___ ___"
+  tab.click("Cup")
+  tab.click(square("B1"))
+  tab.click(square("A3"))
+  expect floor(tab) == "_u_ ___ u__"
+  tab.click(square("B1"))
+  expect floor(tab) == "___ ___ u__"
+}
+
+test "a right click marks a square empty" {
+  tab = open_tab("/")
+  tab.right_click(square("C2"))
+  expect floor(tab) == "___ __. ___"
+}
+
+test "a drag is one step, and passes over what's already there" {
+  tab = open_tab("/")
+  tab.click(square("B2"))
+  tab.click("Empty")
+  tab.drag(square("A2"), square("C2"))
+  expect floor(tab) == "___ .o. ___"
+  tab.hover(square("C3"))
+  expect floor(tab) == "___ .o. ___"
+  tab.click("Undo")
+  expect floor(tab) == "___ _o_ ___"
+  tab.click("Redo")
+  expect floor(tab) == "___ .o. ___"
+}
+
+test "a drag ends when it leaves the floor" {
+  tab = open_tab("/")
+  tab.hover(square("A1"))
+  tab.pointer_down()
+  tab.point_at(css(".squares"), -40.0, 40.0)
+  tab.point_at(square("C3"), 20.0, 20.0)
+  tab.pointer_up()
+  expect floor(tab) == "o__ ___ ___"
+}
+
+test "a tap places once, and two fingers don't draw a line between them" {
+  tab = open_blank_tab()
+  tab.add_touch_screen()
+  tab.visit("/")
+  tab.tap(square("B1"))
+  expect floor(tab) == "_o_ ___ ___"
+  tab.finger_down(square("A3"), 20.0, 20.0, finger: 1)
+  tab.finger_down(square("C3"), 20.0, 20.0, finger: 2)
+  tab.finger_move(square("A3"), 40.0, 40.0, finger: 1)
+  tab.finger_up(finger: 1)
+  tab.finger_up(finger: 2)
+  expect floor(tab) == "_o_ ___ o_o"
+}
+
+test "the arrows move over the floor and stop at its walls" {
+  tab = open_tab("/")
+  tab.focus(square("A1"))
+  for key in ["left", "up", "right", "down", "down", "down", "space", "right", "right", "enter"] {
+    tab.press(key)
+  }
+
+  expect floor(tab) == "___ ___ _oo"
+  tab.press("backspace")
+  tab.press("backspace")
+  expect floor(tab) == "___ ___ _o_"
+}
+
+test "clearing the floor can be undone" {
+  tab = open_tab("/")
+  expect ["Undo", "Redo", "Clear"].all(button => tab.is_disabled(button))
+  lay_out(tab, "g__ _._ __u")
+  tab.click("Clear")
+  expect floor(tab) == "___ ___ ___"
+  tab.click("Undo")
+  expect floor(tab) == "g__ _._ __u"
+}
+
+test "the hoard is restored by its last treasure, and then stays as it is" {
+  tab = open_tab("/")
+  lay_out(tab, "_go o_g ___")
+  expect not speech(tab).contains("Every piece")
+  lay_out(tab, "___ ___ __u")
+  expect speech(tab).contains("Every piece")
+  tab.click(square("A1"))
+  expect floor(tab) == first_hoard
+}
