@@ -1,16 +1,15 @@
 import ./board { Board }
-import ./controls { Edits, Things }
-import ./game
+import ./controls { Edits, Things, Tilts }
+import ./speech { Speech }
 
 view Page() {
   <main class="game dark">
     <header><h1>"The Dragon’s Sliding Hoard"</h1></header>
     <Board/>
-    <p class="speech" role="status">
-      if game.is_restored { "Every piece where it lay!" } else { "Put everything back exactly." }
-    </p>
+    <Speech/>
     <div class="controls">
       <Things/>
+      <Tilts/>
       <Edits/>
     </div>
   </main>

@@ -1,12 +1,20 @@
 // The floor and the sketches, as a picture and in words.
 import ./art/scene { Scene }
+import ./art/slab { Slab }
 import ./game
 import ./picture { Picture }
 import ./rules/grid { Wall }
 import ./squares { Squares }
-import ./words { line_name, sequence }
+import ./tilt
+import ./words { line_names, sequence }
 
-live scene = Scene { sketches: game.puzzle.sketches, notes: game.notes, pointed: squares.pointed }
+live slab = Slab {
+  notes: game.notes,
+  lean: tilt.lean,
+  pointed: if tilt.toward is none { squares.pointed } else { none },
+}
+
+live scene = Scene { sketches: game.puzzle.sketches, slab: @slab, trials: tilt.trials }
 
 pub view Board() {
   <div class="board">
@@ -20,7 +28,7 @@ view SketchesInWords() {
   <ul class="sr-only" id="sketches" aria-label="The sketches, each line read from its wall">
     for wall in Wall.all {
       for index in 0..game.puzzle.size() {
-        <li>"{line_name(wall, index)}: {sequence(game.puzzle.sketches.line(wall, index))}"</li>
+        <li>"{line_names(wall, [index])}: {sequence(game.puzzle.sketches.line(wall, index))}"</li>
       }
     }
   </ul>

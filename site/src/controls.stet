@@ -3,6 +3,7 @@ import icons { Icon }
 import ./game
 import ./picture { Picture }
 import ./rules/slide { Thing }
+import ./tilt
 import ./words { title_of }
 
 pub const things_to_place: List<Thing> = [:coin, :gem, :cup, :empty]
@@ -15,6 +16,17 @@ pub view Things() {
         {title_of(thing)}
       </button>
     }
+  </div>
+}
+
+pub view Tilts() {
+  <div>
+    <button aria-pressed={tilt.toward == some(:left)} on.click={tilt.toggle(:left)}>
+      <Icon name={icons.arrow_left_to_line}/>"Tilt left"
+    </button>
+    <button aria-pressed={tilt.toward == some(:door)} on.click={tilt.toggle(:door)}>
+      <Icon name={icons.arrow_up_to_line}/>"Tilt to door"
+    </button>
   </div>
 }
 

@@ -3,6 +3,7 @@
 import ./art/layout
 import ./game
 import ./rules/grid { Spot }
+import ./tilt
 import ./words { square_name }
 
 // The square that the pointer or the keyboard is on.
@@ -29,6 +30,9 @@ fn spot_under(event: PointerEvent) -> Spot? {
 fn press(event: PointerEvent) {
   spot = spot_under(event) else return
   if event.button != main_button and event.button != right_button { return }
+
+  // On a tilted floor, things aren't on their own squares, so the first press only levels it.
+  if tilt.level() { return }
   @dragging_pointer = event.id
   game.begin_stroke(spot, if event.button == right_button { :empty } else { game.chosen })
 }
@@ -53,7 +57,7 @@ fn press_key(event: KeyEvent, spot: Spot) {
     "ArrowRight" => focus(Spot { ..spot, column: min(spot.column + 1, last) })
     "ArrowUp" => focus(Spot { ..spot, row: max(spot.row - 1, 0) })
     "ArrowDown" => focus(Spot { ..spot, row: min(spot.row + 1, last) })
-    "Backspace" | "Delete" => game.take_back(spot)
+    "Backspace" | "Delete" => if not tilt.level() { game.take_back(spot) }
     else => return
   }
 
@@ -91,7 +95,7 @@ view Square(spot: Spot) {
     class="plain"
     aria-label="{square_name(spot)}: {game.notes.at(spot)?.name else "undecided"}"
     tabindex={if spot == @tab_stop { 0 } else { -1 }}
-    on.click={if event.click_count == 0 { game.press(spot, game.chosen) }}
+    on.click={if event.click_count == 0 and not tilt.level() { game.press(spot, game.chosen) }}
     on.keydown={press_key(event, spot)}
     on.focus={
       @cursor = spot

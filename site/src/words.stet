@@ -7,11 +7,18 @@ pub fn row_name(row: Size) -> Text { "{row + 1}" }
 
 pub fn column_name(column: Size) -> Text { "{Char('A' + u8(column))}" }
 
-pub fn line_name(wall: Wall, index: Size) -> Text {
+// Such as "Row 2" or "Columns A, B and D".
+pub fn line_names(wall: Wall, indexes: [Size]) -> Text {
+  plural = if indexes.size == 1 { "" } else { "s" }
   match wall {
-    :left => "Row {row_name(index)}"
-    :door => "Column {column_name(index)}"
+    :left => "Row{plural} {listed(indexes.map(row_name))}"
+    :door => "Column{plural} {listed(indexes.map(column_name))}"
   }
+}
+
+pub fn listed(items: [Text]) -> Text {
+  if items.size < 2 { return items.join("") }
+  "{items[..items.size - 1].join(", ")} and {items[items.size - 1]}"
 }
 
 // A line of a sketch, without the empty places at its far end.

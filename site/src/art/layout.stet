@@ -1,6 +1,6 @@
 // Where everything is on the board. The floor is at the bottom right, and each sketch lies beyond
 // its own wall, so that its lines continue the floor's.
-import ../rules/grid { Spot, Wall }
+import ../rules/grid { Wall }
 
 // The board is drawn in these units, whatever size it's shown at.
 pub const width = 1000.0
@@ -22,10 +22,6 @@ pub fn floor_point(size: Size, across: F64, down: F64) -> Point {
   Point { x: floor_left + across * square_side(size), y: floor_top + down * square_side(size) }
 }
 
-pub fn square_center(size: Size, spot: Spot) -> Point {
-  floor_point(size, F64(spot.column) + 0.5, F64(spot.row) + 0.5)
-}
-
 pub fn mark_spacing(size: Size) -> F64 { sketch_length / F64(size) }
 
 // The point in a sketch that's this many lines along its wall, and this many marks away from it.
@@ -39,4 +35,9 @@ pub fn sketch_point(size: Size, wall: Wall, along: F64, away: F64) -> Point {
 
 pub fn mark_center(size: Size, wall: Wall, line: Size, depth: Size) -> Point {
   sketch_point(size, wall, F64(line) + 0.5, F64(depth) + 0.5)
+}
+
+// A line's seal is on the edge of its sheet that's next to the floor.
+pub fn seal_center(size: Size, wall: Wall, line: Size) -> Point {
+  sketch_point(size, wall, F64(line) + 0.5, F64(size) + 24.0 / mark_spacing(size))
 }

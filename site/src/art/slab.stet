@@ -1,39 +1,84 @@
 // The floor's flagstones, and what's been put on them.
 import browser
 import ../rules/grid { Spot, Wall }
-import ../rules/notes { Notes }
-import ./layout { Point, floor_point, square_center, square_side }
-import ./pen { Pen, noise, outline, polygon }
+import ../rules/notes { Notes, floor_from }
+import ../rules/slide { resting_depth }
+import ./layout { Point, floor_point, square_side }
+import ./lean { Lean }
+import ./pen { Pen, fill, noise, outline, oval, polygon }
 import ./treasure { draw_thing }
 
-pub fn draw_slab(pen: Pen, notes: Notes, pointed: Spot?) {
-  size = notes.size()
-  for spot in notes.spots() {
-    color = "hsl(254 20% {lightness(spot, pointed)}%)"
-    outline(pen, flagstone(size, spot), color, color, 10.0)
+// How much farther from the eye the floor's lower edge is, at its steepest.
+const deepest_sink = 0.13
+
+pub data Slab { notes: Notes, lean: Lean, pointed: Spot? }
+
+pub fn Slab.draw(self, pen: Pen) {
+  for spot in @notes.spots() {
+    color = "hsl(254 20% {@lightness(spot)}%)"
+    outline(pen, @flagstone(spot), color, color, 10.0)
   }
 
-  for spot in notes.spots() {
-    thing = notes.at(spot) else continue
-    draw_thing(pen, thing, square_center(size, spot), 0.8 * square_side(size))
+  for spot in @notes.spots() {
+    thing = @notes.at(spot) else continue
+    (across, down) = @position_of(spot)
+    center = @project(across, down)
+    side = 0.8 * square_side(@notes.size()) * @scale_at(across, down)
+
+    // Chalk crosses fade while the treasures slide over them.
+    pen.global_alpha = if thing == :empty { 1.0 - @lean.steepness() } else { 1.0 }
+    if thing != :empty {
+      fill(
+        pen,
+        oval(center.x, center.y + 0.42 * side, 0.36 * side, 0.09 * side),
+        "rgb(0 0 0 / 0.3)",
+      )
+    }
+
+    draw_thing(pen, thing, center, side)
   }
+
+  pen.global_alpha = 1.0
 }
 
-fn flagstone(size: Size, spot: Spot) -> Text {
-  near = 7.0 / square_side(size)
+// Where the thing that belongs on a square has slid to, in squares across and down.
+fn Slab.position_of(self, spot: Spot) -> (F64, F64) {
+  (across, down) = (F64(spot.column) + 0.5, F64(spot.row) + 0.5)
+  if @notes.at(spot) == some(:empty) { return (across, down) }
+  wall = @lean.wall
+  line = floor_from(@notes).line(wall, wall.line_through(spot))
+  gaps = wall.depth_of(spot) - resting_depth(line, wall.depth_of(spot))
+  slid = min(F64(gaps), @lean.travel(line.size))
+  if wall == :left { (across - slid, down) } else { (across, down - slid) }
+}
+
+// The floor is hinged at its far edge, so things look smaller the nearer they are to the wall.
+fn Slab.scale_at(self, across: F64, down: F64) -> F64 {
+  from_wall = if @lean.wall == :left { across } else { down }
+  1.0 / (1.0 + deepest_sink * @lean.steepness() * (1.0 - from_wall / F64(@notes.size())))
+}
+
+fn Slab.project(self, across: F64, down: F64) -> Point {
+  middle = F64(@notes.size()) / 2.0
+  scale = @scale_at(across, down)
+  floor_point(@notes.size(), middle + (across - middle) * scale, middle + (down - middle) * scale)
+}
+
+fn Slab.flagstone(self, spot: Spot) -> Text {
+  near = 7.0 / square_side(@notes.size())
   far = 1.0 - near
   polygon([(near, near), (far, near), (far, far), (near, far)].map(((across, down)) => {
-    floor_point(size, F64(spot.column) + across, F64(spot.row) + down)
+    @project(F64(spot.column) + across, F64(spot.row) + down)
   }))
 }
 
 // The row and the column that are pointed at are lit, to lead the eye to their sketches.
-fn lightness(spot: Spot, pointed: Spot?) -> F64 {
-  lit_lines = Wall.all.count(
-    wall => pointed is some(other) and wall.line_through(other) == wall.line_through(spot)
-  )
-  26.0
-    + 2.5 * F64((spot.row + spot.column) % 2)
-    + 2.0 * noise(spot.row * 9 + spot.column)
-    + 6.0 * F64(lit_lines)
+fn Slab.lightness(self, spot: Spot) -> F64 {
+  stone = 26.0 + 2.5 * F64((spot.row + spot.column) % 2) + 2.0 * noise(spot.row * 9 + spot.column)
+  shadow = 90.0 * (1.0 - @scale_at(F64(spot.column), F64(spot.row)))
+  lit_lines = Wall.all.count(wall => {
+    @pointed is some(pointed) and wall.line_through(pointed) == wall.line_through(spot)
+  })
+
+  stone - shadow + 6.0 * F64(lit_lines)
 }

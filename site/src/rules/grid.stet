@@ -22,6 +22,13 @@ pub fn Wall.line_through(self, spot: Spot) -> Size {
   }
 }
 
+pub fn Wall.depth_of(self, spot: Spot) -> Size {
+  match self {
+    :left => spot.column
+    :door => spot.row
+  }
+}
+
 pub type Grid<T> { pub readonly rows: List<List<T>> }
   claim every row in @rows { row.size == @rows.size }
 
@@ -60,3 +67,6 @@ pub fn Grid.line<T: Copy>(self, wall: Wall, index: Size) -> List<T> {
 
   List.filled_by(@size(), depth => @at(wall.spot(index, depth)))
 }
+
+// The numbers from 0 up to this size, as a list.
+pub fn indexes(size: Size) -> List<Size> { List.filled_by(size, index => Size(index)) }

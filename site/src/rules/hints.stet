@@ -1,7 +1,7 @@
 // Hints, which only say what the player could have worked out from the sketches, unless it's to
 // point out a mistake.
 import ./deduce { column_offers, deduce }
-import ./grid { Spot }
+import ./grid { Spot, indexes }
 import ./narrow { Choices }
 import ./notes { Notes, is_true_of }
 import ./puzzle { Puzzle }
@@ -52,8 +52,7 @@ fn first_mistake(puzzle: Puzzle, notes: Notes) -> Spot? {
 
 // Placing a treasure feels more like progress than marking a gap, so treasures count first.
 fn best_row(notes: Notes, deduced: Notes) -> Size? {
-  rows =
-    List.filled_by(notes.size(), row => row).filter(row => finds_in(row, notes, deduced).size > 0)
+  rows = indexes(notes.size()).filter(row => finds_in(row, notes, deduced).size > 0)
   rows.max_by(row => {
     finds = finds_in(row, notes, deduced)
     (finds.count(find => find.thing != :empty), finds.size, -row)
