@@ -1,5 +1,5 @@
 import ./board { Board }
-import ./controls { Edits, Things, Tilts }
+import ./controls { Edits, Things, Tries }
 import ./speech { Speech }
 
 view Page() {
@@ -9,7 +9,7 @@ view Page() {
     <Speech/>
     <div class="controls">
       <Things/>
-      <Tilts/>
+      <Tries/>
       <Edits/>
     </div>
   </main>

@@ -1,4 +1,5 @@
 // The floor and the sketches, as a picture and in words.
+import ./advice
 import ./art/scene { Scene }
 import ./art/slab { Slab }
 import ./game
@@ -14,7 +15,12 @@ live slab = Slab {
   pointed: if tilt.toward is none { squares.pointed } else { none },
 }
 
-live scene = Scene { sketches: game.puzzle.sketches, slab: @slab, trials: tilt.trials }
+live scene = Scene {
+  sketches: game.puzzle.sketches,
+  slab: @slab,
+  trials: tilt.trials,
+  hint: advice.open_hint,
+}
 
 pub view Board() {
   <div class="board">

@@ -1,5 +1,6 @@
 // The buttons beside the board.
 import icons { Icon }
+import ./advice
 import ./game
 import ./picture { Picture }
 import ./rules/slide { Thing }
@@ -19,7 +20,7 @@ pub view Things() {
   </div>
 }
 
-pub view Tilts() {
+pub view Tries() {
   <div>
     <button aria-pressed={tilt.toward == some(:left)} on.click={tilt.toggle(:left)}>
       <Icon name={icons.arrow_left_to_line}/>"Tilt left"
@@ -27,7 +28,19 @@ pub view Tilts() {
     <button aria-pressed={tilt.toward == some(:door)} on.click={tilt.toggle(:door)}>
       <Icon name={icons.arrow_up_to_line}/>"Tilt to door"
     </button>
+    <HintButton/>
   </div>
+}
+
+view HintButton() {
+  <button disabled={game.is_restored} on.click={advice.ask()}>
+    <Icon name={icons.lightbulb}/>
+    match advice.open_hint {
+      none => "Hint"
+      some(:mistake(_)) => "Take it back"
+      some(:row(_)) => "Show me"
+    }
+  </button>
 }
 
 pub view Edits() {

@@ -64,7 +64,8 @@ pub fn redo_step() {
   if @can_redo and @history.redo(edit later) { jump_to(later) }
 }
 
-fn step_to(changed: Notes) {
+// Changes the floor as one step, which can be undone.
+pub fn step_to(changed: Notes) {
   @history.record(@notes)
   jump_to(changed)
 }

@@ -58,7 +58,7 @@ pub fn color_at(tab: BrowserTab, x: F64, y: F64) -> TestColor {
 }
 
 // Tells a treasure by its color, whether it's real or sketched.
-fn letter_for_color(color: TestColor) -> Text {
+pub fn letter_for_color(color: TestColor) -> Text {
   TestColor { r, g, b, .. } = color
   if r > 200 and g > 150 and b < 135 { return "o" }
   if r > 200 and g < 150 { return "g" }

@@ -1,12 +1,53 @@
 // What the dragon says.
+import ./advice
 import ./game
+import ./rules/grid { Spot }
+import ./rules/hints { Find, Hint, RowMatch }
 import ./rules/trial { Trial }
 import ./tilt
-import ./words { line_names }
+import ./words { line_names, listed, row_name, sequence, square_name }
 
 fn remark() -> Text {
-  if tilt.result is some(trial) and not game.is_restored { return about_trial(trial) }
-  if game.is_restored { "Every piece where it lay!" } else { "Put everything back exactly." }
+  if game.is_restored { return "Every piece where it lay!" }
+  if tilt.result is some(trial) { return about_trial(trial) }
+  if advice.open_hint is some(hint) { return about_hint(hint) }
+  if advice.carried_out is some(hint) { return about_answer(hint) }
+  "Put everything back exactly."
+}
+
+fn about_hint(hint: Hint) -> Text {
+  match hint {
+    :mistake(spot) => "Hmph. {square_name(spot)} isn’t as I left it."
+    :row(matched) => {
+      marks = game.puzzle.sketches.line(:left, matched.row)
+      "Row {row_name(matched.row)} reads {sequence(marks)}. I’ve chalked what each column could leave in it. "
+        + "Fit the row to those, and you can settle {listed(matched.finds.map(find => square_name(find.spot)))}."
+    }
+  }
+}
+
+fn about_answer(hint: Hint) -> Text {
+  match hint {
+    :mistake(spot) => "There. Think again about {square_name(spot)}."
+    :row(matched) => "However row {row_name(matched.row)} is fitted to the columns, {listed(matched.finds.map(about_find))}."
+  }
+}
+
+fn about_find(find: Find) -> Text {
+  if find.thing == :empty { return "{square_name(find.spot)} is empty" }
+  "{square_name(find.spot)} has a {find.thing.name}"
+}
+
+// The chalk marks in words, for a screen reader.
+fn about_offers(matched: RowMatch) -> Text {
+  var text = ""
+  for column, offer in matched.offers {
+    text.add(
+      "{square_name(Spot { row: matched.row, column })}: {offer.map(thing => thing.name).join(" or ")}. "
+    )
+  }
+
+  text
 }
 
 fn about_trial(trial: Trial) -> Text {
@@ -27,5 +68,6 @@ fn about_trial(trial: Trial) -> Text {
 pub view Speech() {
   <section class="speech" aria-label="The dragon says">
     <p role="status">{remark()}</p>
+    if advice.open_hint is some(:row(matched)) { <p class="sr-only">{about_offers(matched)}</p> }
   </section>
 }

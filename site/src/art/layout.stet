@@ -1,6 +1,6 @@
 // Where everything is on the board. The floor is at the bottom right, and each sketch lies beyond
 // its own wall, so that its lines continue the floor's.
-import ../rules/grid { Wall }
+import ../rules/grid { Spot, Wall }
 
 // The board is drawn in these units, whatever size it's shown at.
 pub const width = 1000.0
@@ -40,4 +40,13 @@ pub fn mark_center(size: Size, wall: Wall, line: Size, depth: Size) -> Point {
 // A line's seal is on the edge of its sheet that's next to the floor.
 pub fn seal_center(size: Size, wall: Wall, line: Size) -> Point {
   sketch_point(size, wall, F64(line) + 0.5, F64(size) + 24.0 / mark_spacing(size))
+}
+
+// The corners of a square of the floor, drawn in by some units, in squares across and down.
+pub fn square_corners(size: Size, spot: Spot, inset: F64) -> List<(F64, F64)> {
+  near = inset / square_side(size)
+  far = 1.0 - near
+  [(near, near), (far, near), (far, far), (near, far)].map(((across, down)) => {
+    (F64(spot.column) + across, F64(spot.row) + down)
+  })
 }

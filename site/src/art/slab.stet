@@ -3,7 +3,7 @@ import browser
 import ../rules/grid { Spot, Wall }
 import ../rules/notes { Notes, floor_from }
 import ../rules/slide { resting_depth }
-import ./layout { Point, floor_point, square_side }
+import ./layout { Point, floor_point, square_corners, square_side }
 import ./lean { Lean }
 import ./pen { Pen, fill, noise, outline, oval, polygon }
 import ./treasure { draw_thing }
@@ -65,11 +65,7 @@ fn Slab.project(self, across: F64, down: F64) -> Point {
 }
 
 fn Slab.flagstone(self, spot: Spot) -> Text {
-  near = 7.0 / square_side(@notes.size())
-  far = 1.0 - near
-  polygon([(near, near), (far, near), (far, far), (near, far)].map(((across, down)) => {
-    @project(F64(spot.column) + across, F64(spot.row) + down)
-  }))
+  polygon(square_corners(@notes.size(), spot, 7.0).map(((across, down)) => @project(across, down)))
 }
 
 // The row and the column that are pointed at are lit, to lead the eye to their sketches.

@@ -78,3 +78,13 @@ pub fn Hint.carry_out(self, edit notes: Notes) {
     :row(matched) => for find in matched.finds { notes.set(find.spot, find.thing) }
   }
 }
+
+// A hint stays up while the player works on its squares, until they're done or something else
+// changes.
+pub fn Hint.is_still_open(self, given_for: Notes, now: Notes) -> Bool {
+  match self {
+    :mistake(spot) => now.at(spot) == given_for.at(spot)
+    :row(matched) => matched.finds.any(find => now.at(find.spot) != find.thing)
+      and now.spots().all(spot => spot.row == matched.row or now.at(spot) == given_for.at(spot))
+  }
+}

@@ -1,0 +1,56 @@
+// Asking the dragon for help. She first shows where to look, and only then gives the answer.
+import ./game
+import ./rules/hints { Hint, hint_for }
+import ./rules/notes { Notes }
+import ./rules/sketch { Sketches }
+import ./tilt
+
+// A hint, with the sketches and the notes that it was given for.
+data Advice { hint: Hint, sketches: Sketches, notes: Notes, is_carried_out: Bool = false }
+
+var advice: Advice? = none
+
+live current = if @advice is some(given) and given.applies_to(game.puzzle.sketches, game.notes) {
+  some(given)
+} else {
+  none
+}
+
+pub live open_hint = if @current is some(given) and not given.is_carried_out {
+  some(given.hint)
+} else {
+  none
+}
+
+pub live carried_out = if @current is some(given) and given.is_carried_out {
+  some(given.hint)
+} else {
+  none
+}
+
+fn Advice.applies_to(self, sketches: Sketches, notes: Notes) -> Bool {
+  if sketches != @sketches { return false }
+  if @is_carried_out { notes == @notes } else { @hint.is_still_open(@notes, notes) }
+}
+
+// Otherwise an undo would bring back advice that the player had moved on from.
+task forget_stale_advice {
+  run while @advice is not none and @current is none
+
+  @advice = none
+}
+
+pub fn ask() {
+  if game.is_restored { return }
+  tilt.level()
+  if @open_hint is some(hint) { return carry_out(hint) }
+  hint = hint_for(game.puzzle, game.notes) else panic("an unfinished hoard always has a hint")
+  @advice = Advice { hint, sketches: game.puzzle.sketches, notes: game.notes }
+}
+
+fn carry_out(hint: Hint) {
+  var notes = game.notes
+  hint.carry_out(edit notes)
+  game.step_to(notes)
+  @advice = Advice { hint, sketches: game.puzzle.sketches, notes, is_carried_out: true }
+}

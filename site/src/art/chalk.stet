@@ -1,0 +1,50 @@
+// A hint, chalked on the floor.
+import browser
+import ../rules/grid { Spot }
+import ../rules/hints { Hint, RowMatch }
+import ../rules/narrow { Choices }
+import ../rules/notes { Notes }
+import ./layout { floor_point, square_corners, square_side }
+import ./pen { Pen, outline, polygon, stroke }
+import ./treasure { draw_thing }
+
+pub fn draw_hint(pen: Pen, hint: Hint, notes: Notes) {
+  match hint {
+    :mistake(spot) =>
+      outline(pen, frame(notes.size(), spot), "rgb(255 60 60 / 0.18)", "#ff5252", 6.0)
+    :row(matched) => draw_match(pen, matched, notes)
+  }
+}
+
+fn draw_match(pen: Pen, matched: RowMatch, notes: Notes) {
+  for column, offer in matched.offers {
+    spot = Spot { row: matched.row, column }
+    if notes.at(spot) is none { draw_offer(pen, notes.size(), spot, offer) }
+  }
+
+  for find in matched.finds {
+    if notes.at(find.spot) != find.thing {
+      stroke(pen, frame(notes.size(), find.spot), "#ffd75e", 5.0)
+    }
+  }
+}
+
+// Small pictures of what a column could leave in a square, two to a line. Each is in the same
+// corner every time, so that they can't be taken for something that's been put down.
+fn draw_offer(pen: Pen, size: Size, spot: Spot, offer: Choices) {
+  for thing in offer {
+    (across, down) = match thing {
+      :coin => (0.3, 0.3)
+      :gem => (0.7, 0.3)
+      :cup => (0.3, 0.7)
+      :empty => (0.7, 0.7)
+    }
+
+    center = floor_point(size, F64(spot.column) + across, F64(spot.row) + down)
+    draw_thing(pen, thing, center, (if thing == :empty { 0.55 } else { 0.36 }) * square_side(size))
+  }
+}
+
+fn frame(size: Size, spot: Spot) -> Text {
+  polygon(square_corners(size, spot, 5.0).map(((across, down)) => floor_point(size, across, down)))
+}
