@@ -30,12 +30,34 @@
   background: radial-gradient(ellipse at 25% 25%, #33224d, #140f1f 70%);
 }
 
-header { grid-area: header }
+header {
+  grid-area: header;
+  display: grid;
+  gap: 0.75rem;
+}
 
 h1 {
   color: var(--gold);
   font-size: 2.4rem;
   line-height: 1.05;
+}
+
+[role="tablist"] { gap: 0 }
+
+[role="tab"] {
+  flex: 1;
+  flex-direction: column;
+  gap: 0;
+  height: auto;
+  padding: 0.35rem 0;
+}
+
+[role="tab"][aria-selected="true"] { color: var(--gold) }
+
+.tally {
+  display: flex;
+  justify-content: space-between;
+  color: #b9b0d0;
 }
 
 /* The board */
@@ -72,7 +94,16 @@ h1 {
 
 /* The panel */
 
-.speech { grid-area: speech }
+.speech {
+  grid-area: speech;
+  align-self: start;
+  position: relative;
+  padding: 1rem 1.2rem;
+  border-radius: 1rem;
+  color: #2c1b0e;
+  background: #f6e9c6;
+  font: 1.2rem / 1.4 var(--font-heading);
+}
 
 .controls {
   grid-area: controls;
@@ -104,6 +135,14 @@ h1 {
   border-color: var(--gold);
   background: #4a3a52;
   box-shadow: 0 0 1rem rgb(242 193 78 / 0.25);
+}
+
+.things,
+.next { height: 5.6rem }
+
+.next button {
+  height: auto;
+  font-size: 1.1rem;
 }
 
 .things button {

@@ -1,16 +1,13 @@
 import ./board { Board }
-import ./controls { Edits, Things, Tries }
+import ./controls { Controls }
+import ./header { Header }
 import ./speech { Speech }
 
 view Page() {
   <main class="game dark">
-    <header><h1>"The Dragon’s Sliding Hoard"</h1></header>
+    <Header/>
     <Board/>
     <Speech/>
-    <div class="controls">
-      <Things/>
-      <Tries/>
-      <Edits/>
-    </div>
+    <Controls/>
   </main>
 }

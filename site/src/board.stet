@@ -1,4 +1,5 @@
 // The floor and the sketches, as a picture and in words.
+import widgets/tabs
 import ./advice
 import ./art/scene { Scene }
 import ./art/slab { Slab }
@@ -12,7 +13,11 @@ import ./words { line_names, sequence }
 live slab = Slab {
   notes: game.notes,
   lean: tilt.lean,
-  pointed: if tilt.toward is none { squares.pointed } else { none },
+  pointed: if tilt.toward is none and squares.pointed is some(spot) and game.notes.has_spot(spot) {
+    some(spot)
+  } else {
+    none
+  },
 }
 
 live scene = Scene {
@@ -23,11 +28,11 @@ live scene = Scene {
 }
 
 pub view Board() {
-  <div class="board">
+  <tabs.Panel id="caves" class="board">
     <Picture id="board" subject={:board(@scene)}/>
     <SketchesInWords/>
     <Squares/>
-  </div>
+  </tabs.Panel>
 }
 
 view SketchesInWords() {

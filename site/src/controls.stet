@@ -3,13 +3,31 @@ import icons { Icon }
 import ./advice
 import ./game
 import ./picture { Picture }
+import ./rules/caves { Cave }
 import ./rules/slide { Thing }
 import ./tilt
 import ./words { title_of }
 
 pub const things_to_place: List<Thing> = [:coin, :gem, :cup, :empty]
 
-pub view Things() {
+pub view Controls() {
+  <div class="controls" tabindex="-1">
+    if game.is_restored { <NextHoard/> } else { <Things/> }
+    <Tries/>
+    <Edits/>
+  </div>
+}
+
+view NextHoard() {
+  <div class="next">
+    <button class="primary" on.click={game.next_hoard()}>"Next hoard"</button>
+    if Cave.all.get(Int(game.cave) + 1) is some(deeper) {
+      <button on.click={game.enter(deeper)}>"On to the {deeper.title}"</button>
+    }
+  </div>
+}
+
+view Things() {
   <div class="things" role="group" aria-label="What to put down">
     for thing in things_to_place {
       <button aria-pressed={game.chosen == thing} on.click={game.choose(thing)}>
@@ -20,7 +38,7 @@ pub view Things() {
   </div>
 }
 
-pub view Tries() {
+view Tries() {
   <div>
     <button aria-pressed={tilt.toward == some(:left)} on.click={tilt.toggle(:left)}>
       <Icon name={icons.arrow_left_to_line}/>"Tilt left"
@@ -43,7 +61,7 @@ view HintButton() {
   </button>
 }
 
-pub view Edits() {
+view Edits() {
   <div class="edits">
     <button class="ghost" disabled={not game.can_undo} on.click={game.undo_step()}>
       <Icon name={icons.undo_2}/>"Undo"

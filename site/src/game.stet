@@ -1,15 +1,23 @@
-// The game that's being played.
+// The game that's being played. The browser's storage holds it, so it outlasts a reload.
+import storage
 import extra/undo
 import ./rules/caves { Cave }
 import ./rules/grid { Spot }
 import ./rules/notes { Notes, blank_notes }
+import ./rules/progress { Attempt, Progress }
 import ./rules/slide { Thing }
 import ./rules/stroke { Stroke }
 
-pub var cave = Cave.nook
-pub live puzzle = @cave.puzzle(1)
-pub var notes = blank_notes(Cave.nook.size)
+live saved = storage.slot("sliding-hoard", Progress {}, on.outside_change: forget_steps())
+live attempt = @saved.value.attempt(@cave)
+
+pub live cave = @saved.value.cave
+pub live number = Int(@attempt.number)
+pub live puzzle = @cave.puzzle(@number)
+pub live notes = @attempt.notes(@cave.size)
 pub live is_restored = @puzzle.is_solved_by(@notes)
+pub live hints_taken = Int(@attempt.hints)
+pub live restored_count = @saved.value.restored_count()
 
 // What a press on the floor puts down.
 pub var chosen = Thing.coin
@@ -21,6 +29,20 @@ var history = undo.History<Notes>.new()
 pub live can_undo = @history.can_undo() and not @is_restored
 pub live can_redo = @history.can_redo() and not @is_restored
 pub live can_clear = @notes != blank_notes(@notes.size()) and not @is_restored
+
+pub fn enter(other: Cave) {
+  if other == @cave { return }
+  forget_steps()
+  @saved.change(it => it.cave = other)
+}
+
+pub fn next_hoard() {
+  if not @is_restored { return }
+  forget_steps()
+  update(it => it = Attempt { number: it.number + 1 })
+}
+
+pub fn count_hint() { update(it => it.hints += 1) }
 
 pub fn choose(thing: Thing) { @chosen = thing }
 
@@ -79,5 +101,17 @@ fn jump_to(changed: Notes) {
 // Every change to the floor comes through here.
 fn write(changed: Notes) {
   if @is_restored or changed == @notes { return }
-  @notes = changed
+  is_solved = @puzzle.is_solved_by(changed)
+  update(it => it = Attempt { ..it, rows: changed.rows, is_restored: is_solved })
+}
+
+fn update(change: fn(edit Attempt)) {
+  (here, hoard) = (@cave, @number)
+  @saved.change(it => it.update(here, hoard, change))
+}
+
+// Undo mustn't bring in another hoard's notes, or erase what another tab has done.
+fn forget_steps() {
+  end_stroke()
+  @history.clear()
 }

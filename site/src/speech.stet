@@ -1,6 +1,7 @@
 // What the dragon says.
 import ./advice
 import ./game
+import ./rules/caves { Cave }
 import ./rules/grid { Spot }
 import ./rules/hints { Find, Hint, RowMatch }
 import ./rules/trial { Trial }
@@ -8,11 +9,27 @@ import ./tilt
 import ./words { line_names, listed, row_name, sequence, square_name }
 
 fn remark() -> Text {
-  if game.is_restored { return "Every piece where it lay!" }
+  if game.is_restored { return praise() }
   if tilt.result is some(trial) { return about_trial(trial) }
   if advice.open_hint is some(hint) { return about_hint(hint) }
   if advice.carried_out is some(hint) { return about_answer(hint) }
-  "Put everything back exactly."
+  greeting(game.cave)
+}
+
+table greeting(cave: Cave) -> Str {
+  :nook  => "My floor tilted, and everything slid! The order along each line held, but the gaps closed. Pick a treasure and put it back exactly where it lay."
+  :den   => "My claws are not made for ink. Under each smudge there’s a treasure, but I can’t tell you which. The other sketch may know."
+  :vault => "I sneezed on these. Where the page is burnt away there may have been treasures, or there may have been nothing at all."
+  :hall  => "A proper hoard at last. Mark the squares that must be empty, for a gap tells you as much as a gem."
+  :abyss => "My oldest hoard, and my worst sketches. Still, there’s only one way that it can have lain, and you need never guess."
+}
+
+fn praise() -> Text {
+  if game.hints_taken == 0 {
+    return "Every piece where it lay, and not a whisper of help! I may not eat you after all."
+  }
+
+  "Every piece where it lay, with {game.hints_taken.with_noun("hint", "hints")} from me. Now, about my next hoard…"
 }
 
 fn about_hint(hint: Hint) -> Text {

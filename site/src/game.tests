@@ -1,0 +1,94 @@
+import test_tabs { BrowserTab, css, open_tab, role, wait }
+import ./playing { first_hoard, floor, lay_out, speech, square }
+
+with test_tabs
+
+fn tally(tab: BrowserTab) -> List<Text> { tab.texts(css(".tally span")) }
+
+fn enter_cave(tab: BrowserTab, title: Str) { tab.click(css("[role=tab] span", text: title)) }
+
+test "a restored hoard is counted once, and leads on to the next" {
+  tab = open_tab("/")
+  expect tally(tab) == ["Nook hoard no. 1", "0 hoards restored"]
+  lay_out(tab, first_hoard)
+  expect speech(tab).contains("not a whisper of help")
+  tab.reload()
+  expect tally(tab) == ["Nook hoard no. 1", "1 hoard restored"]
+  tab.double_click("Next hoard")
+  expect tally(tab) == ["Nook hoard no. 2", "1 hoard restored"]
+  expect floor(tab) == "___ ___ ___" and tab.is_disabled("Undo")
+  lay_out(tab, "g__ ou_ _uo")
+  tab.click("On to the Den")
+  expect tally(tab) == ["Den hoard no. 1", "2 hoards restored"]
+}
+
+test "a hint counts once, whether or not it's filled in, and only against its own hoard" {
+  tab = open_tab("/")
+  tab.click("Hint")
+  tab.click("Show me")
+  tab.click("Hint")
+  lay_out(tab, "___ o_g __u")
+  expect speech(tab).contains("with 2 hints from me")
+  tab.click("Next hoard")
+  lay_out(tab, "g__ ou_ _uo")
+  expect speech(tab).contains("not a whisper of help")
+}
+
+test "each cave keeps its own floor, through a reload too" {
+  tab = open_tab("/")
+  lay_out(tab, "_g_ ___ .__")
+  enter_cave(tab, "Den")
+  expect floor(tab) == "____ ____ ____ ____" and tab.is_disabled("Undo")
+  lay_out(tab, "____ ____ ____ ___u")
+  tab.reload()
+  expect floor(tab) == "____ ____ ____ ___u"
+  enter_cave(tab, "Nook")
+  expect floor(tab) == "_g_ ___ .__"
+}
+
+test "a tilt and a hint are left behind in their cave" {
+  tab = open_tab("/")
+  enter_cave(tab, "Abyss")
+  tab.click(square("G7"))
+  tab.click("Hint")
+  tab.click("Tilt left")
+  wait(1s)
+  enter_cave(tab, "Nook")
+  expect speech(tab).starts_with("My floor tilted") and tab.is_visible("Hint")
+  expect tab.attribute("Tilt left", "aria-pressed") == "false"
+  expect tab.attribute(square("A1"), "tabindex") == "0"
+}
+
+test "two tabs share one game, and neither can undo the other's work" {
+  first = open_tab("/")
+  second = open_tab("/")
+  first.click(square("A1"))
+  second.click(square("B2"))
+  expect floor(first) == "o__ _o_ ___" and first.is_disabled("Undo")
+}
+
+test "a drag ends if another tab changes the cave" {
+  first = open_tab("/")
+  enter_cave(first, "Den")
+  first.hover(square("D4"))
+  first.pointer_down()
+  first.store(:local, "sliding-hoard", `{"cave": "nook"}`)
+  first.point_at(square("A1"), 20.0, 20.0)
+  first.pointer_up()
+  expect floor(first) == "___ ___ ___"
+}
+
+test "a save that can't be read gives a fresh game" {
+  tab = open_tab("/")
+  tab.store(:local, "sliding-hoard", `{"attempts": {"nook": {"number": 0}}}`)
+  tab.reload()
+  tab.click(square("A1"))
+  expect floor(tab) == "o__ ___ ___" and tally(tab)[0] == "Nook hoard no. 1"
+}
+
+test "the game goes on when nothing can be saved" {
+  tab = open_tab("/")
+  tab.set_storage_full(true)
+  lay_out(tab, first_hoard)
+  expect speech(tab).contains("Every piece")
+}
