@@ -66,13 +66,16 @@ h1 {
   grid-area: board;
   position: relative;
   align-self: center;
+  aspect-ratio: 1000 / 1060;
+  padding: 0;
   user-select: none;
 }
 
-#board {
-  display: block;
+#backdrop,
+#scene {
+  position: absolute;
   width: 100%;
-  aspect-ratio: 1000 / 1060;
+  height: 100%;
 }
 
 .squares {

@@ -1,6 +1,7 @@
 // The floor and the sketches, as a picture and in words.
 import widgets/tabs
 import ./advice
+import ./art/backdrop { Backdrop }
 import ./art/scene { Scene }
 import ./art/slab { Slab }
 import ./game
@@ -10,26 +11,24 @@ import ./squares { Squares }
 import ./tilt
 import ./words { line_names, sequence }
 
-live slab = Slab {
-  notes: game.notes,
-  lean: tilt.lean,
-  pointed: if tilt.toward is none and squares.pointed is some(spot) and game.notes.has_spot(spot) {
-    some(spot)
-  } else {
-    none
-  },
+live pointed = if tilt.toward is none { squares.pointed } else { none }
+
+live backdrop = Backdrop {
+  sketches: game.puzzle.sketches,
+  lit_row: if advice.open_hint is some(:row(matched)) { some(matched.row) } else { @pointed?.row },
+  lit_column: @pointed?.column,
 }
 
 live scene = Scene {
-  sketches: game.puzzle.sketches,
-  slab: @slab,
+  slab: Slab { notes: game.notes, lean: tilt.lean, pointed: @pointed },
   trials: tilt.trials,
   hint: advice.open_hint,
 }
 
 pub view Board() {
   <tabs.Panel id="caves" class="board">
-    <Picture id="board" subject={:board(@scene)}/>
+    <Picture id="backdrop" subject={:backdrop(@backdrop)}/>
+    <Picture id="scene" subject={:scene(@scene)}/>
     <SketchesInWords/>
     <Squares/>
   </tabs.Panel>

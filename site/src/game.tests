@@ -80,7 +80,7 @@ test "a drag ends if another tab changes the cave" {
 
 test "a save that can't be read gives a fresh game" {
   tab = open_tab("/")
-  tab.store(:local, "sliding-hoard", `{"attempts": {"nook": {"number": 0}}}`)
+  tab.store(:local, "sliding-hoard", `{"attempts": [["nook", {"number": 0}]]}`)
   tab.reload()
   tab.click(square("A1"))
   expect floor(tab) == "o__ ___ ___" and tally(tab)[0] == "Nook hoard no. 1"

@@ -1,19 +1,21 @@
 // A canvas that's painted again whenever its subject or its size changes, and at no other time.
 import browser
+import ./art/backdrop { Backdrop }
 import ./art/layout { Point }
 import ./art/pen { pen_for }
 import ./art/scene { Scene }
 import ./art/treasure { draw_thing }
 import ./rules/slide { Thing }
 
-pub type Subject = board(Scene) | thing(Thing)
+pub type Subject = backdrop(Backdrop) | scene(Scene) | thing(Thing)
 
 const token_side = 100.0
 const token_center = Point { x: 50.0, y: 50.0 }
 
 fn Subject.paint(self, canvas: HTMLCanvasElement) {
   match self {
-    :board(scene) => scene.draw(pen_for(canvas, layout.width) else return)
+    :backdrop(backdrop) => backdrop.draw(pen_for(canvas, layout.width) else return)
+    :scene(scene) => scene.draw(pen_for(canvas, layout.width) else return)
     :thing(thing) =>
       draw_thing(pen_for(canvas, token_side) else return, thing, token_center, token_side)
   }

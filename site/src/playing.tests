@@ -51,10 +51,10 @@ pub fn lay_out(tab: BrowserTab, text: Str) {
 
 pub fn speech(tab: BrowserTab) -> Text { tab.texts(css(".speech [role=status]")).join("") }
 
-// The canvas's color at a point in the board's own units.
-pub fn color_at(tab: BrowserTab, x: F64, y: F64) -> TestColor {
-  scale = tab.bounding_box(css("#board")).width / 1000.0
-  tab.color_at(css("#board"), x * scale, y * scale)
+// A canvas's color at a point in the board's own units.
+pub fn color_at(tab: BrowserTab, x: F64, y: F64, canvas: Str = "#scene") -> TestColor {
+  scale = tab.bounding_box(css(canvas)).width / 1000.0
+  tab.color_at(css(canvas), x * scale, y * scale)
 }
 
 // Tells a treasure by its color, whether it's real or sketched.

@@ -6,8 +6,14 @@ import ./rules/grid { Spot }
 import ./tilt
 import ./words { square_name }
 
-// The square that the pointer or the keyboard is on.
-pub var pointed: Spot? = none
+// The square that the pointer or the keyboard is on, unless the floor has shrunk from under it.
+var last_pointed: Spot? = none
+
+pub live pointed = if @last_pointed is some(spot) and game.notes.has_spot(spot) {
+  some(spot)
+} else {
+  none
+}
 
 // The one square that Tab stops at.
 var cursor = Spot { row: 0, column: 0 }
@@ -39,7 +45,7 @@ fn press(event: PointerEvent) {
 
 fn move(event: PointerEvent) {
   spot = spot_under(event)
-  @pointed = spot
+  @last_pointed = spot
   if @dragging_pointer != event.id { return }
   if spot is some(reached) { game.extend_stroke(reached) } else { game.end_stroke() }
 }
@@ -79,7 +85,7 @@ pub view Squares() {
     on.pointermove={move(event)}
     on.pointerup={release(event)}
     on.pointercancel={release(event)}
-    on.pointerleave={@pointed = none}
+    on.pointerleave={@last_pointed = none}
     on.contextmenu={event.prevent_default()}
   >
     for spot in game.notes.spots() key (spot.row, spot.column) { <Square spot={spot}/> }
@@ -99,8 +105,8 @@ view Square(spot: Spot) {
     on.keydown={press_key(event, spot)}
     on.focus={
       @cursor = spot
-      @pointed = spot
+      @last_pointed = spot
     }
-    on.blur={if @pointed == spot { @pointed = none }}
+    on.blur={if @last_pointed == spot { @last_pointed = none }}
   ></button>
 }
