@@ -78,6 +78,11 @@ h1 {
   height: 100%;
 }
 
+#dragon {
+  position: absolute;
+  aspect-ratio: 410 / 428;
+}
+
 .squares {
   position: absolute;
   display: grid;

@@ -4,6 +4,7 @@ import ./advice
 import ./art/backdrop { Backdrop }
 import ./art/scene { Scene }
 import ./art/slab { Slab }
+import ./corner { Corner }
 import ./game
 import ./picture { Picture }
 import ./rules/grid { Wall }
@@ -29,6 +30,7 @@ pub view Board() {
   <tabs.Panel id="caves" class="board">
     <Picture id="backdrop" subject={:backdrop(@backdrop)}/>
     <Picture id="scene" subject={:scene(@scene)}/>
+    <Corner/>
     <SketchesInWords/>
     <Squares/>
   </tabs.Panel>

@@ -1,13 +1,14 @@
 // A canvas that's painted again whenever its subject or its size changes, and at no other time.
 import browser
 import ./art/backdrop { Backdrop }
+import ./art/dragon { Dragon, dragon_width }
 import ./art/layout { Point }
 import ./art/pen { pen_for }
 import ./art/scene { Scene }
 import ./art/treasure { draw_thing }
 import ./rules/slide { Thing }
 
-pub type Subject = backdrop(Backdrop) | scene(Scene) | thing(Thing)
+pub type Subject = backdrop(Backdrop) | scene(Scene) | dragon(Dragon) | thing(Thing)
 
 const token_side = 100.0
 const token_center = Point { x: 50.0, y: 50.0 }
@@ -16,6 +17,7 @@ fn Subject.paint(self, canvas: HTMLCanvasElement) {
   match self {
     :backdrop(backdrop) => backdrop.draw(pen_for(canvas, layout.width) else return)
     :scene(scene) => scene.draw(pen_for(canvas, layout.width) else return)
+    :dragon(dragon) => dragon.draw(pen_for(canvas, dragon_width) else return)
     :thing(thing) =>
       draw_thing(pen_for(canvas, token_side) else return, thing, token_center, token_side)
   }

@@ -1,6 +1,7 @@
 // Trying out a reconstruction by tilting it. The notes themselves never move.
 import ./art/lean { Lean }
 import ./game
+import ./motion
 import ./rules/grid { Wall }
 import ./rules/notes { floor_from }
 import ./rules/trial { Trial }
@@ -34,13 +35,10 @@ task level_after_a_change {
 task move {
   run while not @lean.has_reached(@toward)
 
-  is_instant = Window.matches_media("(prefers-reduced-motion: reduce)")
   var last_frame = await Window.next_frame()
   loop {
-    now = await Window.next_frame()
-    @lean =
-      @lean.advanced(@toward, if is_instant { 1.0 } else { min(now - last_frame, 50.0) / 1000.0 })
-    last_frame = now
+    seconds = await motion.next_step(edit last_frame)
+    @lean = @lean.advanced(@toward, if motion.is_reduced { 1.0 } else { seconds })
     if @toward is some(wall) and @lean.has_reached(wall) { record_trial(wall) }
   }
 }

@@ -84,7 +84,8 @@ fn damage(take puzzle: Puzzle, take possible: List<Damage>, count: Size, edit rn
   var done = 0
   for next in possible {
     if done == count { break }
-    puzzle = Puzzle.of(puzzle.hoard, next.applied_to(puzzle.sketches)) else continue
+    damaged = next.applied_to(puzzle.sketches)
+    puzzle = Puzzle.of(puzzle.hoard, damaged) else continue
     done += 1
   }
 
