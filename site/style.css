@@ -36,7 +36,16 @@ header {
   gap: 0.75rem;
 }
 
+.masthead {
+  display: flex;
+  align-items: start;
+}
+
+.masthead button { background: none }
+
 h1 {
+  flex: 1;
+  margin: 0;
   color: var(--gold);
   font-size: 2.4rem;
   line-height: 1.05;
@@ -112,6 +121,8 @@ h1 {
   background: #f6e9c6;
   font: 1.2rem / 1.4 var(--font-heading);
 }
+
+.speech p { margin: 0 }
 
 .controls {
   grid-area: controls;

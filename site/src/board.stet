@@ -4,6 +4,7 @@ import ./advice
 import ./art/backdrop { Backdrop }
 import ./art/scene { Scene }
 import ./art/slab { Slab }
+import ./celebration
 import ./corner { Corner }
 import ./game
 import ./picture { Picture }
@@ -21,7 +22,7 @@ live backdrop = Backdrop {
 }
 
 live scene = Scene {
-  slab: Slab { notes: game.notes, lean: tilt.lean, pointed: @pointed },
+  slab: Slab { notes: game.notes, lean: tilt.lean, pointed: @pointed, cheer: celebration.progress },
   trials: tilt.trials,
   hint: advice.open_hint,
 }

@@ -7,6 +7,7 @@ import ./rules/notes { Notes, blank_notes }
 import ./rules/progress { Attempt, Progress }
 import ./rules/slide { Thing }
 import ./rules/stroke { Stroke }
+import ./sound
 
 live saved = storage.slot("sliding-hoard", Progress {}, on.outside_change: forget_steps())
 live attempt = @saved.value.attempt(@cave)
@@ -102,7 +103,17 @@ fn jump_to(changed: Notes) {
 fn write(changed: Notes) {
   if @is_restored or changed == @notes { return }
   is_solved = @puzzle.is_solved_by(changed)
+  play_change(changed)
+  if is_solved { sound.fanfare() }
   update(it => it = Attempt { ..it, rows: changed.rows, is_restored: is_solved })
+}
+
+// Several squares can change at once, and then they sound one after another.
+fn play_change(changed: Notes) {
+  placed = changed.spots()
+    .filter(spot => changed.at(spot) != @notes.at(spot))
+    .filter_map(spot => changed.at(spot))
+  for i, thing in placed { sound.clink(thing, delay: 0.03 * F64(i)) }
 }
 
 fn update(change: fn(edit Attempt)) {

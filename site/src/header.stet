@@ -1,11 +1,23 @@
 // The title, the choice of cave, and which hoard this is.
+import icons { Icon }
 import widgets/tabs
 import ./game
 import ./rules/caves { Cave }
+import ./sound
 
 pub view Header() {
   <header>
-    <h1>"The Dragon’s Sliding Hoard"</h1>
+    <div class="masthead">
+      <h1>"The Dragon’s Sliding Hoard"</h1>
+      <button
+        class="ghost icon"
+        aria-label="Sound"
+        aria-pressed={sound.is_on}
+        on.click={sound.toggle()}
+      >
+        <Icon name={if sound.is_on { icons.volume_2 } else { icons.volume_x }}/>
+      </button>
+    </div>
     <tabs.Tabs
       id="caves"
       aria-label="Caves"

@@ -4,7 +4,9 @@ import ./game
 import ./motion
 import ./rules/grid { Wall }
 import ./rules/notes { floor_from }
+import ./rules/slide { Thing, gaps_before }
 import ./rules/trial { Trial }
+import ./sound
 
 // The wall that the player has asked for, and how far the floor has got.
 pub var toward: Wall? = none
@@ -38,9 +40,28 @@ task move {
   var last_frame = await Window.next_frame()
   loop {
     seconds = await motion.next_step(edit last_frame)
-    @lean = @lean.advanced(@toward, if motion.is_reduced { 1.0 } else { seconds })
+    before =
+      replace(edit @lean, @lean.advanced(@toward, if motion.is_reduced { 1.0 } else { seconds }))
+    play_landings(before)
     if @toward is some(wall) and @lean.has_reached(wall) { record_trial(wall) }
   }
+}
+
+// Each kind of treasure that has come to rest since the last frame clinks once.
+fn play_landings(before: Lean) {
+  floor = floor_from(game.notes)
+  var landed = Set<Thing>()
+  for index in 0..floor.size() {
+    line = floor.line(@lean.wall, index)
+    for depth, thing in line {
+      distance = F64(gaps_before(line, depth))
+      if thing != :empty and before.travel(line.size) < distance <= @lean.travel(line.size) {
+        landed.add(thing)
+      }
+    }
+  }
+
+  for thing in landed { sound.clink(thing) }
 }
 
 fn record_trial(wall: Wall) {

@@ -25,12 +25,12 @@ pub fn slide(line: [Thing]) -> List<Thing> {
   pile + List.filled(line.size - pile.size, Thing.empty)
 }
 
-// The depth at which the treasure that starts at `depth` comes to rest.
-pub fn resting_depth(line: [Thing], depth: Size) -> Size {
+// How many squares the treasure at this depth slides.
+pub fn gaps_before(line: [Thing], depth: Size) -> Size {
   require depth < line.size
   claim result <= depth
-  claim if line[depth] != :empty { slide(line)[result] == line[depth] }
+  claim if line[depth] != :empty { slide(line)[depth - result] == line[depth] }
 
   prove line == line[..depth] + [line[depth]] + line[depth + 1..]
-  treasures_in(line[..depth]).size
+  depth - treasures_in(line[..depth]).size
 }

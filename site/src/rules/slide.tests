@@ -26,5 +26,5 @@ test "sliding ends as it would if each treasure crept along a square at a time" 
 
 test "two alike treasures come to rest one behind the other" {
   line = line_of(".o.o.g")
-  expect [1, 3, 5].map(depth => resting_depth(line, depth)) == [0, 1, 2]
+  expect [1, 3, 5].map(depth => gaps_before(line, depth)) == [1, 2, 3]
 }
