@@ -20,6 +20,7 @@
   grid-template:
     "board header" auto
     "board speech" 1fr
+    "board legend" auto
     "board controls" auto
     / var(--board-width) var(--panel-width);
   place-content: center;
@@ -41,7 +42,7 @@ header {
   align-items: start;
 }
 
-.masthead button { background: none }
+.masthead > button { background: none }
 
 h1 {
   flex: 1;
@@ -124,6 +125,34 @@ h1 {
 
 .speech p { margin: 0 }
 
+.legend {
+  grid-area: legend;
+  display: grid;
+  gap: 0.35rem;
+  margin: 0 0 0.75rem;
+  padding: 0;
+  color: #b9b0d0;
+}
+
+.legend li {
+  display: flex;
+  align-items: center;
+  gap: 0.6rem;
+  margin: 0;
+}
+
+.legend b {
+  margin-right: 0.25rem;
+  color: #ece6f7;
+}
+
+.legend canvas {
+  width: 1.9rem;
+  height: 1.9rem;
+  border-radius: 0.3rem;
+  background: #f0dfb4;
+}
+
 .controls {
   grid-area: controls;
   display: grid;
@@ -175,3 +204,52 @@ h1 {
   width: 3rem;
   height: 3rem;
 }
+
+/* The help */
+
+.help {
+  width: min(36rem, 100vw - 1.5rem);
+  border: 2px solid var(--stone-edge);
+  color: inherit;
+  background: #1f1830;
+  font-size: 1rem;
+}
+
+.help h2 {
+  outline: none;
+  color: var(--gold);
+  font: 700 1.6rem var(--font-heading);
+}
+
+.help p { color: inherit }
+
+.help figcaption {
+  margin-top: 0.4rem;
+  color: #b9b0d0;
+  font-size: 0.9rem;
+  text-align: center;
+}
+
+.example {
+  display: grid;
+  grid-template-columns: 1fr auto 1fr;
+  align-items: center;
+  gap: 0.5rem;
+}
+
+.example > div {
+  display: grid;
+  grid-template-columns: repeat(5, minmax(0, 1fr));
+  gap: 0.15rem;
+  padding: 0.3rem;
+  border-radius: 0.4rem;
+}
+
+.example canvas {
+  width: 100%;
+  aspect-ratio: 1;
+}
+
+.as-it-lay { background: #463d5e }
+
+.as-sketched { background: #f0dfb4 }

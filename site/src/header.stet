@@ -2,6 +2,7 @@
 import icons { Icon }
 import widgets/tabs
 import ./game
+import ./help { HelpButton }
 import ./rules/caves { Cave }
 import ./sound
 
@@ -17,6 +18,7 @@ pub view Header() {
       >
         <Icon name={if sound.is_on { icons.volume_2 } else { icons.volume_x }}/>
       </button>
+      <HelpButton/>
     </div>
     <tabs.Tabs
       id="caves"

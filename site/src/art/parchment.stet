@@ -34,7 +34,7 @@ pub fn draw_sketch(pen: Pen, sketches: Sketches, wall: Wall, lit_line: Size?) {
   }
 
   draw_ruling(pen, sketches.size(), wall)
-  draw_burns(pen, sketches, wall)
+  burn(pen, burn_centers(sketches, wall), mark_spacing(sketches.size()))
   for line in 0..sketches.size() {
     for depth, mark in sketches.line(wall, line) {
       center = mark_center(sketches.size(), wall, line, depth)
@@ -109,12 +109,9 @@ const burn_rings: List<(F64, Text)> = [
 ]
 
 // Each ring goes round all the burns before the next does, so that neighbors merge into one hole.
-fn draw_burns(pen: Pen, sketches: Sketches, wall: Wall) {
-  centers = burn_centers(sketches, wall)
+fn burn(pen: Pen, centers: [Point], side: F64) {
   for (reach, color) in burn_rings {
-    for i, center in centers {
-      fill(pen, blob(center, reach * mark_spacing(sketches.size()), i), color)
-    }
+    for i, center in centers { fill(pen, blob(center, reach * side, i), color) }
   }
 }
 
@@ -134,6 +131,12 @@ fn burn_centers(sketches: Sketches, wall: Wall) -> List<Point> {
   centers
 }
 
+// One mark by itself, for a legend.
+pub fn draw_lone_mark(pen: Pen, mark: Mark, center: Point, side: F64) {
+  if mark == :burnt { burn(pen, [center], side) } else { draw_mark(pen, mark, center, side, 0) }
+}
+
+// Burns aren't drawn here, since a line's burns make one hole together.
 fn draw_mark(pen: Pen, mark: Mark, center: Point, side: F64, seed: Int) {
   match mark {
     :clear(thing) => sketch_thing(pen, thing, center, side, 0.24 * (noise(seed) - 0.5))

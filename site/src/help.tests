@@ -1,0 +1,10 @@
+import test_tabs { css, open_tab }
+
+test "the help opens and closes, and the game's keys wait for it" with test_tabs {
+  tab = open_tab("/")
+  tab.click("How to play")
+  expect tab.count(css("dialog")) == 1
+  tab.press("h")
+  tab.click("Back to the hoard")
+  expect tab.count(css("dialog")) == 0 and tab.is_visible("Hint")
+}

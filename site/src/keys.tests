@@ -1,0 +1,41 @@
+import test_tabs { open_tab, wait }
+import ./playing { floor, speech, square }
+
+with test_tabs
+
+test "a hoard can be restored by the keyboard alone" {
+  tab = open_tab("/")
+  tab.focus(square("A1"))
+  for key in "4 space right 2 space right 1 space down 2 space left left 1 space".split(' ') {
+    tab.press(key)
+  }
+
+  for key in "down right right 3 space".split(' ') { tab.press(key) }
+  expect floor(tab) == ".go o_g __u" and speech(tab).contains("Every piece")
+}
+
+test "keys tilt, hint, undo and redo" {
+  tab = open_tab("/")
+  tab.press("l")
+  wait(1s)
+  expect speech(tab).contains("Rows 1, 2 and 3 don’t match")
+  tab.press("d")
+  wait(1.5s)
+  expect speech(tab).contains("Columns A, B and C don’t match")
+  tab.press("h")
+  tab.press("h")
+  tab.press("ctrl+z")
+  expect floor(tab) == "___ ___ ___"
+  tab.press("ctrl+shift+z")
+  expect floor(tab) == ".go ___ ___"
+}
+
+test "an undo in the middle of a drag ends the drag" {
+  tab = open_tab("/")
+  tab.hover(square("A1"))
+  tab.pointer_down()
+  tab.press("ctrl+z")
+  tab.point_at(square("B1"), 20.0, 20.0)
+  tab.pointer_up()
+  expect floor(tab) == "___ ___ ___"
+}
