@@ -147,6 +147,7 @@ h1 {
 }
 
 .legend canvas {
+  flex: none;
   width: 1.9rem;
   height: 1.9rem;
   border-radius: 0.3rem;
@@ -253,3 +254,62 @@ h1 {
 .as-it-lay { background: #463d5e }
 
 .as-sketched { background: #f0dfb4 }
+
+/* A short window or a narrow one gets a smaller title and buttons, and a legend on one line. */
+@media (max-height: 47rem), (max-width: 44rem), (max-aspect-ratio: 1) {
+  .game { row-gap: 0.5rem }
+
+  header { gap: 0.25rem }
+
+  .masthead { align-items: center }
+
+  h1 { font-size: min(1.5rem, 5.8vw) }
+
+  .speech {
+    padding: 0.6rem 0.9rem;
+    font-size: 1.05rem;
+    line-height: 1.3;
+  }
+
+  .legend {
+    grid-template-columns: repeat(3, 1fr);
+    margin: 0;
+    font-size: 0.75rem;
+    line-height: 1.2;
+  }
+
+  .legend li {
+    align-items: start;
+    gap: 0.35rem;
+  }
+
+  .legend b { display: block }
+
+  .controls { gap: 0.4rem }
+
+  .things,
+  .next { height: 4rem }
+
+  .things button { padding-block: 0.2rem }
+
+  .things canvas {
+    width: 2rem;
+    height: 2rem;
+  }
+}
+
+/* An upright screen has one column. The buttons come before the speech, whose length varies, so that
+   they never move from under a finger. */
+@media (max-width: 44rem), (max-aspect-ratio: 1) {
+  .game {
+    --board-width: min(100vw - 1rem, max(24rem, (100dvh - 26rem) / 1.06));
+
+    grid-template: "header" "board" "controls" "speech" "legend" / var(--board-width);
+    align-content: start;
+    padding: 0.5rem;
+  }
+
+  .tally { font-size: 0.8rem }
+
+  .edits button { min-height: 2.25rem }
+}

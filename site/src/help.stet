@@ -15,7 +15,7 @@ pub view Legend() {
       <Picture subject={:mark(:smudged)}/><span><b>"Smudge"</b>" Some treasure, but which?"</span>
     </li>
     <li>
-      <Picture subject={:mark(:burnt)}/><span><b>"Burn"</b>" Maybe treasure, maybe not"</span>
+      <Picture subject={:mark(:burnt)}/><span><b>"Burn"</b>" Treasure, or maybe not"</span>
     </li>
     <li>
       <Picture subject={:mark(:clear(:empty))}/><span><b>"Dot"</b>" Nothing after the slide"</span>

@@ -34,6 +34,9 @@ pub view Picture(subject: Subject, ...canvas) {
   fn watch(element: HTMLCanvasElement) {
     @surface = element
     ResizeObserver(_ => @resizes += 1).observe(element)
+
+    // Zooming changes how many pixels a canvas needs, even if its size stays the same.
+    window.on_resize(_ => @resizes += 1)
   }
 
   task paint {
