@@ -84,15 +84,15 @@ fn damage(take puzzle: Puzzle, take possible: List<Damage>, count: Size, edit rn
   var done = 0
   for next in possible {
     if done == count { break }
-    damaged = next.applied_to(puzzle.sketches)
-    puzzle = Puzzle.of(puzzle.hoard, damaged) else continue
+    puzzle = next.done_to(puzzle) else continue
     done += 1
   }
 
   if done == count { puzzle } else { none }
 }
 
-fn Damage.applied_to(self, take sketches: Sketches) -> Sketches {
+fn Damage.done_to(self, puzzle: Puzzle) -> Puzzle? {
+  var sketches = copy puzzle.sketches
   match @harm {
     :smudge => sketches.set(@wall, @wall.spot(@line, @depth), :smudged)
     :burn => for depth in @depth..sketches.size() {
@@ -100,5 +100,5 @@ fn Damage.applied_to(self, take sketches: Sketches) -> Sketches {
     }
   }
 
-  sketches
+  Puzzle.of(copy puzzle.hoard, sketches)
 }

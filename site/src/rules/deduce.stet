@@ -1,8 +1,8 @@
 // The one kind of reasoning that every puzzle yields to: see what each column could leave in a row,
 // and then match the row's sequence against that. The solver and the hints both use it.
 import ./grid { Grid }
-import ./narrow { Choices, is_among, narrow }
-import ./notes { Notes, blank_notes, is_true_of }
+import ./narrow { Choices, is_among, is_within, narrow, narrowing_keeps_order }
+import ./notes { Notes, blank_notes, is_part_of, is_true_of }
 import ./sketch { Sketches }
 import ./slide { Floor, Thing }
 
@@ -44,14 +44,26 @@ pub fn deduce(sketches: Sketches, notes: Notes) -> Notes {
     if sketches.fit(floor) and is_true_of(notes, floor) { is_true_of(result, floor) }
   }
 
-  offers = column_offers(sketches, notes)
-  rows =
-    List.filled_by(notes.size(), row => narrow(offers.line(:left, row), sketches.line(:left, row)))
+  rows = narrow_rows(sketches, notes)
   Grid.filled_by(notes.size(), spot => only_choice(rows[spot.row][spot.column]))
 }
 
+fn narrow_rows(sketches: Sketches, notes: Notes) -> List<List<Choices>> {
+  require notes.size() == sketches.size()
+  claim result.size == sketches.size() and every row in result { row.size == sketches.size() }
+  claim every floor: Floor {
+    if sketches.fit(floor) and is_true_of(notes, floor) {
+      every row in 0..floor.size() { is_among(floor.line(:left, row), result[row]) }
+    }
+  }
+
+  offers = column_offers(sketches, notes)
+  List.filled_by(notes.size(), row => narrow(offers.line(:left, row), sketches.line(:left, row)))
+}
+
 fn only_choice(choices: Choices) -> Thing? {
-  if choices.size == 1 { choices[0] } else { none }
+  first = try choices.first()
+  if choices.all(choice => choice == first) { first } else { none }
 }
 
 // Deduces from a blank floor until there's nothing more to learn. It never guesses.
@@ -59,6 +71,11 @@ pub fn solve(sketches: Sketches) -> Notes {
   claim result.size() == sketches.size()
   claim every floor: Floor {
     if sketches.fit(floor) { is_true_of(result, floor) }
+  }
+
+  // Wherever a player's reasoning runs out, they already know all that this finds.
+  claim every other: Notes {
+    if is_dead_end(sketches, other) { is_part_of(result, other) }
   }
 
   var notes = blank_notes(sketches.size())
@@ -70,10 +87,84 @@ pub fn solve(sketches: Sketches) -> Notes {
       if sketches.fit(floor) { is_true_of(notes, floor) }
     }
 
+    invariant every other: Notes {
+      if is_dead_end(sketches, other) { is_part_of(notes, other) }
+    }
+
+    prove every other: Notes {
+      if is_dead_end(sketches, other) {
+        is_part_of(deduce(sketches, notes), deduce(sketches, other))
+      }
+    } by {
+      knowing_more_never_hurts(sketches, notes, other)
+    }
+
     next = deduce(sketches, notes)
     if next == notes { break }
     notes = next
   }
 
   notes
+}
+
+spec fn has_no_mistake(sketches: Sketches, notes: Notes) -> Bool {
+  notes.size() == sketches.size()
+    and any floor: Floor { sketches.fit(floor) and is_true_of(notes, floor) }
+}
+
+// The notes are right so far, but nothing new can be deduced from them.
+pub spec fn is_dead_end(sketches: Sketches, notes: Notes) -> Bool {
+  has_no_mistake(sketches, notes) and is_part_of(deduce(sketches, notes), notes)
+}
+
+proof fn knowing_more_never_hurts(sketches: Sketches, fewer: Notes, more: Notes) {
+  require is_part_of(fewer, more) and has_no_mistake(sketches, more)
+  claim is_part_of(deduce(sketches, fewer), deduce(sketches, more))
+
+  spec (wide, tight) = (narrow_rows(sketches, fewer), narrow_rows(sketches, more))
+  prove every row in 0..sketches.size() { is_within(tight[row], wide[row]) } by {
+    rows_only_narrow(sketches, fewer, more, row)
+  }
+
+  prove every row in 0..sketches.size() {
+    every column in 0..sketches.size() { not tight[row][column].is_empty() }
+  }
+
+  prove every row in 0..sketches.size() {
+    every column in 0..sketches.size() {
+      only_choice(wide[row][column]) is none
+        or only_choice(wide[row][column]) == only_choice(tight[row][column])
+    }
+  } by {
+    only_choice_stays(tight[row][column], wide[row][column])
+  }
+}
+
+proof fn only_choice_stays(tight: Choices, wide: Choices) {
+  require not tight.is_empty() and every thing: Thing {
+    if tight.has(thing) { wide.has(thing) }
+  }
+
+  claim only_choice(wide) is none or only_choice(wide) == only_choice(tight)
+}
+
+proof fn rows_only_narrow(sketches: Sketches, fewer: Notes, more: Notes, row: Size) {
+  require is_part_of(fewer, more) and row < more.size() == sketches.size()
+  claim is_within(narrow_rows(sketches, more)[row], narrow_rows(sketches, fewer)[row])
+
+  prove every column in 0..sketches.size() {
+    is_within(narrow_column(sketches, more, column), narrow_column(sketches, fewer, column))
+  } by {
+    narrowing_keeps_order(
+      more.line(:door, column).map(choices_for),
+      fewer.line(:door, column).map(choices_for),
+      sketches.line(:door, column),
+    )
+  }
+
+  narrowing_keeps_order(
+    column_offers(sketches, more).line(:left, row),
+    column_offers(sketches, fewer).line(:left, row),
+    sketches.line(:left, row),
+  )
 }

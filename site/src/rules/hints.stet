@@ -1,9 +1,9 @@
 // Hints, which only say what the player could have worked out from the sketches, unless it's to
 // point out a mistake.
-import ./deduce { column_offers, deduce }
+import ./deduce { column_offers, deduce, is_dead_end }
 import ./grid { Spot, indexes }
 import ./narrow { Choices }
-import ./notes { Notes, is_true_of }
+import ./notes { Notes, is_complete, is_true_of }
 import ./puzzle { Puzzle }
 import ./slide { Thing }
 
@@ -16,6 +16,9 @@ pub type Hint = mistake(Spot) | row(RowMatch)
 
 pub fn hint_for(puzzle: Puzzle, notes: Notes) -> Hint? {
   require notes.size() == puzzle.size()
+
+  // There's a hint for as long as a square is undecided.
+  claim if result is none { is_complete(notes) }
 
   // A square is only called a mistake if it is one, and a mistake is never passed over.
   claim if result is some(:mistake(spot)) { is_mistake(puzzle, notes, spot) }
@@ -31,6 +34,8 @@ pub fn hint_for(puzzle: Puzzle, notes: Notes) -> Hint? {
   if first_mistake(puzzle, notes) is some(spot) { return some(:mistake(spot)) }
 
   deduced = deduce(puzzle.sketches, notes)
+  prove is_true_of(deduced, puzzle.hoard)
+  prove if best_row(notes, deduced) is none { is_dead_end(puzzle.sketches, notes) }
   row = try best_row(notes, deduced)
   offers = column_offers(puzzle.sketches, notes).line(:left, row)
   some(:row(RowMatch { row, offers, finds: finds_in(row, notes, deduced) }))
@@ -41,6 +46,10 @@ fn is_mistake(puzzle: Puzzle, notes: Notes, spot: Spot) -> Bool {
 }
 
 fn first_mistake(puzzle: Puzzle, notes: Notes) -> Spot? {
+  require notes.size() == puzzle.size()
+  claim (result is none) == is_true_of(notes, puzzle.hoard)
+  claim if result is some(spot) { notes.has_spot(spot) and is_mistake(puzzle, notes, spot) }
+
   for row in 0..notes.size() {
     for column in 0..notes.size() {
       if is_mistake(puzzle, notes, Spot { row, column }) { return Spot { row, column } }
@@ -52,6 +61,15 @@ fn first_mistake(puzzle: Puzzle, notes: Notes) -> Spot? {
 
 // Placing a treasure feels more like progress than marking a gap, so treasures count first.
 fn best_row(notes: Notes, deduced: Notes) -> Size? {
+  require deduced.size() == notes.size()
+  claim if result is some(row) {
+    row < notes.size() and finds_in(row, notes, deduced).size > 0
+  }
+
+  claim if result is none {
+    every row in 0..notes.size() { adds_nothing(row, notes, deduced) }
+  }
+
   rows = indexes(notes.size()).filter(row => finds_in(row, notes, deduced).size > 0)
   rows.max_by(row => {
     finds = finds_in(row, notes, deduced)
@@ -60,6 +78,15 @@ fn best_row(notes: Notes, deduced: Notes) -> Size? {
 }
 
 fn finds_in(row: Size, notes: Notes, deduced: Notes) -> List<Find> {
+  require row < notes.size() == deduced.size()
+  claim if result.is_empty() { adds_nothing(row, notes, deduced) }
+  claim every find in result {
+    find.spot.row == row
+      and notes.has_spot(find.spot)
+      and notes.at(find.spot) is none
+      and deduced.at(find.spot) == find.thing
+  }
+
   var finds = List<Find>()
   for column in 0..notes.size() {
     spot = Spot { row, column }
@@ -69,6 +96,12 @@ fn finds_in(row: Size, notes: Notes, deduced: Notes) -> List<Find> {
   }
 
   finds
+}
+
+spec fn adds_nothing(row: Int, notes: Notes, deduced: Notes) -> Bool {
+  every column in 0..notes.size() {
+    notes.rows[row][column] is not none or deduced.rows[row][column] is none
+  }
 }
 
 // Takes back the mistake, or fills in the squares that the row settles.

@@ -29,8 +29,7 @@ fn can_hold(choices: [Choices], marks: [Mark], depth: Size, thing: Thing) -> Boo
     if is_among(line, choices) and slides_into(line, marks) and line[depth] == thing { result }
   }
 
-  var pinned = choices.list()
-  pinned[depth] = [thing]
+  pinned = pin(choices, depth, thing)
   prove every line: List<Thing> {
     if is_among(line, pinned) and slides_into(line, marks) { can_lay_out(pinned, marks) }
   } by {
@@ -38,6 +37,12 @@ fn can_hold(choices: [Choices], marks: [Mark], depth: Size, thing: Thing) -> Boo
   }
 
   can_lay_out(pinned, marks)
+}
+
+fn pin(choices: [Choices], depth: Size, thing: Thing) -> List<Choices> {
+  var pinned = choices.list()
+  pinned[depth] = [thing]
+  pinned
 }
 
 // Whether some pick of one choice for each square slides into these marks. The first square either
@@ -48,6 +53,37 @@ fn can_lay_out(choices: [Choices], marks: [Mark]) -> Bool {
   mark = marks.first() else return false
   choices[0].any(thing => thing != :empty and mark.allows(thing))
     and can_lay_out(choices[1..], marks[1..])
+}
+
+pub spec fn is_within(fewer: [Choices], more: [Choices]) -> Bool {
+  fewer.size == more.size and every depth in 0..fewer.size {
+    every thing: Thing {
+      if fewer[depth].has(thing) { more[depth].has(thing) }
+    }
+  }
+}
+
+// Starting with fewer choices never leaves more.
+pub proof fn narrowing_keeps_order(fewer: [Choices], more: [Choices], marks: [Mark]) {
+  require is_within(fewer, more)
+  claim is_within(narrow(fewer, marks), narrow(more, marks))
+
+  prove every depth in 0..fewer.size {
+    every thing: Thing {
+      if can_hold(fewer, marks, depth, thing) { can_hold(more, marks, depth, thing) }
+    }
+  } by {
+    layout_survives(pin(fewer, depth, thing), pin(more, depth, thing), marks)
+  }
+}
+
+proof fn layout_survives(fewer: [Choices], more: [Choices], marks: [Mark]) {
+  require is_within(fewer, more)
+  claim if can_lay_out(fewer, marks) { can_lay_out(more, marks) }
+
+  if fewer.is_empty() { return }
+  layout_survives(fewer[1..], more[1..], marks)
+  if not marks.is_empty() { layout_survives(fewer[1..], more[1..], marks[1..]) }
 }
 
 // The marks show this pile of treasures, with nothing behind it.

@@ -24,3 +24,12 @@ pub spec fn is_true_of(notes: Notes, floor: Floor) -> Bool {
     }
   }
 }
+
+// Every square that's decided in `fewer` is decided in the same way in `more`.
+pub spec fn is_part_of(fewer: Notes, more: Notes) -> Bool {
+  fewer.size() == more.size() and every row in 0..fewer.size() {
+    every column in 0..fewer.size() {
+      fewer.rows[row][column] is none or fewer.rows[row][column] == more.rows[row][column]
+    }
+  }
+}

@@ -1,5 +1,5 @@
 // A hoard and its sketches, which can only be paired if the sketches give the hoard away.
-import ./deduce { solve }
+import ./deduce { is_dead_end, solve }
 import ./grid { Spot }
 import ./notes { Notes, floor_from, is_complete }
 import ./sketch { Sketches }
@@ -12,9 +12,13 @@ pub type Puzzle { pub readonly hoard: Floor, pub readonly sketches: Sketches }
   claim every floor: Floor {
     if @sketches.fit(floor) { floor == @hoard }
   }
+  // Reasoning never runs out while a square is undecided, so nobody has to guess.
+  claim every notes: Notes {
+    if is_dead_end(@sketches, notes) { is_complete(notes) }
+  }
 
 // Rejects a hoard unless reasoning alone recovers all of it from the sketches.
-pub fn Puzzle.of(hoard: Floor, sketches: Sketches) -> Puzzle? {
+pub fn Puzzle.of(take hoard: Floor, take sketches: Sketches) -> Puzzle? {
   claim if result is some(puzzle) { puzzle.hoard == hoard and puzzle.sketches == sketches }
 
   if not sketches.fit(hoard) or not is_complete(solve(sketches)) { return none }
