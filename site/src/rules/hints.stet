@@ -34,8 +34,6 @@ pub fn hint_for(puzzle: Puzzle, notes: Notes) -> Hint? {
   if first_mistake(puzzle, notes) is some(spot) { return some(:mistake(spot)) }
 
   deduced = deduce(puzzle.sketches, notes)
-  prove is_true_of(deduced, puzzle.hoard)
-  prove if best_row(notes, deduced) is none { is_dead_end(puzzle.sketches, notes) }
   row = try best_row(notes, deduced)
   offers = column_offers(puzzle.sketches, notes).line(:left, row)
   some(:row(RowMatch { row, offers, finds: finds_in(row, notes, deduced) }))

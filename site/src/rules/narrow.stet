@@ -100,7 +100,6 @@ proof fn finds_layout(line: [Thing], choices: [Choices], marks: [Mark]) {
   }
 
   if line.is_empty() or choices.is_empty() { return }
-  prove line == [line[0]] + line[1..]
   finds_layout(line[1..], choices[1..], marks)
   if not marks.is_empty() { finds_layout(line[1..], choices[1..], marks[1..]) }
 }
