@@ -1,4 +1,4 @@
-import test_tabs { BrowserTab, css, open_tab, wait }
+import test_tabs { BrowserTab, TestColor, css, open_tab, wait }
 import ./playing { color_at, floor, lay_out, letter_for_color, speech, square }
 
 with test_tabs
@@ -15,6 +15,19 @@ fn chalked(tab: BrowserTab, row: F64, column: F64) -> Text {
     .join("")
 }
 
+// The frames round the Nook's squares, as `+` for a gold one, `x` for a red one and `_` for none.
+fn frames(tab: BrowserTab) -> Text {
+  [580.0, 754.0, 927.0]
+    .map(y => {
+      [439.0, 612.3, 785.7].map(x => frame_letter(color_at(tab, x, y))).join("")
+    })
+    .join(" ")
+}
+
+fn frame_letter(color: TestColor) -> Text {
+  if color.r < 200 { "_" } else if color.g > 150 { "+" } else { "x" }
+}
+
 test "a hint shows a row and what the columns offer, and fills it in only when asked" {
   tab = open_tab("/")
   tab.click("Hint")
@@ -22,7 +35,7 @@ test "a hint shows a row and what the columns offer, and fills it in only when a
   expect speech(tab).ends_with("you can settle A1, B1 and C1.")
   expect tab.texts(css(".speech .sr-only")) == ["A1: empty or coin. B1: empty or gem. C1: coin."]
   expect [0.0, 1.0, 2.0].map(column => chalked(tab, 0.0, column)) == ["o", "g", "o"]
-  expect floor(tab) == "___ ___ ___"
+  expect floor(tab) == "___ ___ ___" and frames(tab) == "+++ ___ ___"
   tab.click("Show me")
   expect speech(tab).ends_with("A1 is empty, B1 has a gem and C1 has a coin.")
   expect floor(tab) == ".go ___ ___"
@@ -34,7 +47,7 @@ test "a hint stays while its row is being filled in, and goes when that's done" 
   tab = open_tab("/")
   tab.click("Hint")
   lay_out(tab, "_go ___ ___")
-  expect tab.is_visible("Show me")
+  expect tab.is_visible("Show me") and frames(tab) == "+__ ___ ___"
   tab.right_click(square("A1"))
   expect tab.is_visible("Hint")
   tab.click("Undo")
@@ -53,6 +66,7 @@ test "a mistake is pointed out first, and can be taken back" {
   lay_out(tab, "_go __u ___")
   tab.click("Hint")
   expect speech(tab) == "Hmph. C2 isn’t as I left it."
+  expect frames(tab) == "___ __x ___"
   tab.click("Take it back")
   expect floor(tab) == "_go ___ ___"
 }

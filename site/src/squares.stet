@@ -56,6 +56,12 @@ fn release(event: PointerEvent) {
   game.end_stroke()
 }
 
+// A button that's let go outside the floor may never be reported.
+fn leave(event: PointerEvent) {
+  @last_pointed = none
+  release(event)
+}
+
 fn press_key(event: KeyEvent, spot: Spot) {
   last = game.notes.size() - 1
   match event.key {
@@ -85,7 +91,7 @@ pub view Squares() {
     on.pointermove={move(event)}
     on.pointerup={release(event)}
     on.pointercancel={release(event)}
-    on.pointerleave={@last_pointed = none}
+    on.pointerleave={leave(event)}
     on.contextmenu={event.prevent_default()}
   >
     for spot in game.notes.spots() key (spot.row, spot.column) { <Square spot={spot}/> }

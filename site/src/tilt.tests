@@ -57,6 +57,28 @@ test "a tilt seals each line, and a line loses its seal when it's changed" {
   expect (seals(tab, :left), seals(tab, :door)) == ("+x_", "xx+")
 }
 
+// The places in the Nook's left sketch that are ringed in red.
+fn rings(tab: BrowserTab) -> Text {
+  [580.7, 754.0, 927.3]
+    .map(y => {
+      [100.7, 206.0, 311.3]
+        .map(x => if color_at(tab, x, y - 50.6).a > 100 { "x" } else { "_" })
+        .join("")
+    })
+    .join(" ")
+}
+
+test "while the floor is tilted, each place that it disagrees with is ringed" {
+  tab = open_tab("/")
+  lay_out(tab, "g_u _og _uo")
+  tab.click("Tilt left")
+  wait(1s)
+  expect rings(tab) == "_x_ ___ _x_"
+  tab.click("Tilt left")
+  wait(1s)
+  expect rings(tab) == "___ ___ ___"
+}
+
 test "rows that all match don't win until the columns do" {
   tab = open_tab("/")
   lay_out(tab, "go_ og_ u__")
