@@ -1,5 +1,5 @@
 import test_tabs { BrowserTab, css, open_tab }
-import ./playing { color_at, letter_for_color }
+import ./playing { color_at, letter_for_color, square }
 
 with test_tabs
 
@@ -43,4 +43,12 @@ test "the canvas shows each sketch's treasures, smudges and burns in their place
   expect drawn_sketch(tab, :left) == "??u## uo?.. ugu.. ugu.. go?.."
   expect drawn_sketch(tab, :door) == "uuu## go... gu... ug?.. o??o."
   expect tab.texts(css("#sketches li"))[0] == "Row 1: smudge, smudge, cup, burn, burn"
+}
+
+test "pointing at a square lights its row in one sketch and its column in the other" {
+  tab = open_tab("/")
+  tab.hover(square("C2"))
+  rows = [520.0, 693.0, 866.0].map(y => color_at(tab, 300.0, y, canvas: "#backdrop").b > 205)
+  columns = [455.0, 628.0, 801.0].map(x => color_at(tab, x, 300.0, canvas: "#backdrop").b > 205)
+  expect (rows, columns) == ([false, true, false], [false, false, true])
 }

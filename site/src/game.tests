@@ -9,8 +9,9 @@ fn enter_cave(tab: BrowserTab, title: Str) { tab.click(css("[role=tab] span", te
 
 test "a restored hoard is counted once, and leads on to the next" {
   tab = open_tab("/")
+  lay_out(tab, "_go o_g ___")
   expect tally(tab) == ["Nook hoard no. 1", "0 hoards restored"]
-  lay_out(tab, first_hoard)
+  lay_out(tab, "___ ___ __u")
   expect speech(tab).contains("not a whisper of help")
   tab.reload()
   expect tally(tab) == ["Nook hoard no. 1", "1 hoard restored"]

@@ -1,5 +1,5 @@
 import test_tabs { BrowserTab, open_blank_tab, open_tab, wait }
-import ./playing { color_at, drawn_floor, floor, lay_out, speech, square }
+import ./playing { color_at, drawn_floor, first_hoard, floor, lay_out, speech, square }
 
 with test_tabs
 
@@ -117,4 +117,15 @@ test "with reduced motion, a tilt is over at once" {
   tab.click("Tilt left")
   wait(100ms)
   expect speech(tab).contains("Row 3 doesn’t match")
+}
+
+test "the next hoard starts with no seals" {
+  tab = open_tab("/")
+  tab.click("Tilt left")
+  wait(1s)
+  expect seals(tab, :left) == "xxx"
+  tab.click("Tilt left")
+  lay_out(tab, first_hoard)
+  tab.click("Next hoard")
+  expect seals(tab, :left) == "___"
 }
