@@ -1,5 +1,6 @@
 // An unseen button lies over each square of the floor. The canvas does all the drawing, and these
 // give the floor its pointer, its keys and its names for a screen reader.
+import widgets/list_keys
 import ./art/layout
 import ./game
 import ./rules/grid { Spot }
@@ -63,17 +64,21 @@ fn leave(event: PointerEvent) {
 }
 
 fn press_key(event: KeyEvent, spot: Spot) {
-  last = game.notes.size() - 1
-  match event.key {
-    "ArrowLeft" => focus(Spot { ..spot, column: max(spot.column - 1, 0) })
-    "ArrowRight" => focus(Spot { ..spot, column: min(spot.column + 1, last) })
-    "ArrowUp" => focus(Spot { ..spot, row: max(spot.row - 1, 0) })
-    "ArrowDown" => focus(Spot { ..spot, row: min(spot.row + 1, last) })
-    "Backspace" | "Delete" => if not tilt.level() { game.take_back(spot) }
-    else => return
+  if list_keys.move_for(event.key, :row) is some(step) {
+    focus(Spot { ..spot, column: index_after(step, spot.column) })
+  } else if list_keys.move_for(event.key, :column) is some(step) {
+    focus(Spot { ..spot, row: index_after(step, spot.row) })
+  } else if event.key is "Backspace" | "Delete" {
+    if not tilt.level() { game.take_back(spot) }
+  } else {
+    return
   }
 
   event.prevent_default()
+}
+
+fn index_after(step: list_keys.Move, index: Size) -> Size {
+  list_keys.item_after(step, index, game.notes.size(), :stop, _ => true) else index
 }
 
 fn focus(spot: Spot) { Window.focus("square-{spot.row}-{spot.column}") }

@@ -70,6 +70,8 @@ test "the arrows move over the floor and stop at its walls" {
   tab.press("backspace")
   tab.press("backspace")
   expect floor(tab) == "___ ___ _o_"
+  tab.press("home")
+  expect tab.is_focused(square("A3"))
 }
 
 test "clearing the floor can be undone" {
