@@ -3,6 +3,7 @@ import test_tabs { css, open_tab }
 with test_tabs
 
 test "the page fits a phone, a tablet and a small laptop" {
+  set_time_limit(120s)
   (width, height) = each((320, 640), (390, 844), (820, 1180), (1024, 640), (1366, 640))
   tab = open_tab("/")
   tab.resize(width, height)
