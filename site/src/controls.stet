@@ -20,7 +20,9 @@ pub view Controls() {
 
 view NextHoard() {
   <div class="next">
-    <button class="primary" on.click={game.next_hoard()}>"Next hoard"</button>
+    if not game.is_last_hoard {
+      <button class="primary" on.click={game.next_hoard()}>"Next hoard"</button>
+    }
     if Cave.all.get(Int(game.cave) + 1) is some(deeper) {
       <button on.click={game.enter(deeper)}>"On to the {deeper.title}"</button>
     }

@@ -17,6 +17,7 @@ pub live number = Int(@attempt.number)
 pub live puzzle = @cave.puzzle(@number)
 pub live notes = @attempt.notes(@cave.size)
 pub live is_restored = @puzzle.is_solved_by(@notes)
+pub live is_last_hoard = @attempt.next() is none
 pub live hints_taken = Int(@attempt.hints)
 pub live restored_count = @saved.value.restored_count()
 
@@ -39,11 +40,12 @@ pub fn enter(other: Cave) {
 
 pub fn next_hoard() {
   if not @is_restored { return }
+  next = @attempt.next() else return
   forget_steps()
-  update(it => it = Attempt { number: it.number + 1 })
+  update(it => it = next)
 }
 
-pub fn count_hint() { update(it => it.hints += 1) }
+pub fn count_hint() { update(it => it.hints = it.hints.saturating_add(1)) }
 
 pub fn choose(thing: Thing) { @chosen = thing }
 

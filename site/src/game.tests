@@ -1,4 +1,4 @@
-import test_tabs { BrowserTab, css, open_tab, role, wait }
+import test_tabs { BrowserTab, css, open_blank_tab, open_tab, wait }
 import ./playing { first_hoard, floor, lay_out, speech, square }
 
 with test_tabs
@@ -92,4 +92,38 @@ test "the game goes on when nothing can be saved" {
   tab.set_storage_full(true)
   lay_out(tab, first_hoard)
   expect speech(tab).contains("Every piece")
+}
+
+// Opens the page on a save that has only this attempt in the Nook.
+fn open_saved_nook(attempt: Str) -> BrowserTab {
+  tab = open_blank_tab()
+  tab.store(:local, "sliding-hoard", "\{\"attempts\": [[\"nook\", {attempt}]]}")
+  tab.visit("/")
+  tab
+}
+
+fn restore_by_hints(tab: BrowserTab) {
+  while tab.is_enabled("Hint") {
+    tab.click("Hint")
+    tab.click("Show me")
+  }
+}
+
+test "the last hoard that can be numbered is played like any other, and has no next" {
+  tab = open_saved_nook(`{"number": 4294967294}`)
+  restore_by_hints(tab)
+  expect speech(tab).ends_with("about my next hoard…")
+  tab.click("Next hoard")
+  restore_by_hints(tab)
+  expect tally(tab) == ["Nook hoard no. 4294967295", "4,294,967,295 hoards restored"]
+  expect not tab.is_visible("Next hoard")
+    and speech(tab).ends_with("That was the last in this cave.")
+  tab.click("On to the Den")
+  expect tally(tab)[0] == "Den hoard no. 1"
+}
+
+test "hints are still given once their count can go no higher" {
+  tab = open_saved_nook(`{"hints": 4294967295}`)
+  restore_by_hints(tab)
+  expect speech(tab).contains("with 4,294,967,295 hints from me")
 }

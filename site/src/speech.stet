@@ -29,7 +29,8 @@ fn praise() -> Text {
     return "Every piece where it lay, and not a whisper of help! I may not eat you after all."
   }
 
-  "Every piece where it lay, with {game.hints_taken.with_noun("hint", "hints")} from me. Now, about my next hoard…"
+  ahead = if game.is_last_hoard { "That was the last in this cave." } else { "Now, about my next hoard…" }
+  "Every piece where it lay, with {game.hints_taken.with_noun("hint", "hints")} from me. {ahead}"
 }
 
 fn about_hint(hint: Hint) -> Text {

@@ -22,6 +22,9 @@ pub fn Attempt.notes(self, size: Size) -> Notes {
   Grid.filled_by(size, spot => try (try @rows.get(spot.row)).get(spot.column))
 }
 
+// A save has no room for a higher number than the largest u32, so that hoard is a cave's last.
+pub fn Attempt.next(self) -> Attempt? { Attempt { number: try @number.checked_add(1) } }
+
 pub data Progress { cave: Cave = :nook, attempts: Map<Cave, Attempt> = Map() }
 Progress is Json
 
