@@ -1,23 +1,24 @@
 // The game that's being played. The browser's storage holds it, so it outlasts a reload.
 import storage
 import extra/undo
-import ./rules/caves { Cave }
+import ./rules/caves { Cave, Level }
 import ./rules/grid { Spot }
 import ./rules/notes { Notes, blank_notes }
-import ./rules/progress { Attempt, Progress }
+import ./rules/progress { Move, Progress }
 import ./rules/slide { Thing }
 import ./rules/stroke { Stroke }
 import ./sound
 
-live saved = storage.slot("sliding-hoard", Progress {}, on.outside_change: forget_steps())
+live saved = storage.slot("sliding-hoard", Progress(), on.outside_change: forget_steps())
 live attempt = @saved.value.attempt(@cave)
+live level = Level(@cave, @number)
 
 pub live cave = @saved.value.cave
 pub live number = Int(@attempt.number)
-pub live puzzle = @cave.puzzle(@number)
+pub live puzzle = @level.puzzle
 pub live notes = @attempt.notes(@cave.size)
 pub live is_restored = @puzzle.is_solved_by(@notes)
-pub live is_last_hoard = @attempt.next() is none
+pub live is_last_hoard = @attempt.is_last()
 pub live hints_taken = Int(@attempt.hints)
 pub live restored_count = @saved.value.restored_count()
 
@@ -35,17 +36,14 @@ pub live can_clear = @notes != blank_notes(@notes.size()) and not @is_restored
 pub fn enter(other: Cave) {
   if other == @cave { return }
   forget_steps()
-  @saved.change(it => it.cave = other)
+  play(:enter(other))
 }
 
 pub fn next_hoard() {
-  if not @is_restored { return }
-  next = @attempt.next() else return
-  forget_steps()
-  update(it => it = next)
+  if play(:go_on) { forget_steps() }
 }
 
-pub fn count_hint() { update(it => it.hints = it.hints.saturating_add(1)) }
+pub fn count_hint() { play(:take_hint) }
 
 pub fn choose(thing: Thing) { @chosen = thing }
 
@@ -103,24 +101,24 @@ fn jump_to(changed: Notes) {
 
 // Every change to the floor comes through here.
 fn write(changed: Notes) {
-  if @is_restored or changed == @notes { return }
-  is_solved = @puzzle.is_solved_by(changed)
-  play_change(changed)
-  if is_solved { sound.fanfare() }
-  update(it => it = Attempt { ..it, rows: changed.rows, is_restored: is_solved })
+  before = copy @notes
+  if changed == before or not play(:change_floor(from: before, to: changed)) { return }
+  sound_change(before, changed)
+  if @is_restored { sound.fanfare() }
 }
 
 // Several squares can change at once, and then they sound one after another.
-fn play_change(changed: Notes) {
+fn sound_change(before: Notes, changed: Notes) {
   placed = changed.spots()
-    .filter(spot => changed.at(spot) != @notes.at(spot))
+    .filter(spot => changed.at(spot) != before.at(spot))
     .filter_map(spot => changed.at(spot))
   for i, thing in placed { sound.clink(thing, delay: 0.03 * F64(i)) }
 }
 
-fn update(change: fn(edit Attempt)) {
-  (here, hoard) = (@cave, @number)
-  @saved.change(it => it.update(here, hoard, change))
+// Every change to the saved game comes through here. Returns whether the move was made.
+fn play(move: Move) -> ignorable Bool {
+  shown = @level
+  @saved.change(it => it.play(shown, move))
 }
 
 // Undo mustn't bring in another hoard's notes, or erase what another tab has done.

@@ -127,3 +127,29 @@ test "hints are still given once their count can go no higher" {
   restore_by_hints(tab)
   expect speech(tab).contains("with 4,294,967,295 hints from me")
 }
+
+// A tab that's frozen, or that saves at the same moment as another, misses what the other saved.
+fn save_unheard(tab: BrowserTab, nook_rows: Str, is_restored: Bool) {
+  nook = "\{\"rows\": {nook_rows}, \"is_restored\": {is_restored}}"
+  tab.store(:local, "sliding-hoard", "\{\"attempts\": [[\"nook\", {nook}]]}", is_heard: false)
+}
+
+test "a tab that's behind can't spoil a hoard that another has restored" {
+  tab = open_tab("/")
+  tab.click(square("A3"))
+  save_unheard(tab, `[[null, "gem", "coin"], ["coin", null, "gem"], [null, null, "cup"]]`, true)
+  tab.click(each(square("A1"), "Undo", "Clear", "Hint"))
+  tab.reload()
+  expect floor(tab) == first_hoard and tally(tab)[1] == "1 hoard restored"
+  expect speech(tab).contains("not a whisper of help")
+}
+
+test "a tab that's behind catches up, and doesn't erase what it hadn't seen" {
+  tab = open_tab("/")
+  tab.click(square("A3"))
+  save_unheard(tab, `[[null, "gem", null], [], ["coin"]]`, false)
+  tab.click(each(square("A1"), "Undo", "Clear"))
+  expect floor(tab) == "_g_ ___ o__" and tab.is_disabled("Undo") and tab.is_disabled("Redo")
+  tab.click(square("C1"))
+  expect floor(tab) == "_go ___ o__"
+}

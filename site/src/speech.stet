@@ -29,7 +29,12 @@ fn praise() -> Text {
     return "Every piece where it lay, and not a whisper of help! I may not eat you after all."
   }
 
-  ahead = if game.is_last_hoard { "That was the last in this cave." } else { "Now, about my next hoard…" }
+  ahead = if game.is_last_hoard {
+    "That was the last in this cave."
+  } else {
+    "Now, about my next hoard…"
+  }
+
   "Every piece where it lay, with {game.hints_taken.with_noun("hint", "hints")} from me. {ahead}"
 }
 

@@ -1,6 +1,7 @@
-// How far the player has got in each cave. This is what the browser saves.
+// How far the player has got in each cave, and the moves that change that. This is what the browser
+// saves.
 import json { Json }
-import ./caves { Cave }
+import ./caves { Cave, Level }
 import ./grid { Grid }
 import ./notes { Notes }
 import ./slide { Thing }
@@ -18,22 +19,92 @@ pub data Attempt {
 // Saved rows can be missing or of the wrong size, and any square that they lack is undecided.
 pub fn Attempt.notes(self, size: Size) -> Notes {
   claim result.size() == size
+  claim if @rows.size == size and @rows.all(row => row.size == size) { result.rows == @rows }
 
   Grid.filled_by(size, spot => try (try @rows.get(spot.row)).get(spot.column))
 }
 
 // A save has no room for a higher number than the largest u32, so that hoard is a cave's last.
-pub fn Attempt.next(self) -> Attempt? { Attempt { number: try @number.checked_add(1) } }
+pub fn Attempt.is_last(self) -> Bool { @number == u32.max_value() }
 
-pub data Progress { cave: Cave = :nook, attempts: Map<Cave, Attempt> = Map() }
-Progress is Json
+// Whether the saved floor fits the sketches, whatever the saved `is_restored` says.
+spec fn is_won(level: Level, attempt: Attempt) -> Bool {
+  level.puzzle.is_solved_by(attempt.notes(level.cave.size))
+}
+
+pub type Move = enter(Cave) | change_floor(from: Notes, to: Notes) | take_hint | go_on
+
+pub type Progress { pub readonly cave: Cave = :nook, attempts: Map<Cave, Attempt> = Map() }
+pub Progress is Json
+
+pub fn Progress.new() -> Progress { Progress {} }
 
 pub fn Progress.attempt(self, cave: Cave) -> Attempt { @attempts.get(cave) else Attempt {} }
 
-// Does nothing if another tab has moved that cave on from this hoard in the meantime.
-pub fn Progress.update(edit self, cave: Cave, number: Int, change: fn(edit Attempt)) {
-  edit attempt = @attempts.get_or_insert(cave, Attempt {})
-  if attempt.number == number { change(edit attempt) }
+// Makes a move at the level that a tab is showing, and returns whether it was made.
+pub fn Progress.play(edit self, level: Level, move: Move) -> Bool {
+  spec before = (old self).attempt(level.cave)
+  claim result == (move is :enter(_) or before.after(level, move) is not none)
+  claim @attempt(level.cave) == (before.after(level, move) else before)
+  claim @cave == if move is :enter(other) { other } else { old @cave }
+
+  // A restored hoard stays as it is until the player goes on, and no other hoard can be left.
+  claim if is_won(level, before) and move != :go_on { @attempt(level.cave) == before }
+  claim if not is_won(level, before) { @attempt(level.cave).number == before.number }
+
+  // Play in one cave leaves the others alone.
+  claim every other: Cave {
+    other == level.cave or @attempt(other) == (old self).attempt(other)
+  }
+
+  if move is :enter(other) {
+    @cave = other
+    return true
+  }
+
+  @attempts[level.cave] = @attempt(level.cave).after(level, move) else return false
+  true
+}
+
+// A tab may have missed another's saves, so a move is dropped if it's for a hoard or a floor that
+// has gone.
+fn Attempt.after(self, level: Level, move: Move) -> Attempt? {
+  spec size = level.cave.size
+  claim (result is not none)
+    == (@number == level.number and match move {
+      :enter(_) => false
+      :change_floor(from, to) =>
+        not is_won(level, self) and from == @notes(size) and to.size() == size
+      :take_hint => not is_won(level, self)
+      :go_on => is_won(level, self) and @number < u32.max_value()
+    })
+
+  claim if result is some(now) {
+    match move {
+      :enter(_) => false
+      :change_floor(_, to) => now.rows == to.rows
+        and now.is_restored == level.puzzle.is_solved_by(to)
+        and (now.number, now.hints) == (@number, @hints)
+      :take_hint => now.hints == min(@hints + 1, u32.max_value())
+        and now == Attempt { ..self, hints: now.hints }
+      :go_on => now.number == @number + 1 and now == Attempt { number: now.number }
+    }
+  }
+
+  if @number != level.number { return none }
+  notes = @notes(level.cave.size)
+  is_solved = level.puzzle.is_solved_by(notes)
+  match move {
+    :change_floor(from, to)
+      if not is_solved and from == notes and to.size() == notes.size() => Attempt {
+        ..self,
+        rows: to.rows,
+        is_restored: level.puzzle.is_solved_by(to),
+      }
+    :take_hint if not is_solved => Attempt { ..self, hints: @hints.saturating_add(1) }
+    :go_on if is_solved and not @is_last() => Attempt { number: @number + 1 }
+    else => none
+  }
 }
 
 pub fn Progress.restored_count(self) -> Int {

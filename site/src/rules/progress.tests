@@ -6,17 +6,36 @@ test "saved rows of the wrong shape still give notes of the cave's size" {
   expect attempt.notes(3) == notes_of("g_. u__ ___")
 }
 
+fn restore(edit progress: Progress, level: Level) -> Bool {
+  from = progress.attempt(level.cave).notes(level.cave.size)
+  to = Grid.filled_by(level.cave.size, spot => some(level.puzzle.hoard.at(spot)))
+  progress.play(level, :change_floor(from, to))
+}
+
 test "a change for a hoard that's been left behind is dropped" {
-  var progress = Progress {}
-  progress.update(:den, 1, it => it = Attempt { number: 2 })
-  progress.update(:den, 1, it => it.hints = 5)
+  var progress = Progress()
+  first = Level(:den, 1)
+  expect restore(edit progress, first) and progress.play(first, :go_on)
+  expect not progress.play(first, each(Move.take_hint, :go_on))
+    and not restore(edit progress, first)
   expect progress.attempt(:den) == Attempt { number: 2 }
 }
 
 test "the count takes in every cave, and a current hoard only once it's restored" {
-  var progress = Progress {}
+  var progress = Progress()
   expect progress.restored_count() == 0
-  progress.update(:nook, 1, it => it = Attempt { number: 4 })
-  progress.update(:hall, 1, it => it = Attempt { number: 2, is_restored: true })
-  expect progress.restored_count() == 5
+  for number in 1..=3 {
+    level = Level(:nook, number)
+    expect restore(edit progress, level) and progress.play(level, :go_on)
+  }
+
+  hall = Level(:hall, 1)
+  expect restore(edit progress, hall) and progress.play(hall, :go_on)
+  expect progress.restored_count() == 4
+  expect restore(edit progress, Level(:hall, 2)) and progress.restored_count() == 5
+}
+
+test "a save that calls a bare floor restored can still be played, and can't be skipped" {
+  var progress = json.decode<Progress>(`{"attempts": [["nook", {"is_restored": true}]]}`)
+  expect not progress.play(Level(:nook, 1), :go_on) and restore(edit progress, Level(:nook, 1))
 }
