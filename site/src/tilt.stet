@@ -1,4 +1,5 @@
-// Trying out a reconstruction by tilting it. The notes themselves never move.
+// Trying out a reconstruction by tilting it. The player's floor is in the save, and nothing here
+// can write to that, so the notes themselves never move.
 import ./art/lean { Lean }
 import ./game
 import ./motion
@@ -21,21 +22,31 @@ pub live trials = @past_trials.filter(trial => trial.sketches == game.puzzle.ske
 pub live result = @trials.first_where(trial => @toward == trial.wall and @lean.has_reached(@toward))
 
 pub fn toggle(wall: Wall) {
+  claim never uses Storage.set
+
   game.end_stroke()
   @toward = if @toward == wall { none } else { wall }
 }
 
 // Returns whether the floor was tilted.
-pub fn level() -> ignorable Bool { @toward.take() is not none }
+pub fn level() -> ignorable Bool {
+  claim never uses Storage.set
+
+  @toward.take() is not none
+}
 
 task level_after_a_change {
   restart on game.notes, game.puzzle
+
+  claim never uses Storage.set
 
   level()
 }
 
 task move {
   run while not @lean.has_reached(@toward)
+
+  claim never uses Storage.set
 
   var last_frame = await Window.next_frame()
   loop {

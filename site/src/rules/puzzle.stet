@@ -5,7 +5,8 @@ import ./notes { Notes, floor_from, is_complete }
 import ./sketch { Sketches }
 import ./slide { Floor }
 
-pub type Puzzle { pub readonly hoard: Floor, pub readonly sketches: Sketches }
+// Only the rules can see the hoard, so no view or drawing can give it away.
+pub type Puzzle { internal readonly hoard: Floor, pub readonly sketches: Sketches }
   // Both sketches are true pictures of this one hoard.
   claim @sketches.fit(@hoard)
   // No other floor fits them.
