@@ -9,6 +9,11 @@ pub fn blank_notes(size: Size) -> Notes { Grid<Thing?>.filled_by(size, _ => none
 
 // The floor that the notes describe, with nothing on the undecided squares.
 pub fn floor_from(notes: Notes) -> Floor {
+  claim is_true_of(notes, result)
+  claim every spot: Spot {
+    if notes.has_spot(spot) and notes.at(spot) is none { result.at(spot) == :empty }
+  }
+
   Grid.filled_by(notes.size(), spot => notes.at(spot) else :empty)
 }
 

@@ -31,6 +31,13 @@ pub type Sketches { left: Grid<Mark>, door: Grid<Mark> }
 // other's slide.
 pub fn Sketches.of(hoard: Floor) -> Sketches {
   claim result.fit(hoard)
+  claim every wall: Wall {
+    every index in 0..hoard.size() {
+      every depth in 0..hoard.size() {
+        result.line(wall, index)[depth] == :clear(slide(hoard.line(wall, index))[depth])
+      }
+    }
+  }
 
   Sketches {
     left: Grid.filled_by(

@@ -28,7 +28,7 @@ pub fn slide(line: [Thing]) -> List<Thing> {
 // How many squares the treasure at this depth slides.
 pub fn gaps_before(line: [Thing], depth: Size) -> Size {
   require depth < line.size
-  claim result <= depth
+  claim result <= depth and result == line[..depth].count(thing => thing == :empty)
   claim if line[depth] != :empty { slide(line)[depth - result] == line[depth] }
 
   prove line == line[..depth] + [line[depth]] + line[depth + 1..]
