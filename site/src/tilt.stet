@@ -54,7 +54,6 @@ task move {
     before =
       replace(edit @lean, @lean.advanced(@toward, if motion.is_reduced { 1.0 } else { seconds }))
     play_landings(before)
-    if @toward is some(wall) and @lean.has_reached(wall) { record_trial(wall) }
   }
 }
 
@@ -75,7 +74,14 @@ fn play_landings(before: Lean) {
   for thing in landed { sound.clink(thing) }
 }
 
-fn record_trial(wall: Wall) {
+// This doesn't wait for `move`, which has nothing to do if the floor is changed and tilted again
+// before it has begun to level.
+task record_trial {
+  run while @toward is not none and @lean.has_reached(@toward)
+
+  claim never uses Storage.set
+
+  wall = @lean.wall
   @past_trials.retain(trial => trial.wall != wall)
   @past_trials.push(Trial { sketches: game.puzzle.sketches, floor: floor_from(game.notes), wall })
 }

@@ -129,3 +129,34 @@ test "the next hoard starts with no seals" {
   tab.click("Next hoard")
   expect seals(tab, :left) == "___"
 }
+
+test "a tilt that's asked for again before the floor has moved judges the floor as it now lies" {
+  tab = open_tab("/")
+  lay_out(tab, "go_ og_ u__")
+  tab.click("Tilt left")
+  wait(1s)
+  tab.click("Undo")
+  tab.click("Tilt left")
+  wait(1s)
+  expect speech(tab).contains("Row 3 doesn’t match") and seals(tab, :left) == "++x"
+}
+
+test "a changed line's seal comes back with the line, and marking a gap doesn't break it" {
+  tab = open_tab("/")
+  lay_out(tab, "go_ ___ ___")
+  tab.click("Tilt left")
+  wait(1s)
+  tab.click("Tilt left")
+  lay_out(tab, "__. __u ___")
+  expect seals(tab, :left) == "+_x"
+  tab.click(square("C2"))
+  expect seals(tab, :left) == "+xx"
+}
+
+test "columns that all match don't win until the rows do" {
+  tab = open_tab("/")
+  lay_out(tab, "ogo __g __u")
+  tab.click("Tilt to door")
+  wait(1s)
+  expect speech(tab).starts_with("Every column slides just as I drew it.")
+}
