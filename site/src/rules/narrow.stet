@@ -9,6 +9,13 @@ pub spec fn is_among(line: [Thing], choices: [Choices]) -> Bool {
   line.size == choices.size and every depth in 0..line.size { choices[depth].has(line[depth]) }
 }
 
+// Some way of laying out the line from these choices fits the marks, and has this thing here.
+pub spec fn is_possible(choices: [Choices], marks: [Mark], depth: Size, thing: Thing) -> Bool {
+  depth < choices.size and any line: List<Thing> {
+    is_among(line, choices) and slides_into(line, marks) and line[depth] == thing
+  }
+}
+
 // Drops each choice that no way of laying out the line would use.
 pub fn narrow(choices: [Choices], marks: [Mark]) -> List<Choices> {
   claim result.size == choices.size
@@ -16,6 +23,15 @@ pub fn narrow(choices: [Choices], marks: [Mark]) -> List<Choices> {
   // No layout that fits the marks is lost.
   claim every line: List<Thing> {
     if is_among(line, choices) and slides_into(line, marks) { is_among(line, result) }
+  }
+
+  // A choice is kept only if such a layout uses it.
+  claim if marks.size == choices.size {
+    every depth in 0..choices.size {
+      every thing: Thing {
+        result[depth].has(thing) == is_possible(choices, marks, depth, thing)
+      }
+    }
   }
 
   List.filled_by(choices.size, depth => {
@@ -29,7 +45,17 @@ fn can_hold(choices: [Choices], marks: [Mark], depth: Size, thing: Thing) -> Boo
     if is_among(line, choices) and slides_into(line, marks) and line[depth] == thing { result }
   }
 
+  claim if result and marks.size == choices.size and choices[depth].has(thing) {
+    is_possible(choices, marks, depth, thing)
+  }
+
   pinned = pin(choices, depth, thing)
+  proof layout_is_real(pinned, marks)
+  spec found = layout_of(pinned, marks)
+  prove if can_lay_out(pinned, marks) and marks.size == choices.size and choices[depth].has(thing) {
+    is_among(found, choices) and slides_into(found, marks) and found[depth] == thing
+  }
+
   prove every line: List<Thing> {
     if is_among(line, pinned) and slides_into(line, marks) { can_lay_out(pinned, marks) }
   } by {
@@ -102,4 +128,29 @@ proof fn finds_layout(line: [Thing], choices: [Choices], marks: [Mark]) {
   if line.is_empty() or choices.is_empty() { return }
   finds_layout(line[1..], choices[1..], marks)
   if not marks.is_empty() { finds_layout(line[1..], choices[1..], marks[1..]) }
+}
+
+// The layout that the search comes to first, if there is one.
+spec fn layout_of(choices: [Choices], marks: [Mark]) -> [Thing] {
+  claim result.size == choices.size
+
+  if choices.is_empty() { return [] }
+  if marks.is_empty() or (choices[0].has(:empty) and can_lay_out(choices[1..], marks)) {
+    return [Thing.empty] + layout_of(choices[1..], marks)
+  }
+
+  first = choices[0].first_where(thing => thing != :empty and marks[0].allows(thing)) else :empty
+  [first] + layout_of(choices[1..], marks[1..])
+}
+
+// If the search says that there's a layout, there is.
+proof fn layout_is_real(choices: [Choices], marks: [Mark]) {
+  claim if can_lay_out(choices, marks) {
+    is_among(layout_of(choices, marks), choices)
+      and shows_pile(marks, layout_of(choices, marks).filter(thing => thing != :empty))
+  }
+
+  if choices.is_empty() { return }
+  layout_is_real(choices[1..], marks)
+  if not marks.is_empty() { layout_is_real(choices[1..], marks[1..]) }
 }
