@@ -1,10 +1,30 @@
 // The one kind of reasoning that every puzzle yields to: see what each column could leave in a row,
 // and then match the row's sequence against that. The solver and the hints both use it.
-import ./grid { Grid }
-import ./narrow { Choices, is_among, is_within, narrow, narrowing_keeps_order }
+import ./grid { Grid, Spot }
+import ./narrow { Choices, is_among, is_possible, is_within, narrow, narrowing_keeps_order }
 import ./notes { Notes, blank_notes, is_part_of, is_true_of }
-import ./sketch { Sketches }
+import ./sketch { Mark, Sketches, slides_into }
 import ./slide { Floor, Thing }
+
+// The spot's column could be laid out with this thing there, and still agree with its notes and fit
+// its sketch.
+pub spec fn could_leave(sketches: Sketches, notes: Notes, spot: Spot, thing: Thing) -> Bool {
+  notes.has_spot(spot) and notes.size() == sketches.size() and any column: List<Thing> {
+    column.size == notes.size()
+      and column[spot.row] == thing
+      and slides_into(column, sketches.line(:door, spot.column))
+      and every row in 0..notes.size() {
+        if notes.rows[row][spot.column] is some(noted) { column[row] == noted }
+      }
+  }
+}
+
+// However a row is laid out from what's offered, it only fits its marks with this thing here.
+pub spec fn is_forced(offers: [Choices], marks: [Mark], column: Size, thing: Thing) -> Bool {
+  column < offers.size and every row: List<Thing> {
+    if is_among(row, offers) and slides_into(row, marks) { row[column] == thing }
+  }
+}
 
 // What each square could hold, going only by its column's sketch and its column's notes.
 pub fn column_offers(sketches: Sketches, notes: Notes) -> Grid<Choices> {
@@ -13,6 +33,14 @@ pub fn column_offers(sketches: Sketches, notes: Notes) -> Grid<Choices> {
   claim every floor: Floor {
     if sketches.fit(floor) and is_true_of(notes, floor) {
       every row in 0..floor.size() { is_among(floor.line(:left, row), result.line(:left, row)) }
+    }
+  }
+
+  claim every spot: Spot {
+    every thing: Thing {
+      if notes.has_spot(spot) {
+        result.at(spot).has(thing) == could_leave(sketches, notes, spot, thing)
+      }
     }
   }
 
@@ -29,6 +57,12 @@ fn narrow_column(sketches: Sketches, notes: Notes, column: Size) -> List<Choices
     }
   }
 
+  claim every row in 0..notes.size() {
+    every thing: Thing {
+      result[row].has(thing) == could_leave(sketches, notes, Spot { row, column }, thing)
+    }
+  }
+
   narrow(notes.line(:door, column).map(choices_for), sketches.line(:door, column))
 }
 
@@ -42,6 +76,22 @@ pub fn deduce(sketches: Sketches, notes: Notes) -> Notes {
   claim result.size() == sketches.size()
   claim every floor: Floor {
     if sketches.fit(floor) and is_true_of(notes, floor) { is_true_of(result, floor) }
+  }
+
+  // If the notes have no mistake, a square is settled just when its row's sequence forces it.
+  claim if has_no_mistake(sketches, notes) {
+    every spot: Spot {
+      every thing: Thing {
+        if notes.has_spot(spot) {
+          (result.at(spot) == thing) == is_forced(
+            column_offers(sketches, notes).line(:left, spot.row),
+            sketches.line(:left, spot.row),
+            spot.column,
+            thing,
+          )
+        }
+      }
+    }
   }
 
   rows = narrow_rows(sketches, notes)

@@ -1,10 +1,11 @@
 // Hints, which only say what the player could have worked out from the sketches, unless it's to
 // point out a mistake.
-import ./deduce { column_offers, deduce, is_dead_end }
+import ./deduce { column_offers, could_leave, deduce, is_forced }
 import ./grid { Spot, indexes }
-import ./narrow { Choices }
+import ./narrow { Choices, is_among }
 import ./notes { Notes, is_complete, is_true_of }
 import ./puzzle { Puzzle }
+import ./sketch { Sketches }
 import ./slide { Thing }
 
 pub data Find { spot: Spot, thing: Thing }
@@ -12,13 +13,34 @@ pub data Find { spot: Spot, thing: Thing }
 // What the columns could leave in each square of a row, and what matching the row to that settles.
 pub data RowMatch { row: Size, offers: List<Choices>, finds: List<Find> }
 
+// Each square of the row is chalked with all that its column could leave there, and nothing else.
+spec fn RowMatch.is_chalked_from(self, sketches: Sketches, notes: Notes) -> Bool {
+  @row < notes.size() == @offers.size and every column in 0..notes.size() {
+    every thing: Thing {
+      @offers[column].has(thing) == could_leave(sketches, notes, Spot { row: @row, column }, thing)
+    }
+  }
+}
+
+// The finds are the undecided squares of the row that its sequence and the chalk force, and no
+// others.
+spec fn RowMatch.follows_from_chalk(self, sketches: Sketches, notes: Notes) -> Bool {
+  @row < notes.size() == sketches.size() and every find: Find {
+    @finds.has(find)
+      == (find.spot.row == @row
+        and notes.has_spot(find.spot)
+        and notes.at(find.spot) is none
+        and is_forced(@offers, sketches.line(:left, @row), find.spot.column, find.thing))
+  }
+}
+
 pub type Hint = mistake(Spot) | row(RowMatch)
 
 pub fn hint_for(puzzle: Puzzle, notes: Notes) -> Hint? {
   require notes.size() == puzzle.size()
 
   // There's a hint for as long as a square is undecided.
-  claim if result is none { is_complete(notes) }
+  claim if result is none { is_complete(notes) and puzzle.is_solved_by(notes) }
 
   // A square is only called a mistake if it is one, and a mistake is never passed over.
   claim if result is some(:mistake(spot)) { is_mistake(puzzle, notes, spot) }
@@ -29,6 +51,15 @@ pub fn hint_for(puzzle: Puzzle, notes: Notes) -> Hint? {
     matched.finds.size > 0 and every find in matched.finds {
       notes.at(find.spot) is none and puzzle.hoard.at(find.spot) == find.thing
     }
+  }
+
+  // The chalk and the squares come from the sketches and the notes, with no look at the hoard.
+  claim if result is some(:row(matched)) { matched.is_chalked_from(puzzle.sketches, notes) }
+  claim if result is some(:row(matched)) { matched.follows_from_chalk(puzzle.sketches, notes) }
+
+  // The chalk never rules out what really lay there.
+  claim if result is some(:row(matched)) {
+    is_among(puzzle.hoard.line(:left, matched.row), matched.offers)
   }
 
   if first_mistake(puzzle, notes) is some(spot) { return some(:mistake(spot)) }
@@ -78,15 +109,24 @@ fn best_row(notes: Notes, deduced: Notes) -> Size? {
 fn finds_in(row: Size, notes: Notes, deduced: Notes) -> List<Find> {
   require row < notes.size() == deduced.size()
   claim if result.is_empty() { adds_nothing(row, notes, deduced) }
-  claim every find in result {
-    find.spot.row == row
-      and notes.has_spot(find.spot)
-      and notes.at(find.spot) is none
-      and deduced.at(find.spot) == find.thing
+  claim every find: Find {
+    result.has(find)
+      == (find.spot.row == row
+        and notes.has_spot(find.spot)
+        and notes.at(find.spot) is none
+        and deduced.at(find.spot) == find.thing)
   }
 
   var finds = List<Find>()
   for column in 0..notes.size() {
+    invariant every find: Find {
+      finds.has(find)
+        == (find.spot.row == row
+          and find.spot.column < column
+          and notes.at(find.spot) is none
+          and deduced.at(find.spot) == find.thing)
+    }
+
     spot = Spot { row, column }
     if notes.at(spot) is none and deduced.at(spot) is some(thing) {
       finds.push(Find { spot, thing })
