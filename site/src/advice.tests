@@ -89,3 +89,22 @@ test "hints alone restore the hoard" {
 
   expect floor(tab) == ".go o.g ..u" and speech(tab).contains("Every piece")
 }
+
+test "a hint goes when a square that it was worked out from is changed, even in its own row" {
+  tab = open_tab("/")
+  lay_out(tab, "__o o.g ..u")
+  tab.click("Hint")
+  expect speech(tab).ends_with("you can settle A1 and B1.")
+  tab.click(each("Coin", "Cup"))
+  tab.click(square("C1"))
+  expect tab.is_visible("Hint") and frames(tab) == "___ ___ ___"
+}
+
+test "filling in a hint mends what's been put wrongly on its squares since" {
+  tab = open_tab("/")
+  tab.click("Hint")
+  lay_out(tab, "u_o ___ ___")
+  expect frames(tab) == "++_ ___ ___"
+  tab.click("Show me")
+  expect floor(tab) == ".go ___ ___"
+}

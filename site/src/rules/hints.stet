@@ -3,7 +3,7 @@
 import ./deduce { column_offers, could_leave, deduce, is_forced }
 import ./grid { Spot, indexes }
 import ./narrow { Choices, is_among }
-import ./notes { Notes, is_complete, is_true_of }
+import ./notes { Notes, is_complete, is_part_of, is_true_of }
 import ./puzzle { Puzzle }
 import ./sketch { Sketches }
 import ./slide { Thing }
@@ -142,20 +142,74 @@ spec fn adds_nothing(row: Int, notes: Notes, deduced: Notes) -> Bool {
   }
 }
 
+spec fn Hint.is_about(self, spot: Spot) -> Bool {
+  match self {
+    :mistake(wrong) => spot == wrong
+    :row(matched) => any find in matched.finds { find.spot == spot }
+  }
+}
+
 // Takes back the mistake, or fills in the squares that the row settles.
 pub fn Hint.carry_out(self, edit notes: Notes) {
+  claim notes.size() == old notes.size()
+  claim every spot: Spot {
+    if notes.has_spot(spot) {
+      if not @is_about(spot) {
+        notes.at(spot) == (old notes).at(spot)
+      } else {
+        match self {
+          :mistake(_) => notes.at(spot) is none
+          :row(matched) => notes.at(spot) is some(thing) and matched.finds.has(Find { spot, thing })
+        }
+      }
+    }
+  }
+
   match self {
     :mistake(spot) => notes.set(spot, none)
     :row(matched) => for find in matched.finds { notes.set(find.spot, find.thing) }
   }
 }
 
-// A hint stays up while the player works on its squares, until they're done or something else
-// changes.
+// A hint stays up while the player works on its row's undecided squares, until its own are done or
+// something else changes.
 pub fn Hint.is_still_open(self, given_for: Notes, now: Notes) -> Bool {
+  require now.size() == given_for.size()
+
+  // All that a row's hint was worked out from is still on the floor.
+  claim if result and self is :row(_) { is_part_of(given_for, now) }
+
   match self {
     :mistake(spot) => now.at(spot) == given_for.at(spot)
     :row(matched) => matched.finds.any(find => now.at(find.spot) != find.thing)
-      and now.spots().all(spot => spot.row == matched.row or now.at(spot) == given_for.at(spot))
+      and every row in 0..now.size() {
+        every column in 0..now.size() {
+          now.rows[row][column] == given_for.rows[row][column]
+            or (row == matched.row and given_for.rows[row][column] is none)
+        }
+      }
   }
+}
+
+// A hint is open when it's given. Carrying it out at any time while it's open changes some square,
+// and only ever takes back a mistake or puts down what really lay there.
+pub fn hints_only_help(puzzle: Puzzle, given_for: Notes, now: Notes) -> ProofOnly<Bool> {
+  require now.size() == given_for.size() == puzzle.size()
+  claim result
+
+  hint = hint_for(puzzle, given_for) else return proof_only(true)
+  if not hint.is_still_open(given_for, now) { return proof_only(now != given_for) }
+  var after = copy now
+  hint.carry_out(edit after)
+  proof_only(
+    after != now and every spot: Spot {
+      if now.has_spot(spot) and after.at(spot) != now.at(spot) {
+        if after.at(spot) is some(thing) {
+          thing == puzzle.hoard.at(spot)
+        } else {
+          is_mistake(puzzle, now, spot)
+        }
+      }
+    }
+  )
 }
