@@ -1,4 +1,6 @@
+import crc
 import ./notation { sketch_text, text_of }
+import ./pinned { first_pictures }
 import ./sketch { Mark }
 
 fn show(cave: Cave, number: Int) -> List<Text> {
@@ -8,16 +10,24 @@ fn show(cave: Cave, number: Int) -> List<Text> {
 
 // Saved games name a hoard by its number, so a change here would put their notes on another hoard.
 test "numbered hoards stay as they are" {
-  expect show(:nook, 1) == [".go o.g ..u", "go. og. u..", "o.. g.. o?u"]
-  expect show(:nook, 2)[0] == "g.. ou. .uo"
-  expect show(:den, 1) == [".u.u gg.o ogg. g...", "u?.. g?o. ogg. g...", "?og. ugg. ?... uo.."]
-  expect show(:vault, 1) == [
-    "ug.u. uo..o u.g.u ..ugu g..oo",
-    "??u## uo?.. ugu.. ugu.. go?..",
-    "uuu## go... gu... ug?.. o??o.",
-  ]
-  expect show(:hall, 1)[0] == "g.gu.. u.o... uuo.ou ...g.o ggugug .o.goo"
-  expect show(:abyss, 1)[0] == ".ouu... .g.goo. ..oggo. .og.ouu oo..og. .ou.uog gg.goug"
+  cave = each(Cave.all)
+  first = first_pictures(cave)
+  expect show(cave, 1) == [first.hoard, first.left, first.door]
+  expect show(:nook, 2) == ["g.. ou. .uo", "g.. ou. ?o.", "go. uu. o.."]
+}
+
+// This covers the hoards and both sketches of a cave's first thirty, a few later ones and its last.
+fn checksum(cave: Cave) -> u32 {
+  numbers = List.filled_by(30, index => index + 1) + [100, 1_000, 65_537, 4_294_967_295]
+  crc.crc32(0, numbers.flat_map(number => show(cave, number)).join("/"))
+}
+
+test checksum {
+  :nook  => 3007687787
+  :den   => 1907385642
+  :vault => 2613408469
+  :hall  => 2508229815
+  :abyss => 3314458827
 }
 
 fn sketch_lines(puzzle: Puzzle) -> List<List<Mark>> {
