@@ -1,32 +1,12 @@
-import test_tabs { BrowserTab, TestColor, css, open_tab, wait }
-import ./playing { color_at, floor, lay_out, letter_for_color, speech, square }
+import test_tabs { css, open_tab, wait }
+import ./pixels { chalk, frames }
+import ./playing { enter_cave, floor, lay_out, speech, square }
+import ./rules/caves { Cave }
+import ./rules/grid { Grid }
+import ./rules/notation { notes_text, line_text }
+import ./rules/notes { blank_notes }
 
 with test_tabs
-
-// The treasures that are chalked in a square of the Nook, read off the canvas.
-fn chalked(tab: BrowserTab, row: F64, column: F64) -> Text {
-  [(0.3, 0.3), (0.7, 0.3), (0.3, 0.63)]
-    .map(((across, down)) => {
-      letter_for_color(
-        color_at(tab, 434.0 + (column + across) * 173.3, 494.0 + (row + down) * 173.3)
-      )
-    })
-    .filter(letter => letter != ".")
-    .join("")
-}
-
-// The frames round the Nook's squares, as `+` for a gold one, `x` for a red one and `_` for none.
-fn frames(tab: BrowserTab) -> Text {
-  [580.0, 754.0, 927.0]
-    .map(y => {
-      [439.0, 612.3, 785.7].map(x => frame_letter(color_at(tab, x, y))).join("")
-    })
-    .join(" ")
-}
-
-fn frame_letter(color: TestColor) -> Text {
-  if color.r < 200 { "_" } else if color.g > 150 { "+" } else { "x" }
-}
 
 test "a hint shows a row and what the columns offer, and fills it in only when asked" {
   tab = open_tab("/")
@@ -34,7 +14,7 @@ test "a hint shows a row and what the columns offer, and fills it in only when a
   expect speech(tab).starts_with("Row 1 reads gem, coin.")
   expect speech(tab).ends_with("you can settle A1, B1 and C1.")
   expect tab.texts(css(".speech .sr-only")) == ["A1: empty or coin. B1: empty or gem. C1: coin."]
-  expect [0.0, 1.0, 2.0].map(column => chalked(tab, 0.0, column)) == ["o", "g", "o"]
+  expect chalk(tab, 0) == [".o", ".g", "o"]
   expect floor(tab) == "___ ___ ___" and frames(tab) == "+++ ___ ___"
   tab.click("Show me")
   expect speech(tab).ends_with("A1 is empty, B1 has a gem and C1 has a coin.")
@@ -58,7 +38,7 @@ test "a hint goes when the player turns to another row" {
   tab = open_tab("/")
   tab.click("Hint")
   tab.click(square("A3"))
-  expect tab.is_visible("Hint") and chalked(tab, 0.0, 1.0) == ""
+  expect tab.is_visible("Hint") and chalk(tab, 0)[1] == ""
 }
 
 test "a mistake is pointed out first, and can be taken back" {
@@ -77,7 +57,7 @@ test "asking for a hint levels the floor" {
   wait(1s)
   tab.click("Hint")
   wait(1s)
-  expect speech(tab).starts_with("Row 1 reads") and chalked(tab, 0.0, 1.0) == "g"
+  expect speech(tab).starts_with("Row 1 reads") and chalk(tab, 0)[1] == ".g"
 }
 
 test "hints alone restore the hoard" {
@@ -107,4 +87,43 @@ test "filling in a hint mends what's been put wrongly on its squares since" {
   expect frames(tab) == "++_ ___ ___"
   tab.click("Show me")
   expect floor(tab) == ".go ___ ___"
+}
+
+test "in every cave, each hint is drawn and filled in as the rules give it, until the hoard is restored" {
+  set_time_limit(120s)
+  cave = each(Cave.all)
+  tab = open_tab("/")
+  enter_cave(tab, cave.title)
+  puzzle = cave.puzzle(1)
+  var notes = blank_notes(cave.size)
+  while not puzzle.is_solved_by(notes) {
+    some(:row(matched)) = hint_for(puzzle, notes) else panic("these notes have no mistake")
+    tab.click("Hint")
+    drawn = chalk(tab, matched.row)
+    for column, offer in matched.offers {
+      if notes.rows[matched.row][column] is none { expect drawn[column] == line_text(offer) }
+    }
+
+    framed = Grid.filled_by(cave.size, spot => if matched.finds.any(find => find.spot == spot) {
+      "+"
+    } else {
+      "_"
+    })
+
+    expect frames(tab) == framed.rows.map(row => row.join("")).join(" ")
+    tab.click("Show me")
+    Hint.row(matched).carry_out(edit notes)
+    expect floor(tab) == notes_text(notes)
+  }
+
+  expect speech(tab).contains("Every piece")
+}
+
+test "a mistake is framed in the far corner of the largest floor" {
+  tab = open_tab("/")
+  enter_cave(tab, "Abyss")
+  tab.click(square("G7"))
+  tab.click("Hint")
+  expect speech(tab) == "Hmph. G7 isn’t as I left it."
+  expect frames(tab) == "_______ ".repeat(6) + "______x"
 }

@@ -1,5 +1,8 @@
-import test_tabs { BrowserTab, css, open_tab }
-import ./playing { color_at, letter_for_color, square }
+import test_tabs { css, open_tab }
+import ./pixels { color_at, drawn_sketch }
+import ./playing { enter_cave, square }
+import ./rules/caves { Cave }
+import ./rules/pinned { first_pictures }
 
 with test_tabs
 
@@ -15,33 +18,17 @@ test "the sketches are given in words too" {
   ]
 }
 
-// Reads a mark off a sketch, by its color at a point that no line of ink crosses.
-fn drawn_mark(tab: BrowserTab, x: F64, y: F64) -> Text {
-  color = color_at(tab, x + 8.5, y - 16.5, canvas: "#backdrop")
-  if color.r < 40 { "#" } else if color.r < 100 { "?" } else { letter_for_color(color) }
-}
-
-fn drawn_sketch(tab: BrowserTab, wall: Wall) -> Text {
-  [52.0, 156.0, 260.0, 364.0, 468.0]
-    .map(along => {
-      [31.6, 94.8, 158.0, 221.2, 284.4]
-        .map(away => {
-          if wall == :left {
-            drawn_mark(tab, 48.0 + away, 494.0 + along)
-          } else {
-            drawn_mark(tab, 434.0 + along, 76.0 + away)
-          }
-        })
-        .join("")
-    })
-    .join(" ")
-}
-
-test "the canvas shows each sketch's treasures, smudges and burns in their places" {
+test "in every cave, the canvas shows each sketch's treasures, smudges and burns in their places" {
+  cave = each(Cave.all)
   tab = open_tab("/")
-  tab.click(css("[role=tab] span", text: "Vault"))
-  expect drawn_sketch(tab, :left) == "??u## uo?.. ugu.. ugu.. go?.."
-  expect drawn_sketch(tab, :door) == "uuu## go... gu... ug?.. o??o."
+  enter_cave(tab, cave.title)
+  expect drawn_sketch(tab, :left) == first_pictures(cave).left
+  expect drawn_sketch(tab, :door) == first_pictures(cave).door
+}
+
+test "a line's smudges and burns are named in its words" {
+  tab = open_tab("/")
+  enter_cave(tab, "Vault")
   expect tab.texts(css("#sketches li"))[0] == "Row 1: smudge, smudge, cup, burn, burn"
 }
 

@@ -1,5 +1,6 @@
 import test_tabs { BrowserTab, open_tab, wait }
-import ./playing { color_at, drawn_floor, first_hoard, lay_out }
+import ./pixels { color_at, drawn_floor }
+import ./playing { first_hoard, lay_out }
 
 with test_tabs
 
@@ -16,7 +17,7 @@ test "a restored floor turns to gold and can still be tilted, and the next one i
   expect is_golden(tab)
   tab.click("Tilt left")
   wait(1s)
-  expect drawn_floor(tab) == "go. og. u.."
+  expect drawn_floor(tab, tilted: :left) == "go. og. u.."
   tab.click("Next hoard")
   wait(1s)
   expect not is_golden(tab) and drawn_floor(tab) == "... ... ..."

@@ -1,11 +1,9 @@
 import test_tabs { BrowserTab, css, open_blank_tab, open_tab, wait }
-import ./playing { first_hoard, floor, lay_out, speech, square }
+import ./playing { enter_cave, first_hoard, floor, lay_out, speech, square }
 
 with test_tabs
 
 fn tally(tab: BrowserTab) -> List<Text> { tab.texts(css(".tally span")) }
-
-fn enter_cave(tab: BrowserTab, title: Str) { tab.click(css("[role=tab] span", text: title)) }
 
 test "a restored hoard is counted once, and leads on to the next" {
   tab = open_tab("/")

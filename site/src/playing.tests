@@ -3,7 +3,7 @@
 //     . g o
 //     o . g
 //     . . u
-import test_tabs { BrowserTab, TestColor, css }
+import test_tabs { BrowserTab, css }
 
 pub const first_hoard = "_go o_g __u"
 
@@ -51,26 +51,4 @@ pub fn lay_out(tab: BrowserTab, text: Str) {
 
 pub fn speech(tab: BrowserTab) -> Text { tab.texts(css(".speech [role=status]")).join("") }
 
-// A canvas's color at a point in the board's own units.
-pub fn color_at(tab: BrowserTab, x: F64, y: F64, canvas: Str = "#scene") -> TestColor {
-  scale = tab.bounding_box(css(canvas)).width / 1000.0
-  tab.color_at(css(canvas), x * scale, y * scale)
-}
-
-// Tells a treasure by its color, whether it's real or sketched.
-pub fn letter_for_color(color: TestColor) -> Text {
-  TestColor { r, g, b, .. } = color
-  if r > 200 and g > 150 and b < 135 { return "o" }
-  if r > 200 and g < 150 { return "g" }
-  if b > 200 and r < b { "u" } else { "." }
-}
-
-// Reads the treasures that the canvas shows on a floor of three squares a side. The points are near
-// enough to the squares' centers to find a treasure whether the floor is level or tilted.
-pub fn drawn_floor(tab: BrowserTab) -> Text {
-  [580.0, 748.0, 912.0]
-    .map(y => {
-      [530.0, 694.0, 865.0].map(x => letter_for_color(color_at(tab, x, y))).join("")
-    })
-    .join(" ")
-}
+pub fn enter_cave(tab: BrowserTab, title: Str) { tab.click(css("[role=tab] span", text: title)) }

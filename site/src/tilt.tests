@@ -1,28 +1,13 @@
-import test_tabs { BrowserTab, open_blank_tab, open_tab, wait }
-import ./playing { color_at, drawn_floor, first_hoard, floor, lay_out, speech, square }
+import test_tabs { open_blank_tab, open_tab, wait }
+import ./pixels { drawn_floor, rings, seals }
+import ./playing { enter_cave, first_hoard, floor, lay_out, speech, square }
+import ./rules/caves { Cave }
+import ./rules/grid { Grid, Spot }
+import ./rules/notation { floor_of, text_of }
+import ./rules/pinned { first_pictures }
+import ./rules/slide { slide }
 
 with test_tabs
-
-// Reads the Nook's seals off the canvas, as `+` for a tick, `x` for a cross and `_` for none.
-fn seals(tab: BrowserTab, wall: Wall) -> Text {
-  [87.0, 260.0, 433.0]
-    .map(along => {
-      color = if wall == :left {
-        color_at(tab, 374.0, 494.0 + along)
-      } else {
-        color_at(tab, 420.0 + along, 416.0)
-      }
-
-      if color.r > 190 and color.g < 80 {
-        "x"
-      } else if color.g > 140 and color.r < 60 {
-        "+"
-      } else {
-        "_"
-      }
-    })
-    .join("")
-}
 
 test "each tilt slides the treasures from where they were put, and leveling puts them back" {
   tab = open_tab("/")
@@ -30,10 +15,10 @@ test "each tilt slides the treasures from where they were put, and leveling puts
   expect drawn_floor(tab) == "..o .g. .uo"
   tab.click("Tilt left")
   wait(1s)
-  expect drawn_floor(tab) == "o.. g.. uo."
+  expect drawn_floor(tab, tilted: :left) == "o.. g.. uo."
   tab.click("Tilt to door")
   wait(1.5s)
-  expect drawn_floor(tab) == ".go .uo ..."
+  expect drawn_floor(tab, tilted: :door) == ".go .uo ..."
   tab.click("Tilt to door")
   wait(1s)
   expect drawn_floor(tab) == "..o .g. .uo"
@@ -57,26 +42,15 @@ test "a tilt seals each line, and a line loses its seal when it's changed" {
   expect (seals(tab, :left), seals(tab, :door)) == ("+x_", "xx+")
 }
 
-// The places in the Nook's left sketch that are ringed in red.
-fn rings(tab: BrowserTab) -> Text {
-  [580.7, 754.0, 927.3]
-    .map(y => {
-      [100.7, 206.0, 311.3]
-        .map(x => if color_at(tab, x, y - 50.6).a > 100 { "x" } else { "_" })
-        .join("")
-    })
-    .join(" ")
-}
-
 test "while the floor is tilted, each place that it disagrees with is ringed" {
   tab = open_tab("/")
   lay_out(tab, "g_u _og _uo")
   tab.click("Tilt left")
   wait(1s)
-  expect rings(tab) == "_x_ ___ _x_"
+  expect rings(tab, :left) == "_x_ ___ _x_"
   tab.click("Tilt left")
   wait(1s)
-  expect rings(tab) == "___ ___ ___"
+  expect rings(tab, :left) == "___ ___ ___"
 }
 
 test "rows that all match don't win until the columns do" {
@@ -159,4 +133,47 @@ test "columns that all match don't win until the rows do" {
   tab.click("Tilt to door")
   wait(1s)
   expect speech(tab).starts_with("Every column slides just as I drew it.")
+}
+
+test "in every cave, a tilt's slide, seals and rings are drawn as the rules give them" {
+  set_time_limit(120s)
+  (cave, wall) = (each(Cave.all), each(Wall.all))
+  last = cave.size - 1
+
+  // The hoard with two squares wrong, so that each wall has both ticks and crosses.
+  var laid = floor_of(first_pictures(cave).hoard)
+  for spot in [Spot { row: 1, column: last }, Spot { row: last, column: 1 }] {
+    laid.set(spot, if laid.at(spot) == :empty { :coin } else { :empty })
+  }
+
+  trial = Trial { sketches: cave.puzzle(1).sketches, floor: laid, wall }
+  slid = Grid.filled_by(
+    cave.size,
+    spot => slide(laid.line(wall, wall.line_through(spot)))[wall.depth_of(spot)],
+  )
+  clashes = List.filled_by(cave.size, line => {
+    List
+      .filled_by(cave.size, depth => if trial.clashes(line).has(depth) { "x" } else { "_" })
+      .join("")
+  })
+
+  verdicts = clashes.map(line => if line.contains("x") { "x" } else { "+" }).join("")
+  expect verdicts.contains("x") and verdicts.contains("+")
+
+  // Only the last frame is read, and the rest are slow to paint.
+  tab = open_blank_tab()
+  tab.set_reduced_motion(true)
+  tab.visit("/")
+  enter_cave(tab, cave.title)
+  placed = text_of(laid).replace(".", "_")
+  lay_out(tab, placed)
+  button = if wall == :left { "Tilt left" } else { "Tilt to door" }
+  tab.click(button)
+  wait(100ms)
+  expect drawn_floor(tab, tilted: wall) == text_of(slid)
+  expect seals(tab, wall) == verdicts and rings(tab, wall) == clashes.join(" ")
+  tab.click(button)
+  wait(100ms)
+  expect drawn_floor(tab) == text_of(laid) and seals(tab, wall) == verdicts
+  expect floor(tab) == placed
 }

@@ -41,8 +41,12 @@ pub fn puzzle_of(text: Str) -> Puzzle {
   Puzzle.of(floor_of(text), Sketches.of(floor_of(text))) else panic("{text} isn't a fair hoard")
 }
 
-pub fn text_of(floor: Floor) -> Text {
-  floor.rows.map(row => row.map(letter_for).join("")).join(" ")
+pub fn line_text(line: [Thing]) -> Text { line.map(letter_for).join("") }
+
+pub fn text_of(floor: Floor) -> Text { floor.rows.map(row => line_text(row)).join(" ") }
+
+pub fn notes_text(notes: Notes) -> Text {
+  notes.rows.map(row => row.map(note => note.map(letter_for) else "_").join("")).join(" ")
 }
 
 pub fn sketch_text(sketches: Sketches, wall: Wall) -> Text {
