@@ -1,5 +1,5 @@
 import test_tabs { open_tab, wait }
-import ./playing { floor, speech, square }
+import ./playing { first_hoard, floor, lay_out, speech, square }
 
 with test_tabs
 
@@ -38,4 +38,26 @@ test "an undo in the middle of a drag ends the drag" {
   tab.point_at(square("B1"), 20.0, 20.0)
   tab.pointer_up()
   expect floor(tab) == "___ ___ ___"
+}
+
+test "a held key doesn't rock the floor, or spend hint after hint" {
+  tab = open_tab("/")
+  tab.key_down("l")
+  tab.key_repeat("l")
+  tab.key_up("l")
+  expect tab.attribute("Tilt left", "aria-pressed") == "true"
+  tab.key_down("h")
+  tab.key_repeat("h")
+  tab.key_up("h")
+  expect tab.is_visible("Show me") and floor(tab) == "___ ___ ___"
+}
+
+test "no key changes a restored hoard" {
+  tab = open_tab("/")
+  lay_out(tab, first_hoard)
+  tab.focus(square("B1"))
+  for key in ["h", "h", "ctrl+z", "delete", "space"] {
+    tab.press(key)
+    expect floor(tab) == first_hoard and speech(tab).contains("not a whisper of help")
+  }
 }

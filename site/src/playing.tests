@@ -3,7 +3,7 @@
 //     . g o
 //     o . g
 //     . . u
-import test_tabs { BrowserTab, css }
+import test_tabs { BrowserTab, css, open_blank_tab }
 
 pub const first_hoard = "_go o_g __u"
 
@@ -52,3 +52,11 @@ pub fn lay_out(tab: BrowserTab, text: Str) {
 pub fn speech(tab: BrowserTab) -> Text { tab.texts(css(".speech [role=status]")).join("") }
 
 pub fn enter_cave(tab: BrowserTab, title: Str) { tab.click(css("[role=tab] span", text: title)) }
+
+// With reduced motion, a tilt runs to its end at once, which saves painting the frames between.
+pub fn open_still_tab() -> BrowserTab {
+  tab = open_blank_tab()
+  tab.set_reduced_motion(true)
+  tab.visit("/")
+  tab
+}

@@ -1,6 +1,6 @@
-import test_tabs { open_blank_tab, open_tab, wait }
+import test_tabs { open_tab, wait }
 import ./pixels { drawn_floor, rings, seals }
-import ./playing { enter_cave, first_hoard, floor, lay_out, speech, square }
+import ./playing { enter_cave, first_hoard, floor, lay_out, open_still_tab, speech, square }
 import ./rules/caves { Cave }
 import ./rules/grid { Grid, Spot }
 import ./rules/notation { floor_of, text_of }
@@ -84,9 +84,7 @@ test "an undo levels the floor" {
 }
 
 test "with reduced motion, a tilt is over at once" {
-  tab = open_blank_tab()
-  tab.set_reduced_motion(true)
-  tab.visit("/")
+  tab = open_still_tab()
   lay_out(tab, "_go o_g ___")
   tab.click("Tilt left")
   wait(100ms)
@@ -160,10 +158,7 @@ test "in every cave, a tilt's slide, seals and rings are drawn as the rules give
   verdicts = clashes.map(line => if line.contains("x") { "x" } else { "+" }).join("")
   expect verdicts.contains("x") and verdicts.contains("+")
 
-  // Only the last frame is read, and the rest are slow to paint.
-  tab = open_blank_tab()
-  tab.set_reduced_motion(true)
-  tab.visit("/")
+  tab = open_still_tab()
   enter_cave(tab, cave.title)
   placed = text_of(laid).replace(".", "_")
   lay_out(tab, placed)

@@ -45,6 +45,8 @@ pub fn line_text(line: [Thing]) -> Text { line.map(letter_for).join("") }
 
 pub fn text_of(floor: Floor) -> Text { floor.rows.map(row => line_text(row)).join(" ") }
 
+pub fn hoard_text(puzzle: Puzzle) -> Text { text_of(puzzle.hoard) }
+
 pub fn notes_text(notes: Notes) -> Text {
   notes.rows.map(row => row.map(note => note.map(letter_for) else "_").join("")).join(" ")
 }
