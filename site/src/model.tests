@@ -132,7 +132,9 @@ test "two tabs that take turns at random both show what a plain model does" {
   tabs = [open_still_tab(), open_still_tab()]
   for _ in 0..40 {
     if rng.chance(0.15) { player = 1 - player }
-    model.take_turn(turns[rng.below(turns.size)], player, tabs[player], edit rng)
+    is_done = model.here().is_restored() and rng.chance(0.3)
+    turn = if is_done { Turn.go_on } else { turns[rng.below(turns.size)] }
+    model.take_turn(turn, player, tabs[player], edit rng)
     for index, tab in tabs { model.expect_shown(index, tab) }
   }
 }
