@@ -36,14 +36,21 @@ spec fn RowMatch.follows_from_chalk(self, sketches: Sketches, notes: Notes) -> B
 
 pub type Hint = mistake(Spot) | row(RowMatch)
 
+spec fn is_wrong(note: Thing?, truth: Thing) -> Bool { note is not none and note != truth }
+
 pub fn hint_for(puzzle: Puzzle, notes: Notes) -> Hint? {
   require notes.size() == puzzle.size()
+  claim terminates
+  claim never panics except ["deep recursion"]
 
   // There's a hint for as long as a square is undecided.
   claim if result is none { is_complete(notes) and puzzle.is_solved_by(notes) }
 
   // A square is only called a mistake if it is one, and a mistake is never passed over.
-  claim if result is some(:mistake(spot)) { is_mistake(puzzle, notes, spot) }
+  claim if result is some(:mistake(spot)) {
+    notes.has_spot(spot) and is_wrong(notes.at(spot), puzzle.hoard.at(spot))
+  }
+
   claim (result is some(:mistake(_))) == not is_true_of(notes, puzzle.hoard)
 
   // Each square that a hint settles was undecided, and gets what really lay there.
@@ -207,7 +214,7 @@ pub fn hints_only_help(puzzle: Puzzle, given_for: Notes, now: Notes) -> ProofOnl
         if after.at(spot) is some(thing) {
           thing == puzzle.hoard.at(spot)
         } else {
-          is_mistake(puzzle, now, spot)
+          is_wrong(now.at(spot), puzzle.hoard.at(spot))
         }
       }
     }

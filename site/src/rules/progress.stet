@@ -44,6 +44,7 @@ pub fn Progress.attempt(self, cave: Cave) -> Attempt { @attempts.get(cave) else 
 // Makes a move at the level that a tab is showing, and returns whether it was made.
 pub fn Progress.play(edit self, level: Level, move: Move) -> Bool {
   spec before = (old self).attempt(level.cave)
+  claim never panics
   claim result == (move is :enter(_) or before.after(level, move) is not none)
   claim @attempt(level.cave) == (before.after(level, move) else before)
   claim @cave == if move is :enter(other) { other } else { old @cave }

@@ -22,6 +22,7 @@ pub fn Stroke.new(notes: Notes, spot: Spot, chosen: Thing) -> Stroke {
 pub fn Stroke.extend_to(edit self, edit notes: Notes, spot: Spot) {
   require notes.has_spot(@reached) and notes.has_spot(spot)
   claim terminates
+  claim never panics
   claim identical(self, Stroke { ..old self, reached: spot })
   claim is_painted(old notes, notes, old self, spot)
 
