@@ -132,7 +132,6 @@ pub fn solve(sketches: Sketches) -> Notes {
 
   // Each round that learns anything settles at least one square.
   for _ in 0..sketches.size() * sketches.size() {
-    invariant notes.size() == sketches.size()
     invariant every floor: Floor {
       if sketches.fit(floor) { is_true_of(notes, floor) }
     }

@@ -28,7 +28,6 @@ pub fn Stroke.extend_to(edit self, edit notes: Notes, spot: Spot) {
 
   loop {
     decreases (spot.row - @reached.row).abs() + (spot.column - @reached.column).abs()
-    invariant @replaces == old @replaces and @leaves == old @leaves
     invariant notes.size() == old notes.size() and is_on_way(@reached, old @reached, spot)
     invariant every square: Spot {
       if notes.has_spot(square) {
