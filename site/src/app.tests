@@ -1,5 +1,5 @@
-import test_tabs { css, open_tab }
-import ./playing { enter_cave, floor, square }
+import test_tabs { BoundingBox, BrowserTab, css, open_tab, wait }
+import ./playing { enter_cave, floor, open_still_tab, speech, square }
 
 with test_tabs
 
@@ -34,6 +34,33 @@ test "on a phone held sideways, a press that ends a hint changes only its own sq
   tab.point_at(square("C2"), 13.0, pressed.height - 6.0 - moved_by)
   tab.pointer_up()
   expect floor(tab) == "_______ __o____" + " _______".repeat(5)
+}
+
+fn places_to_press(tab: BrowserTab) -> List<BoundingBox> {
+  tab.bounding_boxes(css(".squares, .controls > div, [role=tablist]"))
+}
+
+test "nothing that can be pressed moves, whatever the dragon says" {
+  set_time_limit(120s)
+  (width, height) = each((320, 640), (390, 664), (667, 375), (844, 390), (900, 800), (1280, 577))
+  tab = open_still_tab()
+  tab.resize(width, height)
+  enter_cave(tab, "Abyss")
+  tab.focus(square("G7"))
+
+  // A page that's scrolled to its end also moves if it gets shorter.
+  tab.scroll_by(css(".speech"), 0.0, each(-2000.0, 2000.0))
+  wait(1s)
+  before = places_to_press(tab)
+
+  // She gives a hint and its answer, finds a mistake and takes it back, and judges a tilt.
+  var said = speech(tab)
+  for key in ["h", "h", "space", "h", "h", "l", "l"] {
+    tab.press(key)
+    wait(100ms)
+    expect replace(edit said, speech(tab)) != said
+    expect places_to_press(tab) == before
+  }
 }
 
 test "no run of clicks, keys and reloads breaks the page" {
