@@ -112,18 +112,27 @@ h1 {
 
 /* The panel */
 
+/* The speech's room doesn't depend on what's said, or a remark would move the floor and the buttons
+   from under a finger. It has at least six lines, and a longer remark scrolls. */
 .speech {
+  --inset: 1rem;
+
   grid-area: speech;
-  align-self: start;
   position: relative;
-  padding: 1rem 1.2rem;
-  border-radius: 1rem;
-  color: #2c1b0e;
-  background: #f6e9c6;
+  contain: size;
+  min-height: calc(6lh + 2 * var(--inset));
   font: 1.2rem / 1.4 var(--font-heading);
 }
 
-.speech p { margin: 0 }
+.speech [role="status"] {
+  max-height: 100%;
+  margin: 0;
+  padding: var(--inset) calc(var(--inset) + 0.25rem);
+  overflow-y: auto;
+  border-radius: 1rem;
+  color: #2c1b0e;
+  background: #f6e9c6;
+}
 
 .legend {
   grid-area: legend;
@@ -256,7 +265,7 @@ h1 {
 .as-sketched { background: #f0dfb4 }
 
 /* A short window or a narrow one gets a smaller title and buttons, and a legend on one line. */
-@media (max-height: 47rem), (max-width: 44rem), (max-aspect-ratio: 1) {
+@media (max-height: 47rem), (max-width: 60rem), (max-aspect-ratio: 1) {
   .game { row-gap: 0.5rem }
 
   header { gap: 0.25rem }
@@ -266,7 +275,8 @@ h1 {
   h1 { font-size: min(1.5rem, 5.8vw) }
 
   .speech {
-    padding: 0.6rem 0.9rem;
+    --inset: 0.6rem;
+
     font-size: 1.05rem;
     line-height: 1.3;
   }
@@ -298,11 +308,11 @@ h1 {
   }
 }
 
-/* An upright screen has one column. The buttons come before the speech, whose length varies, so that
-   they never move from under a finger. */
+/* An upright screen has one column. The buttons come before the speech, so that they're in view with
+   the floor. */
 @media (max-width: 44rem), (max-aspect-ratio: 1) {
   .game {
-    --board-width: min(100vw - 1rem, max(24rem, (100dvh - 26rem) / 1.06));
+    --board-width: min(100vw - 1rem, max(24rem, (100dvh - 31rem) / 1.06));
 
     grid-template: "header" "board" "controls" "speech" "legend" / var(--board-width);
     align-content: start;
