@@ -45,6 +45,16 @@ test "a drag ends when it leaves the floor" {
   expect floor(tab) == "o__ ___ ___"
 }
 
+test "a quick drag that overshoots the wall still covers its row" {
+  tab = open_tab("/")
+  squares = tab.bounding_box(css(".squares"))
+  tab.hover(square("A2"))
+  tab.pointer_down()
+  tab.point_at(css(".squares"), squares.width + 5.0, squares.height / 2.0)
+  tab.pointer_up()
+  expect floor(tab) == "___ ooo ___"
+}
+
 test "a tap places once, and two fingers don't draw a line between them" {
   tab = open_blank_tab()
   tab.add_touch_screen()
