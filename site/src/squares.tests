@@ -1,5 +1,6 @@
-import test_tabs { css, open_blank_tab, open_tab }
-import ./playing { first_hoard, floor, lay_out, speech, square }
+import random
+import test_tabs { BrowserTab, css, open_blank_tab, open_tab }
+import ./playing { enter_cave, first_hoard, floor, lay_out, speech, square }
 
 with test_tabs
 
@@ -53,6 +54,39 @@ test "a quick drag that overshoots the wall still covers its row" {
   tab.point_at(css(".squares"), squares.width + 5.0, squares.height / 2.0)
   tab.pointer_up()
   expect floor(tab) == "___ ooo ___"
+}
+
+// What a drag through these points would put on the floor. They're in squares across and down.
+fn try_drag(tab: BrowserTab, size: Size, points: [(F64, F64)]) -> Text {
+  side = tab.bounding_box(css(".squares")).width / F64(size)
+  for i, (across, down) in points {
+    tab.point_at(css(".squares"), across * side, down * side)
+    if i == 0 { tab.pointer_down() }
+  }
+
+  tab.pointer_up()
+  dragged = floor(tab)
+  tab.press("ctrl+z")
+  dragged
+}
+
+// The middle of one of the Vault's lines.
+fn middle(edit rng: random.Rng) -> F64 { F64(rng.below(5)) + 0.5 }
+
+test "a drag that crosses a wall changes the same squares as one that stops there" {
+  set_time_limit(120s)
+  var rng = random.new(each(1..=3))
+  tab = open_tab("/")
+  enter_cave(tab, "Vault")
+  (near, far) = (0.02, 4.98)
+  for wall in 0..4 {
+    start = (middle(edit rng), middle(edit rng))
+    turn = (middle(edit rng), middle(edit rng))
+    along = middle(edit rng)
+    at_wall = [(near, along), (far, along), (along, near), (along, far)][wall]
+    beyond = (at_wall.0 + 0.2 * (at_wall.0 - turn.0), at_wall.1 + 0.2 * (at_wall.1 - turn.1))
+    expect try_drag(tab, 5, [start, turn, beyond]) == try_drag(tab, 5, [start, turn, at_wall])
+  }
 }
 
 test "a tap places once, and two fingers don't draw a line between them" {
