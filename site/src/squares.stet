@@ -19,46 +19,79 @@ pub live pointed = if @last_pointed is some(spot) and game.notes.has_spot(spot) 
 // The one square that Tab stops at.
 var cursor = Spot { row: 0, column: 0 }
 
+// A point on the floor or beyond it, where the walls are at 0 and 1.
+data Place { across: F64, down: F64 }
+
 // Only the pointer that began a drag can carry it on.
-var dragging_pointer: Int? = none
+data Drag { pointer: Int, last_seen: Place }
+
+var drag: Drag? = none
 
 const main_button = 0
 const right_button = 2
 
-fn spot_under(event: PointerEvent) -> Spot? {
-  if not (0.0 <= event.x < event.width and 0.0 <= event.y < event.height) { return none }
+fn place_of(event: PointerEvent) -> Place {
+  Place { across: event.x / event.width, down: event.y / event.height }
+}
+
+fn Place.is_on_floor(self) -> Bool { 0.0 <= @across < 1.0 and 0.0 <= @down < 1.0 }
+
+fn Place.nearest_spot(self) -> Spot {
   size = game.notes.size()
   Spot {
-    row: (event.y / event.height * F64(size)).floor().to_int_clamped(0, size - 1),
-    column: (event.x / event.width * F64(size)).floor().to_int_clamped(0, size - 1),
+    row: (@down * F64(size)).floor().to_int_clamped(0, size - 1),
+    column: (@across * F64(size)).floor().to_int_clamped(0, size - 1),
   }
 }
 
+// Where a straight move from this place on the floor ends, if the walls stop it.
+fn Place.farthest_toward(self, to: Place) -> Place {
+  share = min(share_before_wall(@across, to.across), share_before_wall(@down, to.down))
+  Place { across: @across + share * (to.across - @across), down: @down + share * (to.down - @down) }
+}
+
+fn share_before_wall(from: F64, to: F64) -> F64 {
+  if 0.0 <= to <= 1.0 { 1.0 } else { (to.clamp(0.0, 1.0) - from) / (to - from) }
+}
+
 fn press(event: PointerEvent) {
-  spot = spot_under(event) else return
+  place = place_of(event)
+  if not place.is_on_floor() { return }
   if event.button != main_button and event.button != right_button { return }
 
   // On a tilted floor, things aren't on their own squares, so the first press only levels it.
   if tilt.level() { return }
-  @dragging_pointer = event.id
-  game.begin_stroke(spot, if event.button == right_button { :empty } else { game.chosen })
+  @drag = Drag { pointer: event.id, last_seen: place }
+  game.begin_stroke(
+    place.nearest_spot(),
+    if event.button == right_button { :empty } else { game.chosen },
+  )
 }
 
 fn move(event: PointerEvent) {
-  spot = spot_under(event)
-  @last_pointed = spot
-  if @dragging_pointer != event.id { return }
-  if spot is some(reached) { game.extend_stroke(reached) } else { game.end_stroke() }
+  place = place_of(event)
+  @last_pointed = if place.is_on_floor() { place.nearest_spot() } else { none }
+  going = @drag else return
+  if going.pointer != event.id { return }
+
+  // A quick drag that's reported from beyond a wall has crossed the squares on its way there.
+  game.extend_stroke(going.last_seen.farthest_toward(place).nearest_spot())
+  if place.is_on_floor() {
+    @drag = Drag { pointer: event.id, last_seen: place }
+  } else {
+    release(event)
+  }
 }
 
 fn release(event: PointerEvent) {
-  if @dragging_pointer != event.id { return }
-  @dragging_pointer = none
+  if @drag?.pointer != event.id { return }
+  @drag = none
   game.end_stroke()
 }
 
-// A button that's let go outside the floor may never be reported.
+// This may be all that's heard of a move off the floor, and of a button that's let go out there.
 fn leave(event: PointerEvent) {
+  move(event)
   @last_pointed = none
   release(event)
 }

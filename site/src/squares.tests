@@ -77,6 +77,9 @@ test "a drag that crosses a wall changes the same squares as one that stops ther
   set_time_limit(120s)
   var rng = random.new(each(1..=3))
   tab = open_tab("/")
+
+  // This leaves room to drag below the floor.
+  tab.resize(1280, 1100)
   enter_cave(tab, "Vault")
   (near, far) = (0.02, 4.98)
   for wall in 0..4 {
