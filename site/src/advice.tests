@@ -34,6 +34,16 @@ test "a hint stays while its row is being filled in, and goes when that's done" 
   expect tab.is_visible("Hint")
 }
 
+test "a hint goes when the hoard is restored, though a gap that it framed is unmarked" {
+  tab = open_tab("/")
+  lay_out(tab, "___ o_g __u")
+  tab.click("Hint")
+  expect frames(tab) == "+++ ___ ___"
+  lay_out(tab, "_go ___ ___")
+  expect speech(tab).contains("Every piece")
+  expect frames(tab) == "___ ___ ___" and tab.is_disabled("Hint")
+}
+
 test "a hint goes when the player turns to another row" {
   tab = open_tab("/")
   tab.click("Hint")
