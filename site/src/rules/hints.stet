@@ -220,3 +220,12 @@ pub fn hints_only_help(puzzle: Puzzle, given_for: Notes, now: Notes) -> ProofOnl
     }
   )
 }
+
+// Nobody is asked to work on a hoard that they've restored, since its floor can't be changed.
+pub fn no_hint_outlasts_its_hoard(puzzle: Puzzle, given_for: Notes, now: Notes) -> ProofOnly<Bool> {
+  require now.size() == given_for.size() == puzzle.size()
+  claim result
+
+  hint = hint_for(puzzle, given_for) else return proof_only(true)
+  proof_only(not (puzzle.is_solved_by(now) and hint.is_still_open(given_for, now)))
+}
