@@ -2,6 +2,7 @@
 import ./game
 import ./rules/hints { Hint, hint_for }
 import ./rules/notes { Notes }
+import ./rules/puzzle { Puzzle }
 import ./rules/sketch { Sketches }
 import ./tilt
 
@@ -10,7 +11,7 @@ data Advice { hint: Hint, sketches: Sketches, notes: Notes, is_carried_out: Bool
 
 var advice: Advice? = none
 
-live current = if @advice is some(given) and given.applies_to(game.puzzle.sketches, game.notes) {
+live current = if @advice is some(given) and given.applies_to(game.puzzle, game.notes) {
   some(given)
 } else {
   none
@@ -28,9 +29,9 @@ pub live carried_out = if @current is some(given) and given.is_carried_out {
   none
 }
 
-fn Advice.applies_to(self, sketches: Sketches, notes: Notes) -> Bool {
-  if sketches != @sketches { return false }
-  if @is_carried_out { notes == @notes } else { @hint.is_still_open(@notes, notes) }
+fn Advice.applies_to(self, puzzle: Puzzle, notes: Notes) -> Bool {
+  if puzzle.sketches != @sketches { return false }
+  if @is_carried_out { notes == @notes } else { @hint.is_still_open(puzzle, @notes, notes) }
 }
 
 // Otherwise an undo would bring back advice that the player had moved on from.

@@ -3,7 +3,7 @@
 import ./deduce { column_offers, could_leave, deduce, is_forced }
 import ./grid { Spot, indexes }
 import ./narrow { Choices, is_among }
-import ./notes { Notes, is_complete, is_part_of, is_true_of }
+import ./notes { Notes, floor_from, is_complete, is_part_of, is_true_of }
 import ./puzzle { Puzzle }
 import ./sketch { Sketches }
 import ./slide { Thing }
@@ -178,14 +178,18 @@ pub fn Hint.carry_out(self, edit notes: Notes) {
   }
 }
 
-// A hint stays up while the player works on its row's undecided squares, until its own are done or
-// something else changes.
-pub fn Hint.is_still_open(self, given_for: Notes, now: Notes) -> Bool {
+// A hint stays up while the player works on its row's undecided squares, until its own are done,
+// something else changes or the hoard is restored.
+pub fn Hint.is_still_open(self, puzzle: Puzzle, given_for: Notes, now: Notes) -> Bool {
   require now.size() == given_for.size()
 
   // All that a row's hint was worked out from is still on the floor.
   claim if result and self is :row(_) { is_part_of(given_for, now) }
 
+  // Nobody is asked to work on a hoard that they've restored, since its floor can't be changed.
+  claim if result { floor_from(now) != puzzle.hoard }
+
+  if puzzle.is_solved_by(now) { return false }
   match self {
     :mistake(spot) => now.at(spot) == given_for.at(spot)
     :row(matched) => matched.finds.any(find => now.at(find.spot) != find.thing)
@@ -198,14 +202,17 @@ pub fn Hint.is_still_open(self, given_for: Notes, now: Notes) -> Bool {
   }
 }
 
-// A hint is open when it's given. Carrying it out at any time while it's open changes some square,
-// and only ever takes back a mistake or puts down what really lay there.
+// A hint for an unfinished floor is open when it's given. Carrying it out at any time while it's
+// open changes some square, and only ever takes back a mistake or puts down what really lay there.
 pub fn hints_only_help(puzzle: Puzzle, given_for: Notes, now: Notes) -> ProofOnly<Bool> {
   require now.size() == given_for.size() == puzzle.size()
   claim result
 
   hint = hint_for(puzzle, given_for) else return proof_only(true)
-  if not hint.is_still_open(given_for, now) { return proof_only(now != given_for) }
+  if not hint.is_still_open(puzzle, given_for, now) {
+    return proof_only(now != given_for or puzzle.is_solved_by(now))
+  }
+
   var after = copy now
   hint.carry_out(edit after)
   proof_only(
@@ -219,13 +226,4 @@ pub fn hints_only_help(puzzle: Puzzle, given_for: Notes, now: Notes) -> ProofOnl
       }
     }
   )
-}
-
-// Nobody is asked to work on a hoard that they've restored, since its floor can't be changed.
-pub fn no_hint_outlasts_its_hoard(puzzle: Puzzle, given_for: Notes, now: Notes) -> ProofOnly<Bool> {
-  require now.size() == given_for.size() == puzzle.size()
-  claim result
-
-  hint = hint_for(puzzle, given_for) else return proof_only(true)
-  proof_only(not (puzzle.is_solved_by(now) and hint.is_still_open(given_for, now)))
 }
