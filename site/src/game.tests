@@ -151,3 +151,22 @@ test "a tab that's behind catches up, and doesn't erase what it hadn't seen" {
   tab.click(square("C1"))
   expect floor(tab) == "_go ___ o__"
 }
+
+test "a tab that's behind isn't charged for a hint that it never shows" {
+  tab = open_tab("/")
+  save_unheard(tab, `[[], [], [null, null, "cup"]]`, false)
+  tab.click("Hint")
+  expect floor(tab) == "___ ___ __u" and tab.is_visible("Hint")
+  lay_out(tab, "_go o_g ___")
+  expect speech(tab).contains("not a whisper of help")
+}
+
+test "a tab that has missed a change of cave isn't charged for a hint in the old one" {
+  tab = open_tab("/")
+  tab.store(:local, "sliding-hoard", `{"cave": "den"}`, is_heard: false)
+  tab.click("Hint")
+  expect tally(tab)[0] == "Den hoard no. 1" and tab.is_visible("Hint")
+  enter_cave(tab, "Nook")
+  lay_out(tab, first_hoard)
+  expect speech(tab).contains("not a whisper of help")
+}
