@@ -43,7 +43,7 @@ pub fn next_hoard() {
   if play(:go_on) { forget_steps() }
 }
 
-pub fn count_hint() { play(:take_hint) }
+pub fn count_hint() { play(:take_hint(on: @notes)) }
 
 pub fn choose(thing: Thing) { @chosen = thing }
 

@@ -32,7 +32,7 @@ spec fn is_won(level: Level, attempt: Attempt) -> Bool {
   level.puzzle.is_solved_by(attempt.notes(level.cave.size))
 }
 
-pub type Move = enter(Cave) | change_floor(from: Notes, to: Notes) | take_hint | go_on
+pub type Move = enter(Cave) | change_floor(from: Notes, to: Notes) | take_hint(on: Notes) | go_on
 
 pub type Progress { pub readonly cave: Cave = :nook, attempts: Map<Cave, Attempt> = Map() }
 pub Progress is Json
@@ -52,6 +52,11 @@ pub fn Progress.play(edit self, level: Level, move: Move) -> Bool {
   // A restored hoard stays as it is until the player goes on, and no other hoard can be left.
   claim if is_won(level, before) and move != :go_on { @attempt(level.cave) == before }
   claim if not is_won(level, before) { @attempt(level.cave).number == before.number }
+
+  // A hint is only counted if it's for the floor that the player then sees.
+  claim if @attempt(level.cave).hints > before.hints {
+    @cave == level.cave and move == :take_hint(on: @attempt(level.cave).notes(level.cave.size))
+  }
 
   // Play in one cave leaves the others alone.
   claim every other: Cave {
@@ -76,7 +81,7 @@ fn Attempt.after(self, level: Level, move: Move) -> Attempt? {
       :enter(_) => false
       :change_floor(from, to) =>
         not is_won(level, self) and from == @notes(size) and to.size() == size
-      :take_hint => not is_won(level, self)
+      :take_hint(_) => not is_won(level, self)
       :go_on => is_won(level, self) and @number < u32.max_value()
     })
 
@@ -86,7 +91,7 @@ fn Attempt.after(self, level: Level, move: Move) -> Attempt? {
       :change_floor(_, to) => now.rows == to.rows
         and now.is_restored == level.puzzle.is_solved_by(to)
         and (now.number, now.hints) == (@number, @hints)
-      :take_hint => now.hints == min(@hints + 1, u32.max_value())
+      :take_hint(_) => now.hints == min(@hints + 1, u32.max_value())
         and now == Attempt { ..self, hints: now.hints }
       :go_on => now.number == @number + 1 and now == Attempt { number: now.number }
     }
@@ -102,7 +107,7 @@ fn Attempt.after(self, level: Level, move: Move) -> Attempt? {
         rows: to.rows,
         is_restored: level.puzzle.is_solved_by(to),
       }
-    :take_hint if not is_solved => Attempt { ..self, hints: @hints.saturating_add(1) }
+    :take_hint(_) if not is_solved => Attempt { ..self, hints: @hints.saturating_add(1) }
     :go_on if is_solved and not @is_last() => Attempt { number: @number + 1 }
     else => none
   }

@@ -16,7 +16,7 @@ test "a change for a hoard that's been left behind is dropped" {
   var progress = Progress()
   first = Level(:den, 1)
   expect restore(edit progress, first) and progress.play(first, :go_on)
-  expect not progress.play(first, each(Move.take_hint, :go_on))
+  expect not progress.play(first, each(Move.take_hint(on: Attempt {}.notes(4)), :go_on))
     and not restore(edit progress, first)
   expect progress.attempt(:den) == Attempt { number: 2 }
 }
