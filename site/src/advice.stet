@@ -46,8 +46,9 @@ pub fn ask() {
   tilt.level()
   if @open_hint is some(hint) { return carry_out(hint) }
   hint = hint_for(game.puzzle, game.notes) else panic("an unfinished hoard always has a hint")
-  @advice = Advice { hint, sketches: game.puzzle.sketches, notes: game.notes }
-  game.count_hint()
+  if game.count_hint() {
+    @advice = Advice { hint, sketches: game.puzzle.sketches, notes: game.notes }
+  }
 }
 
 fn carry_out(hint: Hint) {

@@ -43,7 +43,8 @@ pub fn next_hoard() {
   if play(:go_on) { forget_steps() }
 }
 
-pub fn count_hint() { play(:take_hint(on: @notes)) }
+// Returns false if this tab was behind, so that its hint is for a floor that has gone.
+pub fn count_hint() -> Bool { play(:take_hint(on: @notes)) }
 
 pub fn choose(thing: Thing) { @chosen = thing }
 

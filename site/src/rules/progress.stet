@@ -44,9 +44,11 @@ pub fn Progress.attempt(self, cave: Cave) -> Attempt { @attempts.get(cave) else 
 // Makes a move at the level that a tab is showing, and returns whether it was made.
 pub fn Progress.play(edit self, level: Level, move: Move) -> Bool {
   spec before = (old self).attempt(level.cave)
+  spec is_hint_elsewhere = move is :take_hint(_) and level.cave != old @cave
+  spec changed = if is_hint_elsewhere { none } else { before.after(level, move) }
   claim never panics
-  claim result == (move is :enter(_) or before.after(level, move) is not none)
-  claim @attempt(level.cave) == (before.after(level, move) else before)
+  claim result == (move is :enter(_) or changed is not none)
+  claim @attempt(level.cave) == (changed else before)
   claim @cave == if move is :enter(other) { other } else { old @cave }
 
   // A restored hoard stays as it is until the player goes on, and no other hoard can be left.
@@ -68,6 +70,8 @@ pub fn Progress.play(edit self, level: Level, move: Move) -> Bool {
     return true
   }
 
+  // Another tab has left this cave, so the hint would never be seen.
+  if move is :take_hint(_) and level.cave != @cave { return false }
   @attempts[level.cave] = @attempt(level.cave).after(level, move) else return false
   true
 }
@@ -81,7 +85,7 @@ fn Attempt.after(self, level: Level, move: Move) -> Attempt? {
       :enter(_) => false
       :change_floor(from, to) =>
         not is_won(level, self) and from == @notes(size) and to.size() == size
-      :take_hint(_) => not is_won(level, self)
+      :take_hint(on) => not is_won(level, self) and on == @notes(size)
       :go_on => is_won(level, self) and @number < u32.max_value()
     })
 
@@ -107,7 +111,10 @@ fn Attempt.after(self, level: Level, move: Move) -> Attempt? {
         rows: to.rows,
         is_restored: level.puzzle.is_solved_by(to),
       }
-    :take_hint(_) if not is_solved => Attempt { ..self, hints: @hints.saturating_add(1) }
+    :take_hint(on) if not is_solved and on == notes => Attempt {
+      ..self,
+      hints: @hints.saturating_add(1),
+    }
     :go_on if is_solved and not @is_last() => Attempt { number: @number + 1 }
     else => none
   }
