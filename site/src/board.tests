@@ -1,6 +1,6 @@
 import test_tabs { css, open_tab }
-import ./pixels { color_at, drawn_sketch }
-import ./playing { enter_cave, square }
+import ./pixels { color_at, drawn_floor, drawn_sketch }
+import ./playing { enter_cave, open_still_tab, square }
 import ./rules/caves { Cave }
 import ./rules/pinned { first_pictures }
 
@@ -38,4 +38,13 @@ test "pointing at a square lights its row in one sketch and its column in the ot
   rows = [520.0, 693.0, 866.0].map(y => color_at(tab, 300.0, y, canvas: "#backdrop").b > 205)
   columns = [455.0, 628.0, 801.0].map(x => color_at(tab, x, 300.0, canvas: "#backdrop").b > 205)
   expect (rows, columns) == ([false, true, false], [false, false, true])
+}
+
+test "on an upright 8K screen, a treasure is drawn on the square that was pressed" {
+  set_time_limit(120s)
+  tab = open_still_tab()
+  enter_cave(tab, "Abyss")
+  tab.click(square("G6"))
+  tab.resize(2160, 3840, pixel_ratio: 2.0)
+  expect drawn_floor(tab) == "....... ".repeat(5) + "......o ......."
 }
