@@ -48,3 +48,21 @@ test "on an upright 8K screen, a treasure is drawn on the square that was presse
   tab.resize(2160, 3840, pixel_ratio: 2.0)
   expect drawn_floor(tab) == "....... ".repeat(5) + "......o ......."
 }
+
+test "on any screen, the sketches and the floor are drawn in line with the squares to press" {
+  set_time_limit(120s)
+  (width, height, pixel_ratio) = each(
+    (390, 844, 3.0),
+    (1536, 730, 1.25),
+    (1920, 1080, 4.0),
+    (1350, 2400, 3.0),
+    (1440, 2560, 4.0),
+  )
+
+  tab = open_still_tab()
+  enter_cave(tab, "Abyss")
+  for corner in ["A1", "G1", "A7", "G7"] { tab.click(square(corner)) }
+  tab.resize(width, height, pixel_ratio: pixel_ratio)
+  expect drawn_floor(tab) == "o.....o " + "....... ".repeat(5) + "o.....o"
+  expect drawn_sketch(tab, :left) == first_pictures(:abyss).left
+}
