@@ -8,11 +8,18 @@ pub type Pen = CanvasRenderingContext2D
 pub const serif =
   `"Iowan Old Style", "Palatino Linotype", Palatino, Georgia, "Liberation Serif", serif`
 
+// The most that a canvas has along one side.
+const most_pixels = 4096
+
 // Gives a wiped pen that draws sharply on this canvas, as if it were `units` wide.
 pub fn pen_for(canvas: HTMLCanvasElement, units: F64) -> Pen? {
   pen = try canvas.get_context("2d")
-  width = pixels(canvas.client_width)
-  height = pixels(canvas.client_height)
+
+  // Both sides of a very large canvas lose pixels alike, so that the drawing isn't stretched.
+  longer_side = max(max(canvas.client_width, canvas.client_height), 1)
+  density = min(window.device_pixel_ratio, F64(most_pixels) / F64(longer_side))
+  width = pixels(canvas.client_width, density)
+  height = pixels(canvas.client_height, density)
   if canvas.width != width or canvas.height != height {
     canvas.width = width
     canvas.height = height
@@ -26,8 +33,8 @@ pub fn pen_for(canvas: HTMLCanvasElement, units: F64) -> Pen? {
   pen
 }
 
-fn pixels(length: Int) -> Int {
-  (F64(length) * window.device_pixel_ratio).round().to_int_clamped(1, 4096)
+fn pixels(length: Int, density: F64) -> Int {
+  (F64(length) * density).round().to_int_clamped(1, most_pixels)
 }
 
 // Draws with the origin moved to a point, and then puts the pen back as it was.
