@@ -20,6 +20,12 @@ pub data Attempt {
 pub fn Attempt.notes(self, size: Size) -> Notes {
   claim result.size() == size
   claim if @rows.size == size and @rows.all(row => row.size == size) { result.rows == @rows }
+  claim every row in 0..size {
+    every column in 0..size {
+      result.rows[row][column]
+        == if row < @rows.size and column < @rows[row].size { @rows[row][column] } else { none }
+    }
+  }
 
   Grid.filled_by(size, spot => try (try @rows.get(spot.row)).get(spot.column))
 }
@@ -54,6 +60,9 @@ pub fn Progress.play(edit self, level: Level, move: Move) -> Bool {
   // A restored hoard stays as it is until the player goes on, and no other hoard can be left.
   claim if is_won(level, before) and move != :go_on { @attempt(level.cave) == before }
   claim if not is_won(level, before) { @attempt(level.cave).number == before.number }
+
+  // The next hoard begins with no rows, which Attempt.notes reads as a bare floor.
+  claim if result and move == :go_on { @attempt(level.cave).rows.is_empty() }
 
   // A hint is only counted if it's for the floor that the player then sees.
   claim if @attempt(level.cave).hints > before.hints {
