@@ -7,8 +7,8 @@ import ./keys
 import ./sound
 import ./speech { Speech }
 
-// The saved game only changes by a move, so the claims of Progress.play cover every handler and
-// task.
+// No handler or task can go round these two. What they themselves write is only tested: game.play
+// saves what Progress.play gives, and sound.toggle has a key of its own.
 claim never uses Storage.set except [game.play, sound.toggle]
 
 view Page() {

@@ -1,4 +1,5 @@
 import test_tabs { open_tab }
+import ./playing { square }
 
 test "the sound stays off after a reload" with test_tabs {
   tab = open_tab("/")
@@ -6,4 +7,14 @@ test "the sound stays off after a reload" with test_tabs {
   tab.click("Sound")
   tab.reload()
   expect tab.attribute("Sound", "aria-pressed") == "false"
+}
+
+test "the sound switch leaves the saved game alone" with test_tabs {
+  tab = open_tab("/")
+  tab.click(square("A1"))
+  saved = tab.stored(:local, "sliding-hoard") else panic("a press is saved")
+  for _ in 0..2 {
+    tab.click("Sound")
+    expect tab.stored(:local, "sliding-hoard") == saved
+  }
 }
