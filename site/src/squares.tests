@@ -92,6 +92,28 @@ test "a drag that crosses a wall changes the same squares as one that stops ther
   }
 }
 
+test "a press that's held while the window shrinks changes only its own square" {
+  tab = open_tab("/")
+  enter_cave(tab, "Abyss")
+  pressed = tab.bounding_box(square("D4"))
+  tab.hover(square("D4"))
+  tab.pointer_down()
+  tab.resize(1000, 800)
+  now = tab.bounding_box(css(".squares"))
+  tab.point_at(
+    css(".squares"),
+    pressed.x + pressed.width / 2.0 + 1.0 - now.x,
+    pressed.y + pressed.height / 2.0 - now.y,
+  )
+
+  tab.pointer_up()
+  expect floor(tab) == "_______ ".repeat(3) + "___o___" + " _______".repeat(3)
+  tab.click("Undo")
+  expect floor(tab) == "_______" + " _______".repeat(6)
+  tab.drag(square("A1"), square("C1"))
+  expect floor(tab) == "ooo____" + " _______".repeat(6)
+}
+
 test "a tap places once, and two fingers don't draw a line between them" {
   tab = open_blank_tab()
   tab.add_touch_screen()
