@@ -1,5 +1,5 @@
 import random
-import test_tabs { BrowserTab, css, open_blank_tab, open_tab }
+import test_tabs { BrowserTab, css, open_blank_tab, open_tab, wait }
 import ./playing { enter_cave, first_hoard, floor, lay_out, speech, square }
 
 with test_tabs
@@ -112,6 +112,72 @@ test "a press that's held while the window shrinks changes only its own square" 
   expect floor(tab) == "_______" + " _______".repeat(6)
   tab.drag(square("A1"), square("C1"))
   expect floor(tab) == "ooo____" + " _______".repeat(6)
+}
+
+type Jolt = resize(width: Int, height: Int) | scroll(down: F64)
+
+// Each of these moves the floor of a window that's 390 by 500, and the last two put it back.
+const joltings: List<List<Jolt>> = [
+  [:resize(380, 500)],
+  [:resize(600, 500)],
+  [:resize(844, 390)],
+  [:scroll(2.0)],
+  [:scroll(90.0)],
+  [:resize(380, 500), :resize(390, 500)],
+  [:scroll(90.0), :scroll(-90.0)],
+]
+
+test "however the floor moves under a mouse or a finger, the press ends there, as one step" {
+  set_time_limit(120s)
+  (jolts, is_finger) = (each(joltings), each(false, true))
+  tab = open_blank_tab()
+  if is_finger { tab.add_touch_screen() }
+  tab.resize(390, 500)
+  tab.visit("/")
+  if is_finger {
+    tab.finger_down(square("A1"), 20.0, 20.0)
+  } else {
+    tab.point_at(square("A1"), 20.0, 20.0)
+    tab.pointer_down()
+  }
+
+  drag_on(tab, "B1", is_finger)
+  for jolt in jolts {
+    before = tab.bounding_box(css(".squares"))
+    match jolt {
+      :resize(width, height) => tab.resize(width, height)
+      :scroll(down) => tab.scroll_by(square("B1"), 0.0, down)
+    }
+
+    wait(100ms)
+    expect tab.bounding_box(css(".squares")) != before
+  }
+
+  drag_on(tab, "C2", is_finger)
+  if is_finger { tab.finger_up() } else { tab.pointer_up() }
+  expect floor(tab) == "oo_ ___ ___"
+  tab.press("ctrl+z")
+  expect floor(tab) == "___ ___ ___" and tab.is_disabled("Undo")
+}
+
+fn drag_on(tab: BrowserTab, name: Str, is_finger: Bool) {
+  if is_finger {
+    tab.finger_move(square(name), 20.0, 20.0)
+  } else {
+    tab.point_at(square(name), 20.0, 20.0)
+  }
+}
+
+test "a drag goes on if the window changes and the floor stays where it is" {
+  tab = open_tab("/")
+  tab.resize(390, 600)
+  tab.hover(square("A1"))
+  tab.pointer_down()
+  tab.resize(390, 660)
+  wait(100ms)
+  tab.point_at(square("C1"), 20.0, 20.0)
+  tab.pointer_up()
+  expect floor(tab) == "ooo ___ ___"
 }
 
 test "a tap places once, and two fingers don't draw a line between them" {
