@@ -1,5 +1,7 @@
 // An unseen button lies over each square of the floor. The canvas does all the drawing, and these
 // give the floor its pointer, its keys and its names for a screen reader.
+import browser
+import page
 import widgets/list_keys
 import ./art/layout
 import ./game
@@ -22,13 +24,24 @@ var cursor = Spot { row: 0, column: 0 }
 // A point on the floor or beyond it, where the walls are at 0 and 1.
 data Place { across: F64, down: F64 }
 
-// Only the pointer that began a drag can carry it on.
-data Drag { pointer: Int, last_seen: Place }
+// All that decides where the floor is on the screen.
+data Position { in_window: page.Rect?, window_corner: (F64, F64), pinch_zoom: (F64, F64, F64)? }
+
+// Only the pointer that began a drag can carry it on, and only while the floor stays where it was.
+data Drag { pointer: Int, last_seen: Place, floor: Position }
 
 var drag: Drag? = none
 
 const main_button = 0
 const right_button = 2
+
+fn floor_position() -> Position {
+  Position {
+    in_window: page.rect(".squares"),
+    window_corner: (window.screen_x, window.screen_y),
+    pinch_zoom: window.visual_viewport.map(seen => (seen.offset_left, seen.offset_top, seen.scale)),
+  }
+}
 
 fn place_of(event: PointerEvent) -> Place {
   Place { across: event.x / event.width, down: event.y / event.height }
@@ -61,7 +74,7 @@ fn press(event: PointerEvent) {
 
   // On a tilted floor, things aren't on their own squares, so the first press only levels it.
   if tilt.level() { return }
-  @drag = Drag { pointer: event.id, last_seen: place }
+  @drag = Drag { pointer: event.id, last_seen: place, floor: floor_position() }
   game.begin_stroke(
     place.nearest_spot(),
     if event.button == right_button { :empty } else { game.chosen },
@@ -71,22 +84,36 @@ fn press(event: PointerEvent) {
 fn move(event: PointerEvent) {
   place = place_of(event)
   @last_pointed = if place.is_on_floor() { place.nearest_spot() } else { none }
+  end_drag_if_floor_moved()
   going = @drag else return
   if going.pointer != event.id { return }
 
   // A quick drag that's reported from beyond a wall has crossed the squares on its way there.
   game.extend_stroke(going.last_seen.farthest_toward(place).nearest_spot())
-  if place.is_on_floor() {
-    @drag = Drag { pointer: event.id, last_seen: place }
-  } else {
-    release(event)
-  }
+  if place.is_on_floor() { @drag = Drag { ..going, last_seen: place } } else { release(event) }
 }
 
 fn release(event: PointerEvent) {
-  if @drag?.pointer != event.id { return }
+  if @drag?.pointer == event.id { end_drag() }
+}
+
+fn end_drag() {
   @drag = none
   game.end_stroke()
+}
+
+fn end_drag_if_floor_moved() {
+  if @drag is some(going) and going.floor != floor_position() { end_drag() }
+}
+
+// The floor may move and come back before the pointer is next heard from.
+task watch_floor {
+  run while @drag is not none
+
+  loop {
+    _ = await Window.next_frame()
+    end_drag_if_floor_moved()
+  }
 }
 
 // This may be all that's heard of a move off the floor, and of a button that's let go out there.
