@@ -1,15 +1,16 @@
 // The game that's being played. The browser's storage holds it, so it outlasts a reload.
 import storage
-import extra/undo
+import extra/undo { History }
 import ./rules/caves { Cave, Level }
 import ./rules/grid { Spot }
 import ./rules/notes { Notes, blank_notes }
 import ./rules/progress { Move, Progress }
 import ./rules/slide { Thing }
+import ./rules/steps { Steps, Trail }
 import ./rules/stroke { Stroke }
 import ./sound
 
-live saved = storage.slot("sliding-hoard", Progress(), on.outside_change: forget_steps())
+live saved = storage.slot("sliding-hoard", Progress(), on.outside_change: catch_up())
 live attempt = @saved.value.attempt(@cave)
 live level = Level(@cave, @number)
 
@@ -26,7 +27,9 @@ pub live restored_count = @saved.value.restored_count()
 pub var chosen = Thing.coin
 
 var stroke: Stroke? = none
-var history = undo.History<Notes>.new()
+var steps = Steps()
+
+live history = @steps.history(@cave)
 
 // A restored hoard stays as it is, so that a stray press can't spoil it.
 pub live can_undo = @history.can_undo() and not @is_restored
@@ -35,12 +38,12 @@ pub live can_clear = @notes != blank_notes(@notes.size()) and not @is_restored
 
 pub fn enter(other: Cave) {
   if other == @cave { return }
-  forget_steps()
+  end_stroke()
   play(:enter(other))
 }
 
 pub fn next_hoard() {
-  if play(:go_on) { forget_steps() }
+  if play(:go_on) { catch_up() }
 }
 
 // Returns false if this tab was behind, so that its hint is for a floor that has gone.
@@ -50,17 +53,16 @@ pub fn choose(thing: Thing) { @chosen = thing }
 
 pub fn begin_stroke(spot: Spot, thing: Thing) {
   if @is_restored { return }
-  @history.record(@notes)
-  @stroke = Stroke(@notes, spot, thing)
-  extend_stroke(spot)
+  paint(Stroke(@notes, spot, thing), spot, with_new_step())
 }
 
-pub fn extend_stroke(spot: Spot) {
-  var going = @stroke else return
+pub fn extend_stroke(spot: Spot) { paint(@stroke else return, spot, @history) }
+
+fn paint(take going: Stroke, spot: Spot, history_after: History<Notes>) {
   var changed = copy @notes
   going.extend_to(edit changed, spot)
   @stroke = going
-  write(changed)
+  write(changed, history_after)
 }
 
 pub fn end_stroke() { @stroke = none }
@@ -79,31 +81,36 @@ pub fn clear() {
 }
 
 pub fn undo_step() {
-  var earlier = copy @notes
-  if @can_undo and @history.undo(edit earlier) { jump_to(earlier) }
+  var earlier = copy @notes, rewound = copy @history
+  if @can_undo and rewound.undo(edit earlier) { jump_to(earlier, rewound) }
 }
 
 pub fn redo_step() {
-  var later = copy @notes
-  if @can_redo and @history.redo(edit later) { jump_to(later) }
+  var later = copy @notes, replayed = copy @history
+  if @can_redo and replayed.redo(edit later) { jump_to(later, replayed) }
 }
 
 // Changes the floor as one step, which can be undone.
-pub fn step_to(changed: Notes) {
-  @history.record(@notes)
-  jump_to(changed)
+pub fn step_to(changed: Notes) { jump_to(changed, with_new_step()) }
+
+fn with_new_step() -> History<Notes> {
+  var longer = copy @history
+  longer.record(@notes)
+  longer
 }
 
 // A key can be pressed in the middle of a drag, and the drag mustn't go on over what it did.
-fn jump_to(changed: Notes) {
+fn jump_to(changed: Notes, history_after: History<Notes>) {
   end_stroke()
-  write(changed)
+  write(changed, history_after)
 }
 
-// Every change to the floor comes through here.
-fn write(changed: Notes) {
-  before = copy @notes
+// Every change to the floor comes through here, and the cave's steps only change along with it.
+fn write(changed: Notes, history_after: History<Notes>) {
+  // A tab that was behind may be showing another cave once it has played.
+  (played_cave, played_number, before) = (@cave, @number, copy @notes)
   if changed == before or not play(:change_floor(from: before, to: changed)) { return }
+  @steps.keep(played_cave, Trail { number: played_number, floor: changed, history: history_after })
   sound_change(before, changed)
   if @is_restored { sound.fanfare() }
 }
@@ -122,8 +129,7 @@ fn play(move: Move) -> ignorable Bool {
   @saved.change(it => it.play(shown, move))
 }
 
-// Undo mustn't bring in another hoard's notes, or erase what another tab has done.
-fn forget_steps() {
+fn catch_up() {
   end_stroke()
-  @history.clear()
+  @steps.catch_up(@saved.value)
 }

@@ -11,9 +11,17 @@ with test_tabs
 // A floor is a letter for each square, in reading order.
 type Squares = List<u8>
 
-data CaveModel { cave: Cave, number: Int = 1, squares: Squares }
 data Steps { to_undo: List<Squares> = [], to_redo: List<Squares> = [] }
-data Model { caves: List<CaveModel>, shown: Size = 0, steps: List<Steps> }
+
+// Each tab has its own steps in each cave.
+data CaveModel {
+  cave: Cave,
+  number: Int = 1,
+  squares: Squares,
+  steps: List<Steps> = [Steps {}, Steps {}],
+}
+
+data Model { caves: List<CaveModel>, shown: Size = 0 }
 
 fn blank(cave: Cave) -> Squares { List.filled(cave.size * cave.size, u8('_')) }
 
@@ -27,18 +35,16 @@ fn CaveModel.is_restored(self) -> Bool {
 
 fn Model.here(self) -> CaveModel { @caves[@shown] }
 
-fn Model.forget_steps(edit self) { @steps = [Steps {}, Steps {}] }
-
 fn Model.write(edit self, player: Size, squares: Squares) {
   @caves[@shown].squares = squares
-  @steps[1 - player] = Steps {}
+  @caves[@shown].steps[1 - player] = Steps {}
 }
 
 fn Model.step_to(edit self, player: Size, squares: Squares) {
   here = @here()
   if here.is_restored() or squares == here.squares { return }
-  @steps[player].to_undo.push(here.squares)
-  @steps[player].to_redo.clear()
+  @caves[@shown].steps[player].to_undo.push(here.squares)
+  @caves[@shown].steps[player].to_redo.clear()
   @write(player, squares)
 }
 
@@ -51,11 +57,11 @@ fn Model.press(edit self, player: Size, tab: BrowserTab, at: Size, letter: u8) {
   @step_to(player, squares)
 }
 
-type Turn = press | solve | undo | redo | clear | tilt | go_on | change_cave | reload
+type Turn = press | solve | undo | redo | clear | tilt | hint | go_on | change_cave | reload
 
 const turns: List<Turn> = [
   :press, :press, :press, :press, :undo, :undo, :undo, :redo, :redo, :clear, :tilt, :solve, :go_on,
-  :change_cave, :reload,
+  :change_cave, :change_cave, :change_cave, :hint, :reload,
 ]
 
 fn Model.take_turn(edit self, turn: Turn, player: Size, tab: BrowserTab, edit rng: random.Rng) {
@@ -70,15 +76,15 @@ fn Model.take_turn(edit self, turn: Turn, player: Size, tab: BrowserTab, edit rn
     :undo => {
       tab.press("ctrl+z")
       if here.is_restored() { return }
-      earlier = @steps[player].to_undo.pop() else return
-      @steps[player].to_redo.push(here.squares)
+      earlier = @caves[@shown].steps[player].to_undo.pop() else return
+      @caves[@shown].steps[player].to_redo.push(here.squares)
       @write(player, earlier)
     }
     :redo => {
       tab.press("ctrl+shift+z")
       if here.is_restored() { return }
-      later = @steps[player].to_redo.pop() else return
-      @steps[player].to_undo.push(here.squares)
+      later = @caves[@shown].steps[player].to_redo.pop() else return
+      @caves[@shown].steps[player].to_undo.push(here.squares)
       @write(player, later)
     }
     :clear => {
@@ -91,20 +97,23 @@ fn Model.take_turn(edit self, turn: Turn, player: Size, tab: BrowserTab, edit rn
       wait(100ms)
       tab.press(key)
     }
+    :hint => if tab.is_visible("Hint") { tab.press("h") }
     :go_on => {
       if tab.is_visible("Next hoard") { tab.click("Next hoard") }
       if not here.is_restored() { return }
-      @caves[@shown] = CaveModel { ..here, number: here.number + 1, squares: blank(here.cave) }
-      @forget_steps()
+      @caves[@shown] = CaveModel {
+        cave: here.cave,
+        number: here.number + 1,
+        squares: blank(here.cave),
+      }
     }
     :change_cave => {
       @shown = 1 - @shown
       enter_cave(tab, @here().cave.title)
-      @forget_steps()
     }
     :reload => {
       tab.reload()
-      @steps[player] = Steps {}
+      for edit cave in @caves { cave.steps[player] = Steps {} }
     }
   }
 }
@@ -117,8 +126,8 @@ fn Model.expect_shown(self, player: Size, tab: BrowserTab) {
     "{here.cave.title} hoard no. {here.number}",
     "{restored.with_noun("hoard", "hoards")} restored",
   ]
-  expect tab.is_enabled("Undo") == not (here.is_restored() or @steps[player].to_undo.is_empty())
-  expect tab.is_enabled("Redo") == not (here.is_restored() or @steps[player].to_redo.is_empty())
+  expect tab.is_enabled("Undo") == not (here.is_restored() or here.steps[player].to_undo.is_empty())
+  expect tab.is_enabled("Redo") == not (here.is_restored() or here.steps[player].to_redo.is_empty())
 }
 
 test "two tabs that take turns at random both show what a plain model does" {
@@ -126,7 +135,6 @@ test "two tabs that take turns at random both show what a plain model does" {
   var rng = random.new(each(1..=4)), player: Size = 0
   var model = Model {
     caves: [Cave.nook, :den].map(cave => CaveModel { cave, squares: blank(cave) }),
-    steps: [Steps {}, Steps {}],
   }
 
   tabs = [open_still_tab(), open_still_tab()]

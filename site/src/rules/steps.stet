@@ -1,0 +1,41 @@
+// The steps that one tab can undo and redo in each cave. They aren't saved.
+import extra/undo { History }
+import ./caves { Cave }
+import ./notes { Notes }
+import ./progress { Progress }
+
+// A cave's steps, with the number of their hoard and the floor that they've led to.
+pub data Trail { number: Int, floor: Notes, history: History<Notes> }
+
+pub type Steps { trails: Map<Cave, Trail> = Map() }
+
+pub fn Steps.new() -> Steps { Steps {} }
+
+pub fn Steps.history(self, cave: Cave) -> History<Notes> {
+  trail = @trails.get(cave) else return History<Notes>.new()
+  trail.history
+}
+
+pub fn Steps.keep(edit self, cave: Cave, take trail: Trail) {
+  claim every other: Cave {
+    other == cave or identical(@trails.get(other), (old @trails).get(other))
+  }
+
+  @trails[cave] = trail
+}
+
+// Ends the steps that would bring in another hoard's notes, or erase what another tab has done.
+pub fn Steps.catch_up(edit self, progress: Progress) {
+  // A cave's steps stay, untouched, exactly if its saved hoard and floor are as they left them.
+  claim every cave, trail in @trails { identical((old @trails).get(cave), some(trail)) }
+  claim every cave, trail in old @trails {
+    @trails.has(cave)
+      == (progress.attempt(cave).number == trail.number
+        and progress.attempt(cave).notes(cave.size) == trail.floor)
+  }
+
+  @trails.retain((cave, trail) => {
+    saved = progress.attempt(cave)
+    saved.number == trail.number and saved.notes(cave.size) == trail.floor
+  })
+}
