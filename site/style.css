@@ -91,6 +91,26 @@ h1 {
 #dragon {
   position: absolute;
   aspect-ratio: 410 / 428;
+  anchor-name: --dragon;
+}
+
+/* A notice lies over the dragon, where it hides nothing that's needed for play. */
+@supports (position-anchor: --dragon) {
+  .toasts {
+    --toasts-inset: auto auto anchor(bottom) anchor(left);
+
+    position-anchor: --dragon;
+    width: anchor-size(width);
+    padding: 0;
+  }
+
+  .toast {
+    gap: 0;
+    min-width: 0;
+    padding: 0.5em 0.25em 0.5em 0.7em;
+    font-size: clamp(0.75rem, 2.2vmin, 1rem);
+    line-height: 1.25;
+  }
 }
 
 .squares {

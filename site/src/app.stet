@@ -1,3 +1,4 @@
+import widgets/toasts
 import ./board { Board }
 import ./controls { Controls }
 import ./game
@@ -18,5 +19,8 @@ view Page() {
     <Speech/>
     <Legend/>
     <Controls/>
+
+    // A screen reader may pass over what a plain live region has in it as the page opens.
+    <toasts.ToastList role="alert"/>
   </main>
 }

@@ -63,6 +63,27 @@ test "nothing that can be pressed moves, whatever the dragon says" {
   }
 }
 
+test "the notice of an unreadable save moves nothing, and hides only the dragon" {
+  set_time_limit(120s)
+  (width, height) = each((320, 640), (390, 844), (1280, 800))
+  tab = open_still_tab()
+  tab.resize(width, height)
+  before = places_to_press(tab)
+  tab.store(:local, "sliding-hoard", "spoiled")
+  expect is_within(tab.bounding_box(css(".toast")), tab.bounding_box(css("#dragon")))
+  expect places_to_press(tab) == before
+  tab.click("Dismiss")
+  expect places_to_press(tab) == before
+}
+
+// Layout rounds to a fraction of a pixel.
+fn is_within(inner: BoundingBox, outer: BoundingBox) -> Bool {
+  inner.x > outer.x - 0.1
+    and inner.y > outer.y - 0.1
+    and inner.x + inner.width < outer.x + outer.width + 0.1
+    and inner.y + inner.height < outer.y + outer.height + 0.1
+}
+
 test "no run of clicks, keys and reloads breaks the page" {
   set_time_limit(120s)
   tab = open_tab("/")

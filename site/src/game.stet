@@ -1,6 +1,8 @@
 // The game that's being played. The browser's storage holds it, so it outlasts a reload.
+import page
 import storage
 import extra/undo { History }
+import widgets/toasts
 import ./rules/caves { Cave, Level }
 import ./rules/grid { Spot }
 import ./rules/notes { Notes, blank_notes }
@@ -10,7 +12,10 @@ import ./rules/steps { Steps, Trail }
 import ./rules/stroke { Stroke }
 import ./sound
 
-live saved = storage.slot("sliding-hoard", Progress(), on.outside_change: catch_up())
+const save_key = "sliding-hoard"
+const unreadable_notice = "Your saved game couldn't be read, so every cave starts afresh."
+
+live saved = storage.slot(save_key, Progress(), on.outside_change: catch_up())
 live attempt = @saved.value.attempt(@cave)
 live level = Level(@cave, @number)
 
@@ -28,6 +33,9 @@ pub var chosen = Thing.coin
 
 var stroke: Stroke? = none
 var steps = Steps()
+
+// The unreadable text that the player has been told about, for as long as it's the save.
+var announced: Text? = none
 
 live history = @steps.history(@cave)
 
@@ -125,11 +133,32 @@ fn sound_change(before: Notes, changed: Notes) {
 
 // Every change to the saved game comes through here. Returns whether the move was made.
 fn play(move: Move) -> ignorable Bool {
-  shown = @level
+  shown = copy @level
+
+  // This tab may have missed the write that spoiled the save, which it's about to replace.
+  @saved.read_again()
+  announce_if_unreadable()
   @saved.change(it => it.play(shown, move))
 }
 
 fn catch_up() {
   end_stroke()
   @steps.catch_up(@saved.value)
+}
+
+task watch_save {
+  restart on @saved.is_unreadable, @announced
+
+  announce_if_unreadable()
+}
+
+fn announce_if_unreadable() {
+  unreadable = if @saved.is_unreadable { Storage.get(:local, save_key) } else { none }
+  is_news = unreadable is not none and unreadable != @announced
+  @announced = unreadable
+
+  // A notice that's still up will do for this save too.
+  if is_news and page.rect(".toast") is none {
+    toasts.show(unreadable_notice, kind: :error, duration: 0s)
+  }
 }

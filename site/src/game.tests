@@ -85,6 +85,80 @@ test "a save that can't be read gives a fresh game" {
   expect floor(tab) == "o__ ___ ___" and tally(tab)[0] == "Nook hoard no. 1"
 }
 
+const unreadable_save =
+  `{"cave": "den", "attempts": [["den", {"number": 12}], ["nook", {"number": 0}]]}`
+
+const notice = "Your saved game couldn't be read, so every cave starts afresh."
+
+// The notices that a screen reader is told of.
+fn notices(tab: BrowserTab) -> Int { tab.count(css("[role=alert] .toast"), showing: notice) }
+
+test "an unreadable save is announced once, and its text is kept" {
+  tab = open_blank_tab()
+  tab.store(:local, "sliding-hoard", unreadable_save)
+  tab.visit("/")
+  expect tally(tab)[0] == "Nook hoard no. 1" and notices(tab) == 1
+  squares = tab.bounding_box(css(".squares"))
+  for target in each([square("A1"), "Dismiss"], ["Dismiss", square("A1")]) {
+    wait(10s)
+    tab.click(target)
+  }
+
+  expect notices(tab) == 0 and tab.bounding_box(css(".squares")) == squares
+  expect tab.stored(:local, "sliding-hoard.unread") == unreadable_save
+  tab.reload()
+  expect floor(tab) == "o__ ___ ___" and notices(tab) == 0
+}
+
+test "a save that's spoiled during play is announced, whichever move replaces it" {
+  set_time_limit(120s)
+  is_heard = each(true, false)
+  tab = open_tab("/")
+  expect notices(tab) == 0
+  for target in ["Hint", square("B2"), "Undo", "Clear", css("[role=tab] span", text: "Den")] {
+    tab.click(square("A1"))
+    expect notices(tab) == 0
+    tab.store(:local, "sliding-hoard", unreadable_save, is_heard: is_heard)
+    if is_heard { expect notices(tab) == 1 }
+    tab.click(if tab.is_enabled(target) { target } else { square("C3") })
+    expect notices(tab) == 1
+    tab.click("Dismiss")
+  }
+}
+
+test "each unreadable save is announced, by one notice at a time" {
+  is_dismissed = each(true, false)
+  tab = open_blank_tab()
+  tab.store(:local, "sliding-hoard", each("", "null", `{"cave": "attic"}`))
+  tab.visit("/")
+  expect notices(tab) == 1
+  if is_dismissed { tab.click("Dismiss") }
+  tab.store(:local, "sliding-hoard", unreadable_save)
+  tab.click(square("A1"))
+  expect notices(tab) == 1 and floor(tab) == "o__ ___ ___"
+}
+
+test "a save that's spoiled in the same way again is announced again" {
+  is_heard = each(true, false)
+  tab = open_tab("/")
+  for _ in 0..2 {
+    tab.store(:local, "sliding-hoard", unreadable_save, is_heard: is_heard)
+    tab.click(square("A1"))
+    expect notices(tab) == 1
+    tab.click("Dismiss")
+  }
+}
+
+test "an unreadable save that can't be replaced is announced once, and play goes on" {
+  tab = open_tab("/")
+  tab.store(:local, "sliding-hoard", unreadable_save)
+  tab.set_storage_full(true)
+  tab.click("Dismiss")
+  lay_out(tab, "_go o__ ___")
+  tab.press("ctrl+z")
+  expect floor(tab) == "__o o__ ___" and notices(tab) == 0
+}
+
 test "the game goes on when nothing can be saved" {
   tab = open_tab("/")
   tab.set_storage_full(true)
@@ -150,6 +224,14 @@ test "a tab that's behind catches up, and doesn't erase what it hadn't seen" {
   expect floor(tab) == "_g_ ___ o__" and tab.is_disabled("Undo") and tab.is_disabled("Redo")
   tab.click(square("C1"))
   expect floor(tab) == "_go ___ o__"
+}
+
+test "a tab that has missed the next hoard puts nothing on it" {
+  tab = open_tab("/")
+  tab.store(:local, "sliding-hoard", `{"attempts": [["nook", {"number": 2}]]}`, is_heard: false)
+  tab.click(square("A1"))
+  expect tally(tab)[0] == "Nook hoard no. 2" and floor(tab) == "___ ___ ___"
+  expect tab.is_disabled("Undo")
 }
 
 test "a tab that's behind isn't charged for a hint that it never shows" {
