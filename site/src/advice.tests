@@ -23,6 +23,17 @@ test "a hint shows a row and what the columns offer, and fills it in only when a
   expect floor(tab) == "___ ___ ___" and tab.is_visible("Hint")
 }
 
+test "a hint reads out one hole as one burn" {
+  tab = open_tab("/")
+  enter_cave(tab, "Abyss")
+  tab.click("Hint")
+  expect speech(tab).starts_with("Row 7 reads gem, gem, gem, coin, then a burn over 3 places.")
+  enter_cave(tab, "Hall")
+  tab.click("Hint")
+  expect speech(tab)
+    .starts_with("Row 5 reads gem, gem, smudge, gem, cup, then a burn over 1 place.")
+}
+
 test "a hint stays while its row is being filled in, and goes when that's done" {
   tab = open_tab("/")
   tab.click("Hint")
