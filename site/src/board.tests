@@ -29,7 +29,8 @@ test "in every cave, the canvas shows each sketch's treasures, smudges and burns
 test "a line's smudges and burns are named in its words" {
   tab = open_tab("/")
   enter_cave(tab, "Vault")
-  expect tab.texts(css("#sketches li"))[0] == "Row 1: smudge, smudge, cup, then a burn over 2 places"
+  expect tab.texts(css("#sketches li"))[0]
+    == "Row 1: smudge, smudge, cup, then a burn over 2 places"
   enter_cave(tab, "Hall")
   expect tab.texts(css("#sketches li"))[7] == "Column B: cup, then a burn over 5 places"
 }

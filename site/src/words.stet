@@ -21,16 +21,26 @@ pub fn listed(items: [Text]) -> Text {
   "{items[..items.size - 1].join(", ")} and {items[items.size - 1]}"
 }
 
-// A line of a sketch, without the empty places at its far end.
+// A line of a sketch, without the empty places at its far end. Burnt places that touch are drawn as
+// one hole, so they're one burn here too.
 pub fn sequence(marks: [Mark]) -> Text {
-  marks
-    .filter_map(mark => match mark {
-      :clear(:empty) => none
-      :clear(thing) => some(thing.name)
-      :smudged => some("smudge")
-      :burnt => some("burn")
-    })
-    .join(", ")
+  var phrases = List<Text>(), burnt_places = 0
+  for depth, mark in marks {
+    match mark {
+      :clear(:empty) => {}
+      :clear(thing) => phrases.push(thing.name)
+      :smudged => phrases.push("smudge")
+      :burnt => {
+        burnt_places += 1
+        if marks.get(depth + 1) == some(:burnt) { continue }
+        burn = "a burn over {burnt_places.with_noun("place", "places")}"
+        phrases.push(if phrases.is_empty() { burn } else { "then {burn}" })
+        burnt_places = 0
+      }
+    }
+  }
+
+  phrases.join(", ")
 }
 
 pub fn square_name(spot: Spot) -> Text { column_name(spot.column) + row_name(spot.row) }
