@@ -1,4 +1,5 @@
 import test_tabs { BoundingBox, BrowserTab, css, open_tab, wait }
+import ./pixels { chalk, frames }
 import ./playing { enter_cave, floor, open_still_tab, speech, square }
 
 with test_tabs
@@ -34,6 +35,24 @@ test "on a phone held sideways, a press that ends a hint changes only its own sq
   tab.point_at(square("C2"), 13.0, pressed.height - 6.0 - moved_by)
   tab.pointer_up()
   expect floor(tab) == "_______ __o____" + " _______".repeat(5)
+}
+
+fn window_of(width: Int, height: Int) -> BoundingBox {
+  BoundingBox { x: 0.0, y: 0.0, width: F64(width), height: F64(height) }
+}
+
+test "on a phone held sideways, the Abyss's first hint is in view with its row and its button" {
+  (width, height) = each((844, 390), (667, 375))
+  tab = open_still_tab()
+  tab.resize(width, height, pixel_ratio: 3.0)
+  enter_cave(tab, "Abyss")
+  tab.press("h")
+  for target in [square("A7"), square("G7"), css(".things"), "Show me"] {
+    expect is_within(tab.bounding_box(target), window_of(width, height))
+  }
+
+  expect chalk(tab, 6) == [".g", ".g", ".u", ".ogu", ".ogu", ".u", ".g"]
+  expect frames(tab) == "_______ ".repeat(6) + "+++++__"
 }
 
 fn places_to_press(tab: BrowserTab) -> List<BoundingBox> {
