@@ -1,6 +1,7 @@
 import test_tabs { BoundingBox, BrowserTab, css, open_tab, wait }
 import ./pixels { chalk, frames }
 import ./playing { enter_cave, floor, open_still_tab, speech, square }
+import ./rules/caves { Cave }
 
 with test_tabs
 
@@ -53,6 +54,53 @@ test "on a phone held sideways, the Abyss's first hint is in view with its row a
 
   expect chalk(tab, 6) == [".g", ".g", ".u", ".ogu", ".ogu", ".u", ".g"]
   expect frames(tab) == "_______ ".repeat(6) + "+++++__"
+}
+
+// The board has the sketches, the floor, and its letters and numbers.
+fn expect_all_in_view(tab: BrowserTab, width: Int, height: Int) {
+  remark = if width >= 844 { ", .speech [role=status]" } else { "" }
+  parts = tab.bounding_boxes(css(".board, .controls button, [role=tablist]{remark}"))
+  for i, part in parts {
+    expect is_within(part, window_of(width, height))
+    expect not parts[..i].any(other => other.overlaps(part))
+  }
+
+  // A remark that was cut short would fill its room.
+  expect tab.bounding_box(css(".speech [role=status]")).height
+    < tab.bounding_box(css(".speech")).height
+  expect not tab.overflows_horizontally(css("html"))
+}
+
+test "in any short, wide window, every cave can be played without scrolling" {
+  set_time_limit(120s)
+  (width, height) = each(
+    (844, 390),
+    (667, 375),
+    (640, 360),
+    (740, 360),
+    (932, 430),
+    (700, 540),
+    (1280, 544),
+    (1280, 545),
+  )
+
+  tab = open_still_tab()
+  tab.resize(width, height)
+  for cave in Cave.all {
+    enter_cave(tab, cave.title)
+    expect tab.bounding_box(square("A1")).width >= 24.0
+    expect_all_in_view(tab, width, height)
+    for key in ["h", "h", "d"] {
+      tab.press(key)
+      wait(100ms)
+      expect_all_in_view(tab, width, height)
+    }
+  }
+
+  enter_cave(tab, "Nook")
+  for _ in 0..4 { tab.press("h") }
+  expect tab.is_visible("Next hoard")
+  expect_all_in_view(tab, width, height)
 }
 
 fn places_to_press(tab: BrowserTab) -> List<BoundingBox> {
