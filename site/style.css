@@ -343,3 +343,73 @@ h1 {
 
   .edits button { min-height: 2.25rem }
 }
+
+/* A phone on its side has a board that's as tall as the screen, with all that's needed for play
+   beside it. Only the legend is left below. */
+@media (max-height: 34rem) and (min-width: 35rem) {
+  .game {
+    --board-width: min((max(100dvh, 20rem) - 0.5rem) / 1.06, 100vw - 18.5rem);
+    --legend-height: 2.75rem;
+
+    grid-template:
+      "board header" auto
+      "board speech" 1fr
+      "board controls" auto
+      "legend legend" auto
+      / var(--board-width) minmax(0, 28rem);
+    gap: 0.25rem 0.5rem;
+    min-height: calc(100dvh + var(--legend-height));
+    padding: 0.25rem 0.5rem;
+  }
+
+  header { gap: 0 }
+
+  h1 { font-size: 1rem }
+
+  .masthead > button {
+    height: 1.75rem;
+    min-height: 0;
+  }
+
+  [role="tab"] {
+    min-height: 0;
+    padding: 0.1rem 0 0.2rem;
+    line-height: 1.1;
+  }
+
+  .tally { font-size: 0.8rem }
+
+  .speech {
+    --inset: 0.45rem;
+
+    font-size: clamp(0.9rem, 2vw, 1.05rem);
+    line-height: 1.2;
+  }
+
+  .legend {
+    align-content: center;
+    height: var(--legend-height);
+  }
+
+  .controls,
+  .controls > div { gap: 0.25rem }
+
+  .controls button {
+    column-gap: 0.2rem;
+    min-height: 2.5rem;
+    padding-inline: 0.1rem;
+    font-size: clamp(0.75rem, 1.9vw, 0.875rem);
+  }
+
+  .things,
+  .next { height: 3.25rem }
+
+  .things button { gap: 0 }
+
+  .things canvas {
+    width: 1.5rem;
+    height: 1.5rem;
+  }
+
+  .edits button { min-height: 2rem }
+}

@@ -132,7 +132,7 @@ test "nothing that can be pressed moves, whatever the dragon says" {
 
 test "the notice of an unreadable save moves nothing, and hides only the dragon" {
   set_time_limit(120s)
-  (width, height) = each((320, 640), (390, 844), (1280, 800))
+  (width, height) = each((320, 640), (390, 844), (667, 375), (844, 390), (1280, 800))
   tab = open_still_tab()
   tab.resize(width, height)
   before = places_to_press(tab)
