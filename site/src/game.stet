@@ -13,7 +13,7 @@ import ./rules/stroke { Stroke }
 import ./sound
 
 const save_key = "sliding-hoard"
-const unreadable_notice = "Your saved game couldn't be read, so every cave starts afresh."
+const unreadable_notice = "Your saved game couldn’t be read, so every cave starts afresh."
 
 live saved = storage.slot(save_key, Progress(), on.outside_change: catch_up())
 live attempt = @saved.value.attempt(@cave)

@@ -88,7 +88,7 @@ test "a save that can't be read gives a fresh game" {
 const unreadable_save =
   `{"cave": "den", "attempts": [["den", {"number": 12}], ["nook", {"number": 0}]]}`
 
-const notice = "Your saved game couldn't be read, so every cave starts afresh."
+const notice = "Your saved game couldn’t be read, so every cave starts afresh."
 
 // The notices that a screen reader is told of.
 fn notices(tab: BrowserTab) -> Int { tab.count(css("[role=alert] .toast"), showing: notice) }
