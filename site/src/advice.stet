@@ -52,8 +52,8 @@ pub fn ask() {
 }
 
 fn carry_out(hint: Hint) {
-  var notes = game.notes
-  hint.carry_out(edit notes)
-  game.step_to(notes)
-  @advice = Advice { hint, sketches: game.puzzle.sketches, notes, is_carried_out: true }
+  var work = copy game.work
+  hint.carry_out(edit work)
+  game.step_to(work)
+  @advice = Advice { hint, sketches: game.puzzle.sketches, notes: work.notes, is_carried_out: true }
 }

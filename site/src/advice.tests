@@ -4,7 +4,7 @@ import ./playing { enter_cave, floor, lay_out, speech, square }
 import ./rules/caves { Cave }
 import ./rules/grid { Grid }
 import ./rules/notation { notes_text, line_text }
-import ./rules/notes { blank_notes }
+import ./rules/work { blank_work }
 
 with test_tabs
 
@@ -116,13 +116,13 @@ test "in every cave, each hint is drawn and filled in as the rules give it, unti
   tab = open_tab("/")
   enter_cave(tab, cave.title)
   puzzle = cave.puzzle(1)
-  var notes = blank_notes(cave.size)
-  while not puzzle.is_solved_by(notes) {
-    some(:row(matched)) = hint_for(puzzle, notes) else panic("these notes have no mistake")
+  var work = blank_work(cave.size)
+  while not puzzle.is_solved_by(work.notes) {
+    some(:row(matched)) = hint_for(puzzle, work.notes) else panic("these notes have no mistake")
     tab.click("Hint")
     drawn = chalk(tab, matched.row)
     for column, offer in matched.offers {
-      if notes.rows[matched.row][column] is none { expect drawn[column] == line_text(offer) }
+      if work.notes.rows[matched.row][column] is none { expect drawn[column] == line_text(offer) }
     }
 
     framed = Grid.filled_by(cave.size, spot => if matched.finds.any(find => find.spot == spot) {
@@ -133,8 +133,8 @@ test "in every cave, each hint is drawn and filled in as the rules give it, unti
 
     expect frames(tab) == framed.rows.map(row => row.join("")).join(" ")
     tab.click("Show me")
-    Hint.row(matched).carry_out(edit notes)
-    expect floor(tab) == notes_text(notes)
+    Hint.row(matched).carry_out(edit work)
+    expect floor(tab) == notes_text(work.notes)
   }
 
   expect speech(tab).contains("Every piece")

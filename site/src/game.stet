@@ -5,11 +5,13 @@ import extra/undo { History }
 import widgets/toasts
 import ./rules/caves { Cave, Level }
 import ./rules/grid { Spot }
-import ./rules/notes { Notes, blank_notes }
+import ./rules/marks { Marks, no_marks }
+import ./rules/notes { Notes }
 import ./rules/progress { Move, Progress }
 import ./rules/slide { Thing }
 import ./rules/steps { Steps, Trail }
 import ./rules/stroke { Stroke }
+import ./rules/work { Work, blank_work }
 import ./sound
 
 const save_key = "sliding-hoard"
@@ -22,7 +24,8 @@ live level = Level(@cave, @number)
 pub live cave = @saved.value.cave
 pub live number = Int(@attempt.number)
 pub live puzzle = @level.puzzle
-pub live notes = @attempt.notes(@cave.size)
+pub live work = @attempt.work(@cave.size)
+pub live notes = @work.notes
 pub live is_restored = @puzzle.is_solved_by(@notes)
 pub live is_last_hoard = @attempt.is_last()
 pub live hints_taken = Int(@attempt.hints)
@@ -42,7 +45,11 @@ live history = @steps.history(@cave)
 // A restored hoard stays as it is, so that a stray press can't spoil it.
 pub live can_undo = @history.can_undo() and not @is_restored
 pub live can_redo = @history.can_redo() and not @is_restored
-pub live can_clear = @notes != blank_notes(@notes.size()) and not @is_restored
+pub live can_clear = @work != blank_work(@work.size()) and not @is_restored
+
+pub fn shown_marks(spot: Spot) -> Marks {
+  if @is_restored { no_marks } else { @work.shown_marks(spot) }
+}
 
 pub fn enter(other: Cave) {
   if other == @cave { return }
@@ -55,7 +62,7 @@ pub fn next_hoard() {
 }
 
 // Returns false if this tab was behind, so that its hint is for a floor that has gone.
-pub fn count_hint() -> Bool { play(:take_hint(on: @notes)) }
+pub fn count_hint() -> Bool { play(:take_hint(on: @work)) }
 
 pub fn choose(thing: Thing) { @chosen = thing }
 
@@ -66,8 +73,8 @@ pub fn begin_stroke(spot: Spot, thing: Thing) {
 
 pub fn extend_stroke(spot: Spot) { paint(@stroke else return, spot, @history) }
 
-fn paint(take going: Stroke, spot: Spot, history_after: History<Notes>) {
-  var changed = copy @notes
+fn paint(take going: Stroke, spot: Spot, history_after: History<Work>) {
+  var changed = copy @work
   going.extend_to(edit changed, spot)
   @stroke = going
   write(changed, history_after)
@@ -85,41 +92,41 @@ pub fn take_back(spot: Spot) {
 }
 
 pub fn clear() {
-  if @can_clear { step_to(blank_notes(@notes.size())) }
+  if @can_clear { step_to(blank_work(@work.size())) }
 }
 
 pub fn undo_step() {
-  var earlier = copy @notes, rewound = copy @history
+  var earlier = copy @work, rewound = copy @history
   if @can_undo and rewound.undo(edit earlier) { jump_to(earlier, rewound) }
 }
 
 pub fn redo_step() {
-  var later = copy @notes, replayed = copy @history
+  var later = copy @work, replayed = copy @history
   if @can_redo and replayed.redo(edit later) { jump_to(later, replayed) }
 }
 
 // Changes the floor as one step, which can be undone.
-pub fn step_to(changed: Notes) { jump_to(changed, with_new_step()) }
+pub fn step_to(changed: Work) { jump_to(changed, with_new_step()) }
 
-fn with_new_step() -> History<Notes> {
+fn with_new_step() -> History<Work> {
   var longer = copy @history
-  longer.record(@notes)
+  longer.record(@work)
   longer
 }
 
 // A key can be pressed in the middle of a drag, and the drag mustn't go on over what it did.
-fn jump_to(changed: Notes, history_after: History<Notes>) {
+fn jump_to(changed: Work, history_after: History<Work>) {
   end_stroke()
   write(changed, history_after)
 }
 
 // Every change to the floor comes through here, and the cave's steps only change along with it.
-fn write(changed: Notes, history_after: History<Notes>) {
+fn write(changed: Work, history_after: History<Work>) {
   // A tab that was behind may be showing another cave once it has played.
-  (played_cave, played_number, before) = (@cave, @number, copy @notes)
+  (played_cave, played_number, before) = (@cave, @number, copy @work)
   if changed == before or not play(:change_floor(from: before, to: changed)) { return }
   @steps.keep(played_cave, Trail { number: played_number, floor: changed, history: history_after })
-  sound_change(before, changed)
+  sound_change(before.notes, changed.notes)
   if @is_restored { sound.fanfare() }
 }
 

@@ -1,5 +1,5 @@
 import test_tabs { BrowserTab, css, open_blank_tab, open_tab, wait }
-import ./playing { enter_cave, first_hoard, floor, lay_out, speech, square }
+import ./playing { enter_cave, first_hoard, floor, label, lay_out, speech, square }
 
 with test_tabs
 
@@ -251,4 +251,29 @@ test "a tab that has missed a change of cave isn't charged for a hint in the old
   enter_cave(tab, "Nook")
   lay_out(tab, first_hoard)
   expect speech(tab).contains("not a whisper of help")
+}
+
+const marked_nook =
+  `{"rows": [[null, "gem"]], "marks": [[{"empty": true, "coin": true}, {"cup": true}]]}`
+
+test "saved marks are read out on undecided squares, and are cleared and brought back with the floor" {
+  tab = open_saved_nook(marked_nook)
+  expect label(tab, "A1") == "A1: undecided, marked coin, empty" and label(tab, "B1") == "B1: gem"
+  tab.click("Clear")
+  expect label(tab, "A1") == "A1: undecided" and label(tab, "B1") == "B1: undecided"
+  tab.click("Undo")
+  tab.reload()
+  tab.press_in(square("B1"), "delete")
+  expect label(tab, "A1") == "A1: undecided, marked coin, empty"
+  expect label(tab, "B1") == "B1: undecided, marked cup"
+}
+
+test "a tab that has missed only a mark catches up, and doesn't erase it" {
+  tab = open_tab("/")
+  tab.click(square("A1"))
+  save = `{"attempts": [["nook", {"rows": [["coin"]], "marks": [[{}, {"gem": true}]]}]]}`
+  tab.store(:local, "sliding-hoard", save, is_heard: false)
+  tab.click(each(square("C3"), "Undo", "Clear", "Hint"))
+  expect floor(tab) == "o__ ___ ___" and label(tab, "B1") == "B1: undecided, marked gem"
+  expect tab.is_disabled("Undo") and tab.is_visible("Hint")
 }

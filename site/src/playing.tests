@@ -9,6 +9,11 @@ pub const first_hoard = "_go o_g __u"
 
 pub fn square(name: Str) -> Text { css(".squares [aria-label^='{name}:']") }
 
+// What a screen reader hears of a square.
+pub fn label(tab: BrowserTab, name: Str) -> Text {
+  tab.attribute(square(name), "aria-label") else panic("{name} has no label")
+}
+
 // Reads the floor back in the notation of rules/notation.tests.
 pub fn floor(tab: BrowserTab) -> Text {
   squares = tab.count(css(".squares button"))
@@ -17,8 +22,8 @@ pub fn floor(tab: BrowserTab) -> Text {
     .filled_by(size, row => {
       List
         .filled_by(size, column => {
-          label = tab.attribute(css("#square-{row}-{column}"), "aria-label") else ""
-          letter_for(label.cut(' ').1 else "")
+          heard = tab.attribute(css("#square-{row}-{column}"), "aria-label") else ""
+          letter_for(heard.cut(',').0.cut(' ').1 else "")
         })
         .join("")
     })

@@ -143,6 +143,13 @@ fn index_after(step: list_keys.Move, index: Size) -> Size {
 
 fn focus(spot: Spot) { Window.focus("square-{spot.row}-{spot.column}") }
 
+fn label_of(spot: Spot) -> Text {
+  label = "{square_name(spot)}: {game.notes.at(spot)?.name else "undecided"}"
+  marked = game.shown_marks(spot).things()
+  if marked.is_empty() or tilt.toward is not none { return label }
+  "{label}, marked {marked.map(thing => thing.name).join(", ")}"
+}
+
 pub view Squares() {
   <div
     class="squares"
@@ -170,7 +177,7 @@ view Square(spot: Spot) {
   <button
     id="square-{spot.row}-{spot.column}"
     class="plain"
-    aria-label="{square_name(spot)}: {game.notes.at(spot)?.name else "undecided"}"
+    aria-label={label_of(spot)}
     tabindex={if spot == @tab_stop { 0 } else { -1 }}
     on.click={if event.click_count == 0 and not tilt.level() { game.press(spot, game.chosen) }}
     on.keydown={press_key(event, spot)}

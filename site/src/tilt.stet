@@ -36,7 +36,7 @@ pub fn level() -> ignorable Bool {
 }
 
 task level_after_a_change {
-  restart on game.notes, game.puzzle
+  restart on game.work, game.puzzle
 
   claim never uses Storage.set
 

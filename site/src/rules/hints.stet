@@ -7,6 +7,7 @@ import ./notes { Notes, floor_from, is_complete, is_part_of, is_true_of }
 import ./puzzle { Puzzle }
 import ./sketch { Sketches }
 import ./slide { Thing }
+import ./work { Work }
 
 pub data Find { spot: Spot, thing: Thing }
 
@@ -157,24 +158,25 @@ spec fn Hint.is_about(self, spot: Spot) -> Bool {
 }
 
 // Takes back the mistake, or fills in the squares that the row settles.
-pub fn Hint.carry_out(self, edit notes: Notes) {
-  claim notes.size() == old notes.size()
+pub fn Hint.carry_out(self, edit work: Work) {
+  claim work.marks == old work.marks
   claim every spot: Spot {
-    if notes.has_spot(spot) {
+    if work.notes.has_spot(spot) {
       if not @is_about(spot) {
-        notes.at(spot) == (old notes).at(spot)
+        work.notes.at(spot) == (old work).notes.at(spot)
       } else {
         match self {
-          :mistake(_) => notes.at(spot) is none
-          :row(matched) => notes.at(spot) is some(thing) and matched.finds.has(Find { spot, thing })
+          :mistake(_) => work.notes.at(spot) is none
+          :row(matched) =>
+            work.notes.at(spot) is some(thing) and matched.finds.has(Find { spot, thing })
         }
       }
     }
   }
 
   match self {
-    :mistake(spot) => notes.set(spot, none)
-    :row(matched) => for find in matched.finds { notes.set(find.spot, find.thing) }
+    :mistake(spot) => work.set_note(spot, none)
+    :row(matched) => for find in matched.finds { work.set_note(find.spot, find.thing) }
   }
 }
 
@@ -204,24 +206,24 @@ pub fn Hint.is_still_open(self, puzzle: Puzzle, given_for: Notes, now: Notes) ->
 
 // A hint for an unfinished floor is open when it's given. Carrying it out at any time while it's
 // open changes some square, and only ever takes back a mistake or puts down what really lay there.
-pub fn hints_only_help(puzzle: Puzzle, given_for: Notes, now: Notes) -> ProofOnly<Bool> {
+pub fn hints_only_help(puzzle: Puzzle, given_for: Notes, now: Work) -> ProofOnly<Bool> {
   require now.size() == given_for.size() == puzzle.size()
   claim result
 
   hint = hint_for(puzzle, given_for) else return proof_only(true)
-  if not hint.is_still_open(puzzle, given_for, now) {
-    return proof_only(now != given_for or puzzle.is_solved_by(now))
+  if not hint.is_still_open(puzzle, given_for, now.notes) {
+    return proof_only(now.notes != given_for or puzzle.is_solved_by(now.notes))
   }
 
   var after = copy now
   hint.carry_out(edit after)
   proof_only(
     after != now and every spot: Spot {
-      if now.has_spot(spot) and after.at(spot) != now.at(spot) {
-        if after.at(spot) is some(thing) {
+      if now.notes.has_spot(spot) and after.notes.at(spot) != now.notes.at(spot) {
+        if after.notes.at(spot) is some(thing) {
           thing == puzzle.hoard.at(spot)
         } else {
-          is_wrong(now.at(spot), puzzle.hoard.at(spot))
+          is_wrong(now.notes.at(spot), puzzle.hoard.at(spot))
         }
       }
     }

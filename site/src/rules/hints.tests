@@ -2,6 +2,7 @@ import random
 import ./caves { Cave }
 import ./notation { line_of, notes_of, puzzle_of }
 import ./notes { blank_notes, floor_from, is_complete }
+import ./work { blank_work }
 
 fn find(row: Size, column: Size, thing: Thing) -> Find {
   Find { spot: Spot { row, column }, thing }
@@ -36,15 +37,18 @@ expect hint_for(puzzle_of("..g .ou u.o"), notes_of("..g .ou u.o")) is none
 test "hints finish any hoard from any start, so no guess is ever needed" {
   (cave, number) = (each(Cave.all), each(1..=15))
   puzzle = cave.puzzle(number)
-  var rng = random.new(number), notes = blank_notes(puzzle.size())
+  var rng = random.new(number), work = blank_work(puzzle.size())
 
   // A third of the games start blank, and the rest have right and wrong squares here and there.
-  for spot in notes.spots() {
+  for spot in work.notes.spots() {
     if rng.below(5) < number % 3 {
-      notes.set(spot, if rng.chance(0.8) { puzzle.hoard.at(spot) } else { Thing.all[rng.below(4)] })
+      work.set_note(
+        spot,
+        if rng.chance(0.8) { puzzle.hoard.at(spot) } else { Thing.all[rng.below(4)] },
+      )
     }
   }
 
-  while hint_for(puzzle, notes) is some(hint) { hint.carry_out(edit notes) }
-  expect is_complete(notes) and floor_from(notes) == puzzle.hoard
+  while hint_for(puzzle, work.notes) is some(hint) { hint.carry_out(edit work) }
+  expect is_complete(work.notes) and floor_from(work.notes) == puzzle.hoard
 }

@@ -1,10 +1,12 @@
 // Tests write a line as text, with `o` for a coin, `g` for a gem, `u` for a cup and `.` for
 // nothing. A grid is its rows with spaces between them.
 import ./grid { Grid, Wall }
+import ./marks { no_marks }
 import ./notes { Notes }
 import ./puzzle { Puzzle }
 import ./sketch { Mark, Sketches }
 import ./slide { Floor, Thing }
+import ./work { Work }
 
 pub table thing_for(letter: u8) -> Thing {
   'o'  => :coin
@@ -35,6 +37,8 @@ pub fn marks_of(text: Str) -> List<Mark> {
 pub fn notes_of(text: Str) -> Notes {
   grid_of(text, letter => if letter == '_' { none } else { some(thing_for(letter)) })
 }
+
+pub fn unmarked(notes: Notes) -> Work { Work(notes, Grid.filled_by(notes.size(), _ => no_marks)) }
 
 // The puzzle whose sketches show all of this hoard.
 pub fn puzzle_of(text: Str) -> Puzzle {

@@ -2,9 +2,11 @@
 // saves.
 import json { Json }
 import ./caves { Cave, Level }
-import ./grid { Grid }
+import ./grid { Grid, Spot }
+import ./marks { Marks, no_marks }
 import ./notes { Notes }
 import ./slide { Thing }
+import ./work { Work }
 
 type HoardNumber = u32 where it >= 1
 
@@ -12,6 +14,7 @@ type HoardNumber = u32 where it >= 1
 pub data Attempt {
   number: HoardNumber = 1,
   rows: List<List<Thing?>> = [],
+  marks: List<List<Marks>> = [],
   hints: u32 = 0,
   is_restored: Bool = false,
 }
@@ -30,6 +33,25 @@ pub fn Attempt.notes(self, size: Size) -> Notes {
   Grid.filled_by(size, spot => try (try @rows.get(spot.row)).get(spot.column))
 }
 
+// Any square that the saved marks lack has none, as in a save from before there were marks.
+pub fn Attempt.work(self, size: Size) -> Work {
+  claim result.notes == @notes(size)
+  claim every row in 0..size {
+    every column in 0..size {
+      result.marks.rows[row][column]
+        == if row < @marks.size and column < @marks[row].size {
+          @marks[row][column]
+        } else {
+          no_marks
+        }
+    }
+  }
+
+  Work(@notes(size), Grid.filled_by(size, spot => @marks_at(spot) else no_marks))
+}
+
+fn Attempt.marks_at(self, spot: Spot) -> Marks? { (try @marks.get(spot.row)).get(spot.column) }
+
 // A save has no room for a higher number than the largest u32, so that hoard is a cave's last.
 pub fn Attempt.is_last(self) -> Bool { @number == u32.max_value() }
 
@@ -38,7 +60,7 @@ spec fn is_won(level: Level, attempt: Attempt) -> Bool {
   level.puzzle.is_solved_by(attempt.notes(level.cave.size))
 }
 
-pub type Move = enter(Cave) | change_floor(from: Notes, to: Notes) | take_hint(on: Notes) | go_on
+pub type Move = enter(Cave) | change_floor(from: Work, to: Work) | take_hint(on: Work) | go_on
 
 pub type Progress { pub readonly cave: Cave = :nook, attempts: Map<Cave, Attempt> = Map() }
 pub Progress is Json
@@ -61,12 +83,24 @@ pub fn Progress.play(edit self, level: Level, move: Move) -> Bool {
   claim if is_won(level, before) and move != :go_on { @attempt(level.cave) == before }
   claim if not is_won(level, before) { @attempt(level.cave).number == before.number }
 
-  // The next hoard begins with no rows, which Attempt.notes reads as a bare floor.
-  claim if result and move == :go_on { @attempt(level.cave).rows.is_empty() }
+  // The next hoard begins with no rows and no marks, which Attempt.work reads as a bare floor.
+  claim if result and move == :go_on {
+    @attempt(level.cave).rows.is_empty() and @attempt(level.cave).marks.is_empty()
+  }
+
+  // A floor reads back just as it was given, with its hidden marks.
+  claim if result and move is :change_floor(_, to) {
+    @attempt(level.cave).work(level.cave.size) == to
+  }
+
+  // Marks alone never restore a hoard.
+  claim if result and move is :change_floor(from, to) and from.notes == to.notes {
+    not is_won(level, @attempt(level.cave)) and not @attempt(level.cave).is_restored
+  }
 
   // A hint is only counted if it's for the floor that the player then sees.
   claim if @attempt(level.cave).hints > before.hints {
-    @cave == level.cave and move == :take_hint(on: @attempt(level.cave).notes(level.cave.size))
+    @cave == level.cave and move == :take_hint(on: @attempt(level.cave).work(level.cave.size))
   }
 
   // Play in one cave leaves the others alone.
@@ -93,16 +127,17 @@ fn Attempt.after(self, level: Level, move: Move) -> Attempt? {
     == (@number == level.number and match move {
       :enter(_) => false
       :change_floor(from, to) =>
-        not is_won(level, self) and from == @notes(size) and to.size() == size
-      :take_hint(on) => not is_won(level, self) and on == @notes(size)
+        not is_won(level, self) and from == @work(size) and to.size() == size
+      :take_hint(on) => not is_won(level, self) and on == @work(size)
       :go_on => is_won(level, self) and @number < u32.max_value()
     })
 
   claim if result is some(now) {
     match move {
       :enter(_) => false
-      :change_floor(_, to) => now.rows == to.rows
-        and now.is_restored == level.puzzle.is_solved_by(to)
+      :change_floor(_, to) => now.rows == to.notes.rows
+        and now.marks == to.marks.rows
+        and now.is_restored == level.puzzle.is_solved_by(to.notes)
         and (now.number, now.hints) == (@number, @hints)
       :take_hint(_) => now.hints == min(@hints + 1, u32.max_value())
         and now == Attempt { ..self, hints: now.hints }
@@ -111,16 +146,17 @@ fn Attempt.after(self, level: Level, move: Move) -> Attempt? {
   }
 
   if @number != level.number { return none }
-  notes = @notes(level.cave.size)
-  is_solved = level.puzzle.is_solved_by(notes)
+  work = @work(level.cave.size)
+  is_solved = level.puzzle.is_solved_by(work.notes)
   match move {
     :change_floor(from, to)
-      if not is_solved and from == notes and to.size() == notes.size() => Attempt {
+      if not is_solved and from == work and to.size() == work.size() => Attempt {
         ..self,
-        rows: to.rows,
-        is_restored: level.puzzle.is_solved_by(to),
+        rows: to.notes.rows,
+        marks: to.marks.rows,
+        is_restored: level.puzzle.is_solved_by(to.notes),
       }
-    :take_hint(on) if not is_solved and on == notes => Attempt {
+    :take_hint(on) if not is_solved and on == work => Attempt {
       ..self,
       hints: @hints.saturating_add(1),
     }

@@ -1,18 +1,18 @@
 // The steps that one tab can undo and redo in each cave. They aren't saved.
 import extra/undo { History }
 import ./caves { Cave }
-import ./notes { Notes }
 import ./progress { Progress }
+import ./work { Work }
 
 // A cave's steps, with the number of their hoard and the floor that they've led to.
-pub data Trail { number: Int, floor: Notes, history: History<Notes> }
+pub data Trail { number: Int, floor: Work, history: History<Work> }
 
 pub type Steps { trails: Map<Cave, Trail> = Map() }
 
 pub fn Steps.new() -> Steps { Steps {} }
 
-pub fn Steps.history(self, cave: Cave) -> History<Notes> {
-  trail = @trails.get(cave) else return History<Notes>.new()
+pub fn Steps.history(self, cave: Cave) -> History<Work> {
+  trail = @trails.get(cave) else return History<Work>.new()
   trail.history
 }
 
@@ -24,18 +24,18 @@ pub fn Steps.keep(edit self, cave: Cave, take trail: Trail) {
   @trails[cave] = trail
 }
 
-// Ends the steps that would bring in another hoard's notes, or erase what another tab has done.
+// Ends the steps that would bring in another hoard's work, or erase what another tab has done.
 pub fn Steps.catch_up(edit self, progress: Progress) {
   // A cave's steps stay, untouched, exactly if its saved hoard and floor are as they left them.
   claim every cave, trail in @trails { identical((old @trails).get(cave), some(trail)) }
   claim every cave, trail in old @trails {
     @trails.has(cave)
       == (progress.attempt(cave).number == trail.number
-        and progress.attempt(cave).notes(cave.size) == trail.floor)
+        and progress.attempt(cave).work(cave.size) == trail.floor)
   }
 
   @trails.retain((cave, trail) => {
     saved = progress.attempt(cave)
-    saved.number == trail.number and saved.notes(cave.size) == trail.floor
+    saved.number == trail.number and saved.work(cave.size) == trail.floor
   })
 }

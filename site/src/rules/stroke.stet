@@ -2,6 +2,7 @@
 import ./grid { Spot }
 import ./notes { Notes }
 import ./slide { Thing }
+import ./work { Work }
 
 // A stroke only changes squares that are as its first one was. So dragging a run of gaps along a
 // row leaves the row's treasures alone.
@@ -19,30 +20,30 @@ pub fn Stroke.new(notes: Notes, spot: Spot, chosen: Thing) -> Stroke {
 }
 
 // A quick drag is reported only now and then, so this also covers the squares that it jumped.
-pub fn Stroke.extend_to(edit self, edit notes: Notes, spot: Spot) {
-  require notes.has_spot(@reached) and notes.has_spot(spot)
+pub fn Stroke.extend_to(edit self, edit work: Work, spot: Spot) {
+  require work.notes.has_spot(@reached) and work.notes.has_spot(spot)
   claim terminates
   claim never panics
   claim identical(self, Stroke { ..old self, reached: spot })
-  claim is_painted(old notes, notes, old self, spot)
+  claim is_painted(old work.notes, work.notes, old self, spot) and work.marks == old work.marks
 
   loop {
     decreases (spot.row - @reached.row).abs() + (spot.column - @reached.column).abs()
-    invariant notes.size() == old notes.size() and is_on_way(@reached, old @reached, spot)
+    invariant work.marks == old work.marks and is_on_way(@reached, old @reached, spot)
     invariant every square: Spot {
-      if notes.has_spot(square) {
-        notes.at(square)
+      if work.notes.has_spot(square) {
+        work.notes.at(square)
           == if square != @reached
               and is_on_way(square, old @reached, @reached)
-              and (old notes).at(square) == @replaces {
+              and (old work).notes.at(square) == @replaces {
                 @leaves
               } else {
-                (old notes).at(square)
+                (old work).notes.at(square)
               }
       }
     }
 
-    if notes.at(@reached) == @replaces { notes.set(@reached, @leaves) }
+    if work.notes.at(@reached) == @replaces { work.set_note(@reached, @leaves) }
     if @reached == spot { return }
     @reached = Spot {
       row: toward(@reached.row, spot.row),
