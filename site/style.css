@@ -189,12 +189,16 @@ h1 {
   gap: 0.6rem;
 }
 
-.controls > div {
+.controls > div,
+.tools > div {
   display: grid;
   grid-auto-columns: 1fr;
   grid-auto-flow: column;
   gap: 0.5rem;
 }
+
+/* The pencil shares a row, since a phone has no room for another. */
+.tools { grid-template-columns: minmax(0, 4.4fr) minmax(0, 1fr) }
 
 .controls button {
   min-width: 0;
@@ -215,25 +219,37 @@ h1 {
   box-shadow: 0 0 1rem rgb(242 193 78 / 0.25);
 }
 
-.things,
-.next { height: 5.6rem }
+/* The pencil is a switch, so it doesn't look like a fifth thing that's been chosen. */
+#pencil[aria-pressed="true"] {
+  border-color: var(--gold);
+  color: #2c1b0e;
+  background: var(--gold);
+}
+
+.tools { height: 5.6rem }
 
 .next button {
   height: auto;
   font-size: 1.1rem;
+  line-height: 1.1;
+  white-space: normal;
 }
 
-.things button {
+.things button,
+#pencil {
   flex-direction: column;
   gap: 0.15rem;
   height: auto;
   padding-block: 0.6rem 0.4rem;
 }
 
-.things canvas {
+.things canvas,
+#pencil svg {
   width: 3rem;
   height: 3rem;
 }
+
+#pencil svg { scale: 0.7 }
 
 /* The help */
 
@@ -317,12 +333,13 @@ h1 {
 
   .controls { gap: 0.4rem }
 
-  .things,
-  .next { height: 4rem }
+  .tools { height: 4rem }
 
-  .things button { padding-block: 0.2rem }
+  .things button,
+  #pencil { padding-block: 0.2rem }
 
-  .things canvas {
+  .things canvas,
+  #pencil svg {
     width: 2rem;
     height: 2rem;
   }
@@ -392,7 +409,8 @@ h1 {
   }
 
   .controls,
-  .controls > div { gap: 0.25rem }
+  .controls > div,
+  .tools > div { gap: 0.25rem }
 
   .controls button {
     column-gap: 0.2rem;
@@ -401,12 +419,13 @@ h1 {
     font-size: clamp(0.75rem, 1.9vw, 0.875rem);
   }
 
-  .things,
-  .next { height: 3.25rem }
+  .tools { height: 3.25rem }
 
-  .things button { gap: 0 }
+  .things button,
+  #pencil { gap: 0 }
 
-  .things canvas {
+  .things canvas,
+  #pencil svg {
     width: 1.5rem;
     height: 1.5rem;
   }

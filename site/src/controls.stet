@@ -12,7 +12,10 @@ pub const things_to_place: List<Thing> = [:coin, :gem, :cup, :empty]
 
 pub view Controls() {
   <div class="controls" tabindex="-1">
-    if game.is_restored { <NextHoard/> } else { <Things/> }
+    <div class="tools">
+      if game.is_restored { <NextHoard/> } else { <Things/> }
+      <PencilButton/>
+    </div>
     <Tries/>
     <Edits/>
   </div>
@@ -38,6 +41,12 @@ view Things() {
       </button>
     }
   </div>
+}
+
+view PencilButton() {
+  <button id="pencil" aria-pressed={game.is_pencil_on} on.click={game.toggle_pencil()}>
+    <Icon name={if game.is_pencil_on { icons.pencil_line } else { icons.pencil_off }}/>"Pencil"
+  </button>
 }
 
 view Tries() {

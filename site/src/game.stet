@@ -33,6 +33,7 @@ pub live restored_count = @saved.value.restored_count()
 
 // What a press on the floor puts down.
 pub var chosen = Thing.coin
+pub var is_pencil_on = false
 
 var stroke: Stroke? = none
 var steps = Steps()
@@ -66,9 +67,19 @@ pub fn count_hint() -> Bool { play(:take_hint(on: @work)) }
 
 pub fn choose(thing: Thing) { @chosen = thing }
 
+pub fn toggle_pencil() { @is_pencil_on = not @is_pencil_on }
+
 pub fn begin_stroke(spot: Spot, thing: Thing) {
   if @is_restored { return }
-  paint(Stroke(@notes, spot, thing), spot, with_new_step())
+
+  // A press that does nothing mustn't carry on another finger's stroke.
+  @stroke = if @is_pencil_on {
+    Stroke.of_pencil(@work, spot, thing)
+  } else {
+    Stroke(@notes, spot, thing)
+  }
+
+  paint(@stroke else return, spot, with_new_step())
 }
 
 pub fn extend_stroke(spot: Spot) { paint(@stroke else return, spot, @history) }
@@ -87,8 +98,16 @@ pub fn press(spot: Spot, thing: Thing) {
   end_stroke()
 }
 
+// Makes a square undecided, or if it already is, rubs out its marks.
 pub fn take_back(spot: Spot) {
-  if @notes.at(spot) is some(thing) { press(spot, thing) }
+  var changed = copy @work
+  if @notes.at(spot) is none {
+    changed.set_marks(spot, no_marks)
+  } else {
+    changed.set_note(spot, none)
+  }
+
+  if changed != @work and not @is_restored { step_to(changed) }
 }
 
 pub fn clear() {

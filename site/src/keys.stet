@@ -6,13 +6,14 @@ import ./rules/grid { Wall }
 import ./rules/slide { Thing }
 import ./tilt
 
-pub type Shortcut = choose(Thing) | tilt(Wall) | hint | undo | redo
+pub type Shortcut = choose(Thing) | pencil | tilt(Wall) | hint | undo | redo
 
 pub const commands: List<Command<Shortcut>> = [
   Command { id: :choose(:coin), label: "Choose the coin", keys: "1" },
   Command { id: :choose(:gem), label: "Choose the gem", keys: "2" },
   Command { id: :choose(:cup), label: "Choose the cup", keys: "3" },
   Command { id: :choose(:empty), label: "Choose Empty", keys: "4" },
+  Command { id: :pencil, label: "Switch the pencil on or off", keys: "p" },
   Command { id: :tilt(:left), label: "Tilt left", keys: "l" },
   Command { id: :tilt(:door), label: "Tilt to the door", keys: "d" },
   Command { id: :hint, label: "Ask for a hint", keys: "h" },
@@ -25,10 +26,11 @@ var listener = shortcuts.Listener()
 pub fn press(event: KeyEvent) {
   shortcut = @listener.press(event, commands) else return
 
-  // A held key would rock the floor, or spend every hint there is.
-  if event.repeat and shortcut is :tilt(_) | :hint { return }
+  // A held key would flick the pencil, rock the floor, or spend every hint there is.
+  if event.repeat and shortcut is :pencil | :tilt(_) | :hint { return }
   match shortcut {
     :choose(thing) => game.choose(thing)
+    :pencil => game.toggle_pencil()
     :tilt(wall) => tilt.toggle(wall)
     :hint => advice.ask()
     :undo => game.undo_step()

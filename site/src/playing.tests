@@ -41,6 +41,38 @@ fn letter_for(name: Str) -> Text {
   }
 }
 
+// Each square whose marks are read out, in reading order, as in "A1:o. B1:g".
+pub fn marks(tab: BrowserTab) -> Text {
+  var found = List<Text>()
+  size = F64(tab.count(css(".squares button"))).sqrt().to_int_clamped(1, 9)
+  for row in 0..size {
+    for column in 0..size {
+      heard = tab.attribute(css("#square-{row}-{column}"), "aria-label") else ""
+      (name, some(marked)) = heard.cut_text(": undecided, marked ") else continue
+      found.push("{name}:{marked.split_text(", ").map(letter_for).join("")}")
+    }
+  }
+
+  found.join(" ")
+}
+
+// Pencils these marks in this order, by the buttons, and leaves the pencil off again.
+pub fn pencil(tab: BrowserTab, text: Str) {
+  tab.click("Pencil")
+  for marked in text.split(' ') {
+    for letter in marked[3..].bytes {
+      tab.click(
+        ["Coin", "Gem", "Cup", "Empty"][
+          "ogu.".bytes.find(letter) else panic("it's a thing's letter")
+        ]
+      )
+      tab.click(square(marked[..2]))
+    }
+  }
+
+  tab.click("Pencil")
+}
+
 // Puts down everything in this floor, by the buttons.
 pub fn lay_out(tab: BrowserTab, text: Str) {
   for (letter, button) in [("o", "Coin"), ("g", "Gem"), ("u", "Cup"), (".", "Empty")] {

@@ -129,7 +129,9 @@ fn press_key(event: KeyEvent, spot: Spot) {
   } else if list_keys.move_for(event.key, :column) is some(step) {
     focus(Spot { ..spot, row: index_after(step, spot.row) })
   } else if event.key is "Backspace" | "Delete" {
-    if not tilt.level() { game.take_back(spot) }
+    // A held key would take a square back, and then rub out the marks that it had been hiding.
+    is_held_over_marks = event.repeat and game.notes.at(spot) is none
+    if not tilt.level() and not is_held_over_marks { game.take_back(spot) }
   } else {
     return
   }

@@ -14,6 +14,15 @@ pub fn Marks.has(self, thing: Thing) -> Bool {
   }
 }
 
+pub fn marks_where(is_marked: fn(Thing) -> Bool) -> Marks {
+  Marks {
+    coin: is_marked(:coin),
+    gem: is_marked(:gem),
+    cup: is_marked(:cup),
+    empty: is_marked(:empty),
+  }
+}
+
 // In the order that they're read out.
 pub fn Marks.things(self) -> List<Thing> {
   [Thing.coin, :gem, :cup, :empty].filter(thing => @has(thing))

@@ -1,22 +1,45 @@
 // One press on the floor, and the drag that may follow it.
 import ./grid { Spot }
+import ./marks { marks_where }
 import ./notes { Notes }
 import ./slide { Thing }
 import ./work { Work }
 
-// A stroke only changes squares that are as its first one was. So dragging a run of gaps along a
-// row leaves the row's treasures alone.
-pub type Stroke { replaces: Thing?, leaves: Thing?, reached: Spot }
-  claim @replaces != @leaves
+// Putting only changes squares that are as its first one was. So dragging a run of gaps along a row
+// leaves the row's treasures alone.
+type Effect = put(replaces: Thing?, leaves: Thing?) | pencil(mark: Thing, is_added: Bool)
+
+pub type Stroke { effect: Effect, reached: Spot }
+  claim if @effect is :put(replaces, leaves) { replaces != leaves }
 
 // Pressing a square that already has the chosen thing takes it back.
 pub fn Stroke.new(notes: Notes, spot: Spot, chosen: Thing) -> Stroke {
-  claim result.reached == spot and result.replaces == notes.at(spot)
-  claim result.leaves != notes.at(spot)
-    and (result.leaves == chosen or (result.leaves is none and notes.at(spot) == chosen))
+  claim result.reached == spot
+  claim result.effect is :put(replaces, leaves)
+    and replaces == notes.at(spot)
+    and leaves != notes.at(spot)
+    and (leaves == chosen or (leaves is none and notes.at(spot) == chosen))
 
   replaces = notes.at(spot)
-  Stroke { replaces, leaves: if replaces == chosen { none } else { chosen }, reached: spot }
+  Stroke {
+    effect: :put(replaces, leaves: if replaces == chosen { none } else { chosen }),
+    reached: spot,
+  }
+}
+
+// Pencilling a mark that's already there rubs it out. No such stroke begins on a decided square.
+pub fn Stroke.of_pencil(work: Work, spot: Spot, chosen: Thing) -> Stroke? {
+  claim (result is none) == (work.notes.at(spot) is not none)
+  claim if result is some(stroke) {
+    stroke.reached == spot
+      and stroke.effect == :pencil(mark: chosen, is_added: not work.marks.at(spot).has(chosen))
+  }
+
+  if work.notes.at(spot) is not none { return none }
+  Stroke {
+    effect: :pencil(mark: chosen, is_added: not work.marks.at(spot).has(chosen)),
+    reached: spot,
+  }
 }
 
 // A quick drag is reported only now and then, so this also covers the squares that it jumped.
@@ -25,25 +48,36 @@ pub fn Stroke.extend_to(edit self, edit work: Work, spot: Spot) {
   claim terminates
   claim never panics
   claim identical(self, Stroke { ..old self, reached: spot })
-  claim is_painted(old work.notes, work.notes, old self, spot) and work.marks == old work.marks
+  claim work.size() == old work.size()
+  claim every square: Spot {
+    if work.notes.has_spot(square) {
+      is_painted(old work, work, square, @effect, is_on_way(square, old @reached, spot))
+    }
+  }
+
+  // The pencil never decides a square, and deciding one never loses its marks.
+  claim if @effect is :pencil(_, _) {
+    work.notes == old work.notes
+  } else {
+    work.marks == old work.marks
+  }
 
   loop {
     decreases (spot.row - @reached.row).abs() + (spot.column - @reached.column).abs()
-    invariant work.marks == old work.marks and is_on_way(@reached, old @reached, spot)
+    invariant work.size() == old work.size() and is_on_way(@reached, old @reached, spot)
     invariant every square: Spot {
       if work.notes.has_spot(square) {
-        work.notes.at(square)
-          == if square != @reached
-              and is_on_way(square, old @reached, @reached)
-              and (old work).notes.at(square) == @replaces {
-                @leaves
-              } else {
-                (old work).notes.at(square)
-              }
+        is_painted(
+          old work,
+          work,
+          square,
+          @effect,
+          square != @reached and is_on_way(square, old @reached, @reached),
+        )
       }
     }
 
-    if work.notes.at(@reached) == @replaces { work.set_note(@reached, @leaves) }
+    @effect.apply(edit work, @reached)
     if @reached == spot { return }
     @reached = Spot {
       row: toward(@reached.row, spot.row),
@@ -52,16 +86,30 @@ pub fn Stroke.extend_to(edit self, edit work: Work, spot: Spot) {
   }
 }
 
-// Each square on the way that's as the stroke's first was has been changed, and no other has.
-spec fn is_painted(before: Notes, now: Notes, stroke: Stroke, to: Spot) -> Bool {
-  now.size() == before.size() and every spot: Spot {
-    if now.has_spot(spot) {
-      now.at(spot)
-        == if is_on_way(spot, stroke.reached, to) and before.at(spot) == stroke.replaces {
-          stroke.leaves
-        } else {
-          before.at(spot)
-        }
+fn Effect.apply(self, edit work: Work, spot: Spot) {
+  match self {
+    :put(replaces, leaves) => if work.notes.at(spot) == replaces { work.set_note(spot, leaves) }
+    :pencil(mark, is_added) => if work.notes.at(spot) is none {
+      marks = work.marks.at(spot)
+      work.set_marks(spot, marks_where(thing => if thing == mark {
+        is_added
+      } else {
+        marks.has(thing)
+      }))
+    }
+  }
+}
+
+// A square that a stroke has crossed is changed if it was as the first one was, or for the pencil,
+// has that one mark changed if it's undecided. Nothing else about any square changes.
+spec fn is_painted(before: Work, now: Work, spot: Spot, effect: Effect, is_crossed: Bool) -> Bool {
+  (note, marks) = (before.notes.at(spot), before.marks.at(spot))
+  match effect {
+    :put(replaces, leaves) => now.marks.at(spot) == marks
+      and now.notes.at(spot) == if is_crossed and note == replaces { leaves } else { note }
+    :pencil(mark, is_added) => now.notes.at(spot) == note and every thing: Thing {
+      now.marks.at(spot).has(thing)
+        == if is_crossed and note is none and thing == mark { is_added } else { marks.has(thing) }
     }
   }
 }
