@@ -23,6 +23,7 @@ live backdrop = Backdrop {
 
 live scene = Scene {
   slab: Slab { notes: game.notes, lean: tilt.lean, pointed: @pointed, cheer: celebration.progress },
+  marks: game.shown_marks,
   trials: tilt.trials,
   hint: advice.open_hint,
 }

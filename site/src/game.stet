@@ -5,7 +5,7 @@ import extra/undo { History }
 import widgets/toasts
 import ./rules/caves { Cave, Level }
 import ./rules/grid { Spot }
-import ./rules/marks { Marks, no_marks }
+import ./rules/marks { no_marks }
 import ./rules/notes { Notes }
 import ./rules/progress { Move, Progress }
 import ./rules/slide { Thing }
@@ -27,6 +27,7 @@ pub live puzzle = @level.puzzle
 pub live work = @attempt.work(@cave.size)
 pub live notes = @work.notes
 pub live is_restored = @puzzle.is_solved_by(@notes)
+pub live shown_marks = if @is_restored { blank_work(@cave.size).marks } else { @work.shown_marks() }
 pub live is_last_hoard = @attempt.is_last()
 pub live hints_taken = Int(@attempt.hints)
 pub live restored_count = @saved.value.restored_count()
@@ -47,10 +48,6 @@ live history = @steps.history(@cave)
 pub live can_undo = @history.can_undo() and not @is_restored
 pub live can_redo = @history.can_redo() and not @is_restored
 pub live can_clear = @work != blank_work(@work.size()) and not @is_restored
-
-pub fn shown_marks(spot: Spot) -> Marks {
-  if @is_restored { no_marks } else { @work.shown_marks(spot) }
-}
 
 pub fn enter(other: Cave) {
   if other == @cave { return }

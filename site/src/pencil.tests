@@ -1,5 +1,6 @@
 import test_tabs { BrowserTab, css, open_blank_tab, open_tab, wait }
-import ./playing { enter_cave, floor, label, lay_out, marks, pencil, square }
+import ./pixels { chalk, drawn_marks, seals }
+import ./playing { enter_cave, floor, label, lay_out, marks, pencil, speech, square }
 
 with test_tabs
 
@@ -45,8 +46,9 @@ test "deciding a square hides its marks, which Delete and Clear remove and Undo 
   tab = open_tab("/")
   pencil(tab, "B1:gu")
   lay_out(tab, "_g_ ___ ___")
-  expect label(tab, "B1") == "B1: gem"
+  expect label(tab, "B1") == "B1: gem" and drawn_marks(tab, 0) == ["", "", ""]
   tab.click(square("B1"))
+  expect drawn_marks(tab, 0) == ["", "gu", ""]
   expect label(tab, "B1") == "B1: undecided, marked gem, cup" and tab.is_enabled("Clear")
   tab.press_in(square("B1"), "delete")
   expect label(tab, "B1") == "B1: undecided" and tab.is_disabled("Clear")
@@ -118,4 +120,50 @@ test "a pencil drag outlasts the pencil's switch, but ends as one step when the 
   expect marks(tab) == "A1:o B1:o" and floor(tab) == "___ ___ ___"
   tab.click("Undo")
   expect marks(tab) == "" and tab.is_disabled("Undo")
+}
+
+test "each mark is drawn in its own place, and doesn't look like chalk" {
+  tab = open_tab("/")
+  enter_cave(tab, "Vault")
+  pencil(tab, "A2:o B2:g C2:u D2:. E2:.ugo")
+  expect drawn_marks(tab, 1) == ["o", "g", "u", ".", "ogu."]
+  expect drawn_marks(tab, 0).join("") == "" and chalk(tab, 1).join("") == ""
+}
+
+test "marks count for nothing in a tilt or a win, and neither shows them" {
+  tab = open_tab("/")
+  lay_out(tab, "_go o_g ___")
+  pencil(tab, "C3:u B2:o")
+  expect drawn_marks(tab, 1) == ["", "o", ""] and not tab.is_visible("Next hoard")
+  tab.click("Tilt left")
+  wait(1s)
+  expect speech(tab).contains("Row 3 doesn’t match") and seals(tab, :left) == "++x"
+  expect marks(tab) == "" and (drawn_marks(tab, 1) + drawn_marks(tab, 2)).join("") == ""
+  tab.click("Tilt left")
+  wait(1s)
+  expect drawn_marks(tab, 2) == ["", "", "u"]
+  lay_out(tab, "___ ___ __u")
+  expect speech(tab).contains("Every piece")
+  expect marks(tab) == "" and drawn_marks(tab, 1) == ["", "", ""]
+
+  saved = tab.stored(:local, "sliding-hoard")
+  tab.focus(square("B2"))
+  for key in ["delete", "p", "space"] { tab.press(key) }
+  expect tab.stored(:local, "sliding-hoard") == saved
+  tab.click("Next hoard")
+  expect marks(tab) == "" and tab.is_disabled("Clear")
+}
+
+test "on a tilted floor, a pencil press or Delete only levels it, and so does undoing a mark" {
+  tab = open_tab("/")
+  pencil(tab, "A1:og")
+  tab.click("Pencil")
+  for key in ["space", "delete", "ctrl+z"] {
+    tab.click("Tilt left")
+    tab.click(square("A1"))
+    tab.click("Tilt left")
+    expect marks(tab) == ""
+    tab.press_in(square("A1"), key)
+    expect marks(tab) == if key == "ctrl+z" { "A1:o" } else { "A1:og" }
+  }
 }

@@ -115,6 +115,28 @@ pub fn chalk(tab: BrowserTab, row: Size) -> List<Text> {
   })
 }
 
+// A pencil mark's slip of paper has a tint and a corner of its own.
+const slips: List<(Text, TestColor, F64, F64)> = [
+  ("o", TestColor { r: 243, g: 221, b: 155 }, 0.3, 0.3),
+  ("g", TestColor { r: 245, g: 198, b: 203 }, 0.7, 0.3),
+  ("u", TestColor { r: 195, g: 220, b: 243 }, 0.3, 0.7),
+  (".", TestColor { r: 220, g: 217, b: 214 }, 0.7, 0.7),
+]
+
+// What's pencilled in each square of a row. A slip is read at a corner that its shape leaves bare.
+pub fn drawn_marks(tab: BrowserTab, row: Size) -> List<Text> {
+  canvas = canvas_of(tab, "#scene")
+  canvas.each_line(column => {
+    var letters = ""
+    for (letter, paper, across, down) in slips {
+      TestColor { r, g, b, .. } = canvas.on_floor(column + across - 0.14, F64(row) + down + 0.13)
+      if (r - paper.r).abs() + (g - paper.g).abs() + (b - paper.b).abs() < 20 { letters.add(letter) }
+    }
+
+    letters
+  })
+}
+
 // The frames round the squares, as `+` for a gold one, `x` for a red one and `_` for none.
 pub fn frames(tab: BrowserTab) -> Text {
   canvas = canvas_of(tab, "#scene")

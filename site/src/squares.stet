@@ -147,7 +147,7 @@ fn focus(spot: Spot) { Window.focus("square-{spot.row}-{spot.column}") }
 
 fn label_of(spot: Spot) -> Text {
   label = "{square_name(spot)}: {game.notes.at(spot)?.name else "undecided"}"
-  marked = game.shown_marks(spot).things()
+  marked = game.shown_marks.at(spot).things()
   if marked.is_empty() or tilt.toward is not none { return label }
   "{label}, marked {marked.map(thing => thing.name).join(", ")}"
 }

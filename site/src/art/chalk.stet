@@ -4,7 +4,7 @@ import ../rules/grid { Spot }
 import ../rules/hints { Hint, RowMatch }
 import ../rules/narrow { Choices }
 import ../rules/notes { Notes }
-import ./layout { floor_point, square_corners, square_side }
+import ./layout { corner_for, floor_point, square_corners, square_side }
 import ./pen { Pen, outline, polygon, stroke }
 import ./treasure { draw_thing }
 
@@ -29,18 +29,10 @@ fn draw_match(pen: Pen, matched: RowMatch, notes: Notes) {
   }
 }
 
-// Small pictures of what a column could leave in a square, two to a line. Each is in the same
-// corner every time, so that they can't be taken for something that's been put down.
+// Small pictures of what a column could leave in a square, two to a line.
 fn draw_offer(pen: Pen, size: Size, spot: Spot, offer: Choices) {
   for thing in offer {
-    (across, down) = match thing {
-      :coin => (0.3, 0.3)
-      :gem => (0.7, 0.3)
-      :cup => (0.3, 0.7)
-      :empty => (0.7, 0.7)
-    }
-
-    center = floor_point(size, F64(spot.column) + across, F64(spot.row) + down)
+    center = corner_for(size, spot, thing)
     draw_thing(pen, thing, center, (if thing == :empty { 0.55 } else { 0.36 }) * square_side(size))
   }
 }

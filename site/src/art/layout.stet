@@ -1,6 +1,7 @@
 // Where everything is on the board. The floor is at the bottom right, and each sketch lies beyond
 // its own wall, so that its lines continue the floor's.
 import ../rules/grid { Spot, Wall }
+import ../rules/slide { Thing }
 
 // The board is drawn in these units, whatever size it's shown at.
 pub const width = 1000.0
@@ -20,6 +21,19 @@ pub fn square_side(size: Size) -> F64 { floor_side / F64(size) }
 // The point that's this many squares across and down the floor.
 pub fn floor_point(size: Size, across: F64, down: F64) -> Point {
   Point { x: floor_left + across * square_side(size), y: floor_top + down * square_side(size) }
+}
+
+// A thing that a square could hold is chalked or pencilled in the same corner every time, so that
+// it can't be taken for something that's been put down.
+pub fn corner_for(size: Size, spot: Spot, thing: Thing) -> Point {
+  (across, down) = match thing {
+    :coin => (0.3, 0.3)
+    :gem => (0.7, 0.3)
+    :cup => (0.3, 0.7)
+    :empty => (0.7, 0.7)
+  }
+
+  floor_point(size, F64(spot.column) + across, F64(spot.row) + down)
 }
 
 pub fn mark_spacing(size: Size) -> F64 { sketch_length / F64(size) }

@@ -1,20 +1,32 @@
 // The floor, and the marks that tilts and hints leave on the board.
 import browser
+import ../rules/grid { Grid }
 import ../rules/hints { Hint }
+import ../rules/marks { Marks }
 import ../rules/notes { floor_from }
 import ../rules/trial { Trial }
 import ./chalk { draw_hint }
 import ./pen { Pen }
 import ./seals { draw_seals, ring_clashes }
 import ./slab { Slab }
+import ./slips { draw_marks }
 
-pub data Scene { slab: Slab, trials: List<Trial>, hint: Hint? }
+pub data Scene { slab: Slab, marks: Grid<Marks>, trials: List<Trial>, hint: Hint? }
 
 pub fn Scene.draw(self, pen: Pen) {
   @slab.draw(pen)
-  if @hint is some(hint) and @slab.lean.has_reached(none) { draw_hint(pen, hint, @slab.notes) }
+  if @slab.lean.has_reached(none) { @draw_marks_and_hint(pen) }
   for trial in @trials {
     draw_seals(pen, trial, floor_from(@slab.notes))
     if @slab.lean.has_reached(trial.wall) { ring_clashes(pen, trial) }
   }
+}
+
+fn Scene.draw_marks_and_hint(self, pen: Pen) {
+  for spot in @marks.spots() {
+    is_covered = @hint is some(:row(matched)) and matched.row == spot.row
+    if not is_covered { draw_marks(pen, @marks.size(), spot, @marks.at(spot)) }
+  }
+
+  if @hint is some(hint) { draw_hint(pen, hint, @slab.notes) }
 }

@@ -73,3 +73,15 @@ fn ink_in(pen: Pen, shape: Str, detail: Str, wash: Str) {
   outline(pen, shape, wash, ink, 5.0)
   stroke(pen, detail, ink, 2.5)
 }
+
+const graphite = "#2a2633"
+
+// A bare shape, with no detail to be lost when it's tiny. It's drawn round the pen's origin.
+pub fn pencil_thing(pen: Pen, thing: Thing) {
+  at(pen, Point { x: 0.0, y: 0.0 }, scale: 0.85, () => match thing {
+    :empty => stroke(pen, "M-27-27L27 27M27-27L-27 27", graphite, 16.0)
+    :coin => stroke(pen, circle(0.0, 0.0, 32.0), graphite, 16.0)
+    :gem => fill(pen, gem, graphite)
+    :cup => outline(pen, cup, graphite, graphite, 4.0)
+  })
+}

@@ -25,6 +25,6 @@ pub fn Work.set_note(edit self, spot: Spot, note: Thing?) { @notes.set(spot, not
 pub fn Work.set_marks(edit self, spot: Spot, marks: Marks) { @marks.set(spot, marks) }
 
 // A decided square keeps its marks, out of sight.
-pub fn Work.shown_marks(self, spot: Spot) -> Marks {
-  if @notes.at(spot) is none { @marks.at(spot) } else { no_marks }
+pub fn Work.shown_marks(self) -> Grid<Marks> {
+  Grid.filled_by(@size(), spot => if @notes.at(spot) is none { @marks.at(spot) } else { no_marks })
 }
