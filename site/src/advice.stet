@@ -1,17 +1,17 @@
 // Asking the dragon for help. She first shows where to look, and only then gives the answer.
 import ./game
 import ./rules/hints { Hint, hint_for }
-import ./rules/notes { Notes }
 import ./rules/puzzle { Puzzle }
 import ./rules/sketch { Sketches }
+import ./rules/work { Work }
 import ./tilt
 
-// A hint, with the sketches and the notes that it was given for.
-data Advice { hint: Hint, sketches: Sketches, notes: Notes, is_carried_out: Bool = false }
+// A hint, with the sketches and the floor that it was given for.
+data Advice { hint: Hint, sketches: Sketches, work: Work, is_carried_out: Bool = false }
 
 var advice: Advice? = none
 
-live current = if @advice is some(given) and given.applies_to(game.puzzle, game.notes) {
+live current = if @advice is some(given) and given.applies_to(game.puzzle, game.work) {
   some(given)
 } else {
   none
@@ -29,9 +29,9 @@ pub live carried_out = if @current is some(given) and given.is_carried_out {
   none
 }
 
-fn Advice.applies_to(self, puzzle: Puzzle, notes: Notes) -> Bool {
+fn Advice.applies_to(self, puzzle: Puzzle, work: Work) -> Bool {
   if puzzle.sketches != @sketches { return false }
-  if @is_carried_out { notes == @notes } else { @hint.is_still_open(puzzle, @notes, notes) }
+  if @is_carried_out { work == @work } else { @hint.is_still_open(puzzle, @work, work) }
 }
 
 // Otherwise an undo would bring back advice that the player had moved on from.
@@ -45,9 +45,9 @@ pub fn ask() {
   if game.is_restored { return }
   tilt.level()
   if @open_hint is some(hint) { return carry_out(hint) }
-  hint = hint_for(game.puzzle, game.notes) else panic("an unfinished hoard always has a hint")
+  hint = hint_for(game.puzzle, game.work) else panic("an unfinished hoard always has a hint")
   if game.count_hint() {
-    @advice = Advice { hint, sketches: game.puzzle.sketches, notes: game.notes }
+    @advice = Advice { hint, sketches: game.puzzle.sketches, work: game.work }
   }
 }
 
@@ -55,5 +55,5 @@ fn carry_out(hint: Hint) {
   var work = copy game.work
   hint.carry_out(edit work)
   game.step_to(work)
-  @advice = Advice { hint, sketches: game.puzzle.sketches, notes: work.notes, is_carried_out: true }
+  @advice = Advice { hint, sketches: game.puzzle.sketches, work, is_carried_out: true }
 }

@@ -1,6 +1,6 @@
 import test_tabs { css, open_tab, wait }
 import ./pixels { chalk, frames }
-import ./playing { enter_cave, floor, lay_out, speech, square }
+import ./playing { enter_cave, floor, lay_out, marks, pencil, speech, square }
 import ./rules/caves { Cave }
 import ./rules/grid { Grid }
 import ./rules/notation { notes_text, line_text }
@@ -118,7 +118,7 @@ test "in every cave, each hint is drawn and filled in as the rules give it, unti
   puzzle = cave.puzzle(1)
   var work = blank_work(cave.size)
   while not puzzle.is_solved_by(work.notes) {
-    some(:row(matched)) = hint_for(puzzle, work.notes) else panic("these notes have no mistake")
+    some(:row(matched)) = hint_for(puzzle, work) else panic("these notes have no mistake")
     tab.click("Hint")
     drawn = chalk(tab, matched.row)
     for column, offer in matched.offers {
@@ -147,4 +147,33 @@ test "a mistake is framed in the far corner of the largest floor" {
   tab.click("Hint")
   expect speech(tab) == "Hmph. G7 isn’t as I left it."
   expect frames(tab) == "_______ ".repeat(6) + "______x"
+}
+
+test "wrong marks are pointed out after wrong squares, and count as a hint" {
+  tab = open_tab("/")
+  pencil(tab, "A1:og B1:gu")
+  lay_out(tab, "___ __u ___")
+  tab.click("Hint")
+  expect speech(tab) == "Hmph. C2 isn’t as I left it."
+  tab.click("Take it back")
+  tab.click("Hint")
+  expect speech(tab) == "Hmph. Your marks on A1 leave out what lay there."
+  expect frames(tab) == "x__ ___ ___" and tab.attribute(css("#dragon"), "data-mood") == "cross"
+  tab.click("Take it back")
+  expect marks(tab) == "B1:gu" and speech(tab) == "There. Think again about A1."
+  tab.click("Hint")
+  expect speech(tab).ends_with("you can settle A1, B1 and C1.")
+  lay_out(tab, "_go o_g __u")
+  expect speech(tab).contains("with 3 hints from me")
+}
+
+test "wrong marks stay framed until they or their square change" {
+  tab = open_tab("/")
+  pencil(tab, "A1:o")
+  tab.click("Hint")
+  pencil(tab, "B1:u")
+  lay_out(tab, "___ o__ ___")
+  expect frames(tab) == "x__ ___ ___"
+  if each(true, false) { pencil(tab, "A1:g") } else { tab.right_click(square("A1")) }
+  expect frames(tab) == "___ ___ ___" and tab.is_visible("Hint")
 }

@@ -66,7 +66,7 @@ view HintButton() {
     <Icon name={icons.lightbulb}/>
     match advice.open_hint {
       none => "Hint"
-      some(:mistake(_)) => "Take it back"
+      some(:mistake(_) | :wrong_marks(_)) => "Take it back"
       some(:row(_)) => "Show me"
     }
   </button>

@@ -16,7 +16,7 @@ fn mood() -> Mood {
   if game.is_restored { return :delighted }
   if tilt.result is some(trial) and not trial.wrong_lines().is_empty() { return :cross }
   match advice.open_hint {
-    some(:mistake(_)) => :cross
+    some(:mistake(_) | :wrong_marks(_)) => :cross
     some(:row(_)) => :thoughtful
     none => :content
   }

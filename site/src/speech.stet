@@ -41,6 +41,7 @@ fn praise() -> Text {
 fn about_hint(hint: Hint) -> Text {
   match hint {
     :mistake(spot) => "Hmph. {square_name(spot)} isn’t as I left it."
+    :wrong_marks(spot) => "Hmph. Your marks on {square_name(spot)} leave out what lay there."
     :row(matched) => {
       marks = game.puzzle.sketches.line(:left, matched.row)
       "Row {row_name(matched.row)} reads {sequence(marks)}. I’ve chalked what each column could leave in it. "
@@ -51,7 +52,7 @@ fn about_hint(hint: Hint) -> Text {
 
 fn about_answer(hint: Hint) -> Text {
   match hint {
-    :mistake(spot) => "There. Think again about {square_name(spot)}."
+    :mistake(spot) | :wrong_marks(spot) => "There. Think again about {square_name(spot)}."
     :row(matched) => "However row {row_name(matched.row)} is fitted to the columns, {listed(matched.finds.map(about_find))}."
   }
 }

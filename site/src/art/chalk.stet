@@ -10,7 +10,7 @@ import ./treasure { draw_thing }
 
 pub fn draw_hint(pen: Pen, hint: Hint, notes: Notes) {
   match hint {
-    :mistake(spot) =>
+    :mistake(spot) | :wrong_marks(spot) =>
       outline(pen, frame(notes.size(), spot), "rgb(255 60 60 / 0.18)", "#ff5252", 6.0)
     :row(matched) => draw_match(pen, matched, notes)
   }

@@ -2,6 +2,7 @@
 // point out a mistake.
 import ./deduce { column_offers, could_leave, deduce, is_forced }
 import ./grid { Spot, indexes }
+import ./marks { no_marks }
 import ./narrow { Choices, is_among }
 import ./notes { Notes, floor_from, is_complete, is_part_of, is_true_of }
 import ./puzzle { Puzzle }
@@ -35,12 +36,25 @@ spec fn RowMatch.follows_from_chalk(self, sketches: Sketches, notes: Notes) -> B
   }
 }
 
-pub type Hint = mistake(Spot) | row(RowMatch)
+pub type Hint = mistake(Spot) | wrong_marks(Spot) | row(RowMatch)
 
 spec fn is_wrong(note: Thing?, truth: Thing) -> Bool { note is not none and note != truth }
 
-pub fn hint_for(puzzle: Puzzle, notes: Notes) -> Hint? {
-  require notes.size() == puzzle.size()
+// The square is undecided and has marks, but none for what lay there.
+spec fn is_marked_wrongly(puzzle: Puzzle, work: Work, spot: Spot) -> Bool {
+  work.notes.has_spot(spot)
+    and work.notes.at(spot) is none
+    and any thing: Thing { work.marks.at(spot).has(thing) }
+    and not work.marks.at(spot).has(puzzle.hoard.at(spot))
+}
+
+spec fn comes_before(spot: Spot, other: Spot) -> Bool {
+  spot.row < other.row or (spot.row == other.row and spot.column < other.column)
+}
+
+pub fn hint_for(puzzle: Puzzle, work: Work) -> Hint? {
+  require work.size() == puzzle.size()
+  spec notes = work.notes
   claim terminates
   claim never panics except ["deep recursion"]
 
@@ -53,6 +67,18 @@ pub fn hint_for(puzzle: Puzzle, notes: Notes) -> Hint? {
   }
 
   claim (result is some(:mistake(_))) == not is_true_of(notes, puzzle.hoard)
+
+  // Wrong marks come next, along the rows from A1. Only they are called wrong, and none is passed
+  // over.
+  claim if result is some(:wrong_marks(spot)) {
+    is_marked_wrongly(puzzle, work, spot) and every other: Spot {
+      if comes_before(other, spot) { not is_marked_wrongly(puzzle, work, other) }
+    }
+  }
+
+  claim if result is none | some(:row(_)) {
+    every spot: Spot { not is_marked_wrongly(puzzle, work, spot) }
+  }
 
   // Each square that a hint settles was undecided, and gets what really lay there.
   claim if result is some(:row(matched)) {
@@ -70,12 +96,16 @@ pub fn hint_for(puzzle: Puzzle, notes: Notes) -> Hint? {
     is_among(puzzle.hoard.line(:left, matched.row), matched.offers)
   }
 
-  if first_mistake(puzzle, notes) is some(spot) { return some(:mistake(spot)) }
+  if first_mistake(puzzle, work.notes) is some(spot) { return some(:mistake(spot)) }
+  if first_wrong_marks(puzzle, work) is some(spot) { return some(:wrong_marks(spot)) }
+  some(:row(try best_match(puzzle.sketches, work.notes)))
+}
 
-  deduced = deduce(puzzle.sketches, notes)
+fn best_match(sketches: Sketches, notes: Notes) -> RowMatch? {
+  deduced = deduce(sketches, notes)
   row = try best_row(notes, deduced)
-  offers = column_offers(puzzle.sketches, notes).line(:left, row)
-  some(:row(RowMatch { row, offers, finds: finds_in(row, notes, deduced) }))
+  offers = column_offers(sketches, notes).line(:left, row)
+  RowMatch { row, offers, finds: finds_in(row, notes, deduced) }
 }
 
 fn is_mistake(puzzle: Puzzle, notes: Notes, spot: Spot) -> Bool {
@@ -90,6 +120,30 @@ fn first_mistake(puzzle: Puzzle, notes: Notes) -> Spot? {
   for row in 0..notes.size() {
     for column in 0..notes.size() {
       if is_mistake(puzzle, notes, Spot { row, column }) { return Spot { row, column } }
+    }
+  }
+
+  none
+}
+
+fn first_wrong_marks(puzzle: Puzzle, work: Work) -> Spot? {
+  require work.size() == puzzle.size()
+  claim if result is some(spot) { is_marked_wrongly(puzzle, work, spot) }
+  claim every other: Spot {
+    if is_marked_wrongly(puzzle, work, other) {
+      result is some(spot) and not comes_before(other, spot)
+    }
+  }
+
+  for row in 0..work.size() {
+    for column in 0..work.size() {
+      spot = Spot { row, column }
+      marks = work.marks.at(spot)
+      if work.notes.at(spot) is none
+          and marks != no_marks
+          and not marks.has(puzzle.hoard.at(spot)) {
+        return spot
+      }
     }
   }
 
@@ -152,21 +206,29 @@ spec fn adds_nothing(row: Int, notes: Notes, deduced: Notes) -> Bool {
 
 spec fn Hint.is_about(self, spot: Spot) -> Bool {
   match self {
-    :mistake(wrong) => spot == wrong
+    :mistake(wrong) | :wrong_marks(wrong) => spot == wrong
     :row(matched) => any find in matched.finds { find.spot == spot }
   }
 }
 
 // Takes back the mistake, or fills in the squares that the row settles.
 pub fn Hint.carry_out(self, edit work: Work) {
-  claim work.marks == old work.marks
+  claim work.size() == old work.size()
+  claim if self is :wrong_marks(_) {
+    work.notes == old work.notes
+  } else {
+    work.marks == old work.marks
+  }
+
   claim every spot: Spot {
     if work.notes.has_spot(spot) {
       if not @is_about(spot) {
         work.notes.at(spot) == (old work).notes.at(spot)
+          and work.marks.at(spot) == (old work).marks.at(spot)
       } else {
         match self {
           :mistake(_) => work.notes.at(spot) is none
+          :wrong_marks(_) => work.marks.at(spot) == no_marks
           :row(matched) =>
             work.notes.at(spot) is some(thing) and matched.finds.has(Find { spot, thing })
         }
@@ -176,29 +238,32 @@ pub fn Hint.carry_out(self, edit work: Work) {
 
   match self {
     :mistake(spot) => work.set_note(spot, none)
+    :wrong_marks(spot) => work.set_marks(spot, no_marks)
     :row(matched) => for find in matched.finds { work.set_note(find.spot, find.thing) }
   }
 }
 
 // A hint stays up while the player works on its row's undecided squares, until its own are done,
-// something else changes or the hoard is restored.
-pub fn Hint.is_still_open(self, puzzle: Puzzle, given_for: Notes, now: Notes) -> Bool {
+// another square changes or the hoard is restored.
+pub fn Hint.is_still_open(self, puzzle: Puzzle, given_for: Work, now: Work) -> Bool {
   require now.size() == given_for.size()
 
   // All that a row's hint was worked out from is still on the floor.
-  claim if result and self is :row(_) { is_part_of(given_for, now) }
+  claim if result and self is :row(_) { is_part_of(given_for.notes, now.notes) }
 
   // Nobody is asked to work on a hoard that they've restored, since its floor can't be changed.
-  claim if result { floor_from(now) != puzzle.hoard }
+  claim if result { floor_from(now.notes) != puzzle.hoard }
 
-  if puzzle.is_solved_by(now) { return false }
+  if puzzle.is_solved_by(now.notes) { return false }
   match self {
-    :mistake(spot) => now.at(spot) == given_for.at(spot)
-    :row(matched) => matched.finds.any(find => now.at(find.spot) != find.thing)
+    :mistake(spot) => now.notes.at(spot) == given_for.notes.at(spot)
+    :wrong_marks(spot) =>
+      now.notes.at(spot) is none and now.marks.at(spot) == given_for.marks.at(spot)
+    :row(matched) => matched.finds.any(find => now.notes.at(find.spot) != find.thing)
       and every row in 0..now.size() {
         every column in 0..now.size() {
-          now.rows[row][column] == given_for.rows[row][column]
-            or (row == matched.row and given_for.rows[row][column] is none)
+          now.notes.rows[row][column] == given_for.notes.rows[row][column]
+            or (row == matched.row and given_for.notes.rows[row][column] is none)
         }
       }
   }
@@ -206,26 +271,56 @@ pub fn Hint.is_still_open(self, puzzle: Puzzle, given_for: Notes, now: Notes) ->
 
 // A hint for an unfinished floor is open when it's given. Carrying it out at any time while it's
 // open changes some square, and only ever takes back a mistake or puts down what really lay there.
-pub fn hints_only_help(puzzle: Puzzle, given_for: Notes, now: Work) -> ProofOnly<Bool> {
+pub fn hints_only_help(puzzle: Puzzle, given_for: Work, now: Work) -> ProofOnly<Bool> {
   require now.size() == given_for.size() == puzzle.size()
   claim result
 
   hint = hint_for(puzzle, given_for) else return proof_only(true)
-  if not hint.is_still_open(puzzle, given_for, now.notes) {
-    return proof_only(now.notes != given_for or puzzle.is_solved_by(now.notes))
+  if not hint.is_still_open(puzzle, given_for, now) {
+    return proof_only(now != given_for or puzzle.is_solved_by(now.notes))
   }
 
   var after = copy now
   hint.carry_out(edit after)
   proof_only(
-    after != now and every spot: Spot {
-      if now.notes.has_spot(spot) and after.notes.at(spot) != now.notes.at(spot) {
-        if after.notes.at(spot) is some(thing) {
-          thing == puzzle.hoard.at(spot)
-        } else {
-          is_wrong(now.notes.at(spot), puzzle.hoard.at(spot))
+    after != now
+      and every spot: Spot {
+        if now.notes.has_spot(spot) and after.notes.at(spot) != now.notes.at(spot) {
+          if after.notes.at(spot) is some(thing) {
+            thing == puzzle.hoard.at(spot)
+          } else {
+            is_wrong(now.notes.at(spot), puzzle.hoard.at(spot))
+          }
         }
       }
-    }
+      and every spot: Spot {
+        if now.notes.has_spot(spot) and after.marks.at(spot) != now.marks.at(spot) {
+          is_marked_wrongly(puzzle, now, spot)
+        }
+      }
+  )
+}
+
+// Two floors that differ only in their marks get the same row, chalk and squares, and a row's hint
+// is open on both or on neither.
+pub fn row_hints_ignore_marks(
+  puzzle: Puzzle,
+  given_for: Work,
+  one: Work,
+  other: Work,
+) -> ProofOnly<Bool> {
+  require one.notes == other.notes and one.size() == given_for.size() == puzzle.size()
+  claim result
+
+  is_same_match = match (hint_for(puzzle, one), hint_for(puzzle, other)) {
+    (some(:row(first)), some(:row(second))) => first == second
+    else => true
+  }
+
+  some(:row(matched)) = hint_for(puzzle, given_for) else return proof_only(is_same_match)
+  hint = Hint.row(matched)
+  proof_only(
+    is_same_match
+      and hint.is_still_open(puzzle, given_for, one) == hint.is_still_open(puzzle, given_for, other)
   )
 }

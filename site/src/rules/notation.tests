@@ -1,7 +1,7 @@
 // Tests write a line as text, with `o` for a coin, `g` for a gem, `u` for a cup and `.` for
 // nothing. A grid is its rows with spaces between them.
-import ./grid { Grid, Wall }
-import ./marks { no_marks }
+import ./grid { Grid, Spot, Wall }
+import ./marks { marks_where, no_marks }
 import ./notes { Notes }
 import ./puzzle { Puzzle }
 import ./sketch { Mark, Sketches }
@@ -39,6 +39,17 @@ pub fn notes_of(text: Str) -> Notes {
 }
 
 pub fn unmarked(notes: Notes) -> Work { Work(notes, Grid.filled_by(notes.size(), _ => no_marks)) }
+
+// Pencil marks are given by square, as in "A1:o. B1:g".
+pub fn work_of(notes: Str, marks: Str = "") -> Work {
+  var work = unmarked(notes_of(notes))
+  for marked in marks.words() {
+    spot = Spot { row: Size(marked[1] - '1'), column: Size(marked[0] - 'A') }
+    work.set_marks(spot, marks_where(thing => line_of(marked[3..]).has(thing)))
+  }
+
+  work
+}
 
 // The puzzle whose sketches show all of this hoard.
 pub fn puzzle_of(text: Str) -> Puzzle {
