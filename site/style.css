@@ -251,6 +251,17 @@ h1 {
 
 #pencil svg { scale: 0.7 }
 
+/* No label in this row ever changes, so each button can be as wide as its own needs. */
+.controls > .edits {
+  grid-auto-columns: auto;
+  gap: 0;
+}
+
+.controls .edits button {
+  column-gap: 0.25rem;
+  padding-inline: 0.1rem;
+}
+
 /* The help */
 
 .help {

@@ -29,6 +29,19 @@ pub live carried_out = if @current is some(given) and given.is_carried_out {
   none
 }
 
+// A row's hint, for as long as its chalk covers that row's marks.
+pub live chalk = if @open_hint is some(:row(matched)) and not game.pencilled_rows.has(matched.row) {
+  some(matched)
+} else {
+  none
+}
+
+// Chalk only shows on a level floor, and on undecided squares.
+pub live can_keep_chalk = @chalk is some(matched)
+  and tilt.toward is none
+  and tilt.lean.has_reached(none)
+  and game.notes.rows[matched.row].any(note => note is none)
+
 fn Advice.applies_to(self, puzzle: Puzzle, work: Work) -> Bool {
   if puzzle.sketches != @sketches { return false }
   if @is_carried_out { work == @work } else { @hint.is_still_open(puzzle, @work, work) }
@@ -51,9 +64,15 @@ pub fn ask() {
   }
 }
 
+pub fn keep_chalk() {
+  if @can_keep_chalk and @chalk is some(matched) { game.keep_chalk(matched) }
+}
+
 fn carry_out(hint: Hint) {
   var work = copy game.work
   hint.carry_out(edit work)
-  game.step_to(work)
+
+  // A tab that had only missed some marks still has its row's hint once it has caught up.
+  if not game.step_to(work) { return }
   @advice = Advice { hint, sketches: game.puzzle.sketches, work, is_carried_out: true }
 }

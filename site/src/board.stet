@@ -26,6 +26,7 @@ live scene = Scene {
   marks: game.shown_marks,
   trials: tilt.trials,
   hint: advice.open_hint,
+  chalk: advice.chalk,
 }
 
 pub view Board() {

@@ -83,5 +83,8 @@ view Edits() {
     <button class="ghost" disabled={not game.can_clear} on.click={game.clear()}>
       <Icon name={icons.eraser}/>"Clear"
     </button>
+    <button class="ghost" disabled={not advice.can_keep_chalk} on.click={advice.keep_chalk()}>
+      <Icon name={icons.pin}/>"Keep chalk"
+    </button>
   </div>
 }

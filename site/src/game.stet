@@ -5,6 +5,7 @@ import extra/undo { History }
 import widgets/toasts
 import ./rules/caves { Cave, Level }
 import ./rules/grid { Spot }
+import ./rules/hints { RowMatch }
 import ./rules/marks { no_marks }
 import ./rules/notes { Notes }
 import ./rules/progress { Move, Progress }
@@ -36,6 +37,9 @@ pub live restored_count = @saved.value.restored_count()
 pub var chosen = Thing.coin
 pub var is_pencil_on = false
 
+// The rows that have been pencilled in since the latest hint, whose chalk then gives way.
+pub var pencilled_rows = Set<Size>()
+
 var stroke: Stroke? = none
 var steps = Steps()
 
@@ -60,7 +64,10 @@ pub fn next_hoard() {
 }
 
 // Returns false if this tab was behind, so that its hint is for a floor that has gone.
-pub fn count_hint() -> Bool { play(:take_hint(on: @work)) }
+pub fn count_hint() -> Bool {
+  @pencilled_rows.clear()
+  play(:take_hint(on: @work))
+}
 
 pub fn choose(thing: Thing) { @chosen = thing }
 
@@ -82,10 +89,14 @@ pub fn begin_stroke(spot: Spot, thing: Thing) {
 pub fn extend_stroke(spot: Spot) { paint(@stroke else return, spot, @history) }
 
 fn paint(take going: Stroke, spot: Spot, history_after: History<Work>) {
-  var changed = copy @work
+  before = copy @work
+  var changed = copy before
   going.extend_to(edit changed, spot)
   @stroke = going
-  write(changed, history_after)
+  if not write(changed, history_after) { return }
+  for row, marks in changed.marks.rows {
+    if marks != before.marks.rows[row] { @pencilled_rows.add(row) }
+  }
 }
 
 pub fn end_stroke() { @stroke = none }
@@ -97,14 +108,21 @@ pub fn press(spot: Spot, thing: Thing) {
 
 // Makes a square undecided, or if it already is, rubs out its marks.
 pub fn take_back(spot: Spot) {
+  if @is_restored { return }
   var changed = copy @work
-  if @notes.at(spot) is none {
-    changed.set_marks(spot, no_marks)
-  } else {
+  if @notes.at(spot) is not none {
     changed.set_note(spot, none)
+    step_to(changed)
+  } else if @work.marks.at(spot) != no_marks {
+    changed.set_marks(spot, no_marks)
+    if step_to(changed) { @pencilled_rows.add(spot.row) }
   }
+}
 
-  if changed != @work and not @is_restored { step_to(changed) }
+pub fn keep_chalk(matched: RowMatch) {
+  var changed = copy @work
+  matched.keep_chalk(edit changed)
+  if step_to(changed) { @pencilled_rows.add(matched.row) }
 }
 
 pub fn clear() {
@@ -122,7 +140,7 @@ pub fn redo_step() {
 }
 
 // Changes the floor as one step, which can be undone.
-pub fn step_to(changed: Work) { jump_to(changed, with_new_step()) }
+pub fn step_to(changed: Work) -> ignorable Bool { jump_to(changed, with_new_step()) }
 
 fn with_new_step() -> History<Work> {
   var longer = copy @history
@@ -131,19 +149,22 @@ fn with_new_step() -> History<Work> {
 }
 
 // A key can be pressed in the middle of a drag, and the drag mustn't go on over what it did.
-fn jump_to(changed: Work, history_after: History<Work>) {
+fn jump_to(changed: Work, history_after: History<Work>) -> ignorable Bool {
   end_stroke()
   write(changed, history_after)
 }
 
 // Every change to the floor comes through here, and the cave's steps only change along with it.
-fn write(changed: Work, history_after: History<Work>) {
+// Returns false if this tab was behind, so that the change was dropped.
+fn write(changed: Work, history_after: History<Work>) -> Bool {
   // A tab that was behind may be showing another cave once it has played.
   (played_cave, played_number, before) = (@cave, @number, copy @work)
-  if changed == before or not play(:change_floor(from: before, to: changed)) { return }
+  if changed == before { return true }
+  if not play(:change_floor(from: before, to: changed)) { return false }
   @steps.keep(played_cave, Trail { number: played_number, floor: changed, history: history_after })
   sound_change(before.notes, changed.notes)
   if @is_restored { sound.fanfare() }
+  true
 }
 
 // Several squares can change at once, and then they sound one after another.

@@ -6,7 +6,7 @@ import ./rules/grid { Wall }
 import ./rules/slide { Thing }
 import ./tilt
 
-pub type Shortcut = choose(Thing) | pencil | tilt(Wall) | hint | undo | redo
+pub type Shortcut = choose(Thing) | pencil | tilt(Wall) | hint | keep_chalk | undo | redo
 
 pub const commands: List<Command<Shortcut>> = [
   Command { id: :choose(:coin), label: "Choose the coin", keys: "1" },
@@ -17,6 +17,7 @@ pub const commands: List<Command<Shortcut>> = [
   Command { id: :tilt(:left), label: "Tilt left", keys: "l" },
   Command { id: :tilt(:door), label: "Tilt to the door", keys: "d" },
   Command { id: :hint, label: "Ask for a hint", keys: "h" },
+  Command { id: :keep_chalk, label: "Keep her chalk", keys: "k" },
   Command { id: :undo, label: "Undo", keys: "mod+z" },
   Command { id: :redo, label: "Redo", keys: "mod+shift+z" },
 ]
@@ -33,6 +34,7 @@ pub fn press(event: KeyEvent) {
     :pencil => game.toggle_pencil()
     :tilt(wall) => tilt.toggle(wall)
     :hint => advice.ask()
+    :keep_chalk => advice.keep_chalk()
     :undo => game.undo_step()
     :redo => game.redo_step()
   }

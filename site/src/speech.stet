@@ -92,6 +92,6 @@ fn about_trial(trial: Trial) -> Text {
 pub view Speech() {
   <section class="speech" aria-label="The dragon says">
     <p role="status">{remark()}</p>
-    if advice.open_hint is some(:row(matched)) { <p class="sr-only">{about_offers(matched)}</p> }
+    if advice.chalk is some(matched) { <p class="sr-only">{about_offers(matched)}</p> }
   </section>
 }

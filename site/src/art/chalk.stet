@@ -8,24 +8,22 @@ import ./layout { corner_for, floor_point, square_corners, square_side }
 import ./pen { Pen, outline, polygon, stroke }
 import ./treasure { draw_thing }
 
-pub fn draw_hint(pen: Pen, hint: Hint, notes: Notes) {
+pub fn draw_frames(pen: Pen, hint: Hint, notes: Notes) {
   match hint {
     :mistake(spot) | :wrong_marks(spot) =>
       outline(pen, frame(notes.size(), spot), "rgb(255 60 60 / 0.18)", "#ff5252", 6.0)
-    :row(matched) => draw_match(pen, matched, notes)
+    :row(matched) => for find in matched.finds {
+      if notes.at(find.spot) != find.thing {
+        stroke(pen, frame(notes.size(), find.spot), "#ffd75e", 5.0)
+      }
+    }
   }
 }
 
-fn draw_match(pen: Pen, matched: RowMatch, notes: Notes) {
+pub fn draw_chalk(pen: Pen, matched: RowMatch, notes: Notes) {
   for column, offer in matched.offers {
     spot = Spot { row: matched.row, column }
     if notes.at(spot) is none { draw_offer(pen, notes.size(), spot, offer) }
-  }
-
-  for find in matched.finds {
-    if notes.at(find.spot) != find.thing {
-      stroke(pen, frame(notes.size(), find.spot), "#ffd75e", 5.0)
-    }
   }
 }
 

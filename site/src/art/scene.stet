@@ -1,17 +1,17 @@
 // The floor, and the marks that tilts and hints leave on the board.
 import browser
 import ../rules/grid { Grid }
-import ../rules/hints { Hint }
+import ../rules/hints { Hint, RowMatch }
 import ../rules/marks { Marks }
 import ../rules/notes { floor_from }
 import ../rules/trial { Trial }
-import ./chalk { draw_hint }
+import ./chalk { draw_chalk, draw_frames }
 import ./pen { Pen }
 import ./seals { draw_seals, ring_clashes }
 import ./slab { Slab }
 import ./slips { draw_marks }
 
-pub data Scene { slab: Slab, marks: Grid<Marks>, trials: List<Trial>, hint: Hint? }
+pub data Scene { slab: Slab, marks: Grid<Marks>, trials: List<Trial>, hint: Hint?, chalk: RowMatch? }
 
 pub fn Scene.draw(self, pen: Pen) {
   @slab.draw(pen)
@@ -24,9 +24,9 @@ pub fn Scene.draw(self, pen: Pen) {
 
 fn Scene.draw_marks_and_hint(self, pen: Pen) {
   for spot in @marks.spots() {
-    is_covered = @hint is some(:row(matched)) and matched.row == spot.row
-    if not is_covered { draw_marks(pen, @marks.size(), spot, @marks.at(spot)) }
+    if @chalk?.row != spot.row { draw_marks(pen, @marks.size(), spot, @marks.at(spot)) }
   }
 
-  if @hint is some(hint) { draw_hint(pen, hint, @slab.notes) }
+  if @chalk is some(matched) { draw_chalk(pen, matched, @slab.notes) }
+  if @hint is some(hint) { draw_frames(pen, hint, @slab.notes) }
 }

@@ -2,7 +2,7 @@
 // point out a mistake.
 import ./deduce { column_offers, could_leave, deduce, is_forced }
 import ./grid { Spot, indexes }
-import ./marks { no_marks }
+import ./marks { marks_where, no_marks }
 import ./narrow { Choices, is_among }
 import ./notes { Notes, floor_from, is_complete, is_part_of, is_true_of }
 import ./puzzle { Puzzle }
@@ -243,6 +243,36 @@ pub fn Hint.carry_out(self, edit work: Work) {
   }
 }
 
+// Each undecided square of the row gets its chalk as marks, or keeps only the marks that are
+// chalked.
+pub fn RowMatch.keep_chalk(self, edit work: Work) {
+  require @row < work.size() == @offers.size
+  claim work.notes == old work.notes
+  claim every spot: Spot {
+    if work.notes.has_spot(spot) {
+      had = (old work).marks.at(spot)
+      if spot.row == @row and work.notes.at(spot) is none {
+        every thing: Thing {
+          work.marks.at(spot).has(thing)
+            == (@offers[spot.column].has(thing) and (had == no_marks or had.has(thing)))
+        }
+      } else {
+        work.marks.at(spot) == had
+      }
+    }
+  }
+
+  for column, offer in @offers {
+    spot = Spot { row: @row, column }
+    if work.notes.at(spot) is not none { continue }
+    marks = work.marks.at(spot)
+    work.set_marks(
+      spot,
+      marks_where(thing => offer.has(thing) and (marks == no_marks or marks.has(thing))),
+    )
+  }
+}
+
 // A hint stays up while the player works on its row's undecided squares, until its own are done,
 // another square changes or the hoard is restored.
 pub fn Hint.is_still_open(self, puzzle: Puzzle, given_for: Work, now: Work) -> Bool {
@@ -322,5 +352,25 @@ pub fn row_hints_ignore_marks(
   proof_only(
     is_same_match
       and hint.is_still_open(puzzle, given_for, one) == hint.is_still_open(puzzle, given_for, other)
+  )
+}
+
+// Whatever has been done since a hint was given, keeping its chalk makes no new mistake, and rubs
+// out no mark for what really lay there.
+pub fn kept_chalk_does_no_harm(puzzle: Puzzle, given_for: Work, now: Work) -> ProofOnly<Bool> {
+  require now.size() == given_for.size() == puzzle.size()
+  claim result
+
+  some(:row(matched)) = hint_for(puzzle, given_for) else return proof_only(true)
+  var after = copy now
+  matched.keep_chalk(edit after)
+  proof_only(
+    every spot: Spot {
+      if now.notes.has_spot(spot) {
+        truth = puzzle.hoard.at(spot)
+        (is_marked_wrongly(puzzle, now, spot) or not is_marked_wrongly(puzzle, after, spot))
+          and (after.marks.at(spot).has(truth) or not now.marks.at(spot).has(truth))
+      }
+    }
   )
 }

@@ -46,6 +46,14 @@ test "wrong marks come after wrong squares, along the rows, and hidden ones don'
 
 expect hint_for(puzzle_of("..g .ou u.o"), work_of("..g .ou u.o")) is none
 
+test "keeping chalk marks a bare square, narrows a marked one, and leaves the rest alone" {
+  matched = RowMatch { row: 1, offers: [".u", ".o", "u", "g"].map(line_of), finds: [] }
+  notes = "____ __u_ ____ ____"
+  var work = work_of(notes, marks: "A1:g B2:og C2:gu D2:o")
+  matched.keep_chalk(edit work)
+  expect work == work_of(notes, marks: "A1:g A2:u. B2:o C2:gu")
+}
+
 test "hints finish any hoard from any start, so no guess is ever needed" {
   (cave, number) = (each(Cave.all), each(1..=15))
   puzzle = cave.puzzle(number)
