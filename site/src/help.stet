@@ -47,12 +47,18 @@ view Rules() {
   <Example/>
   <p>
     "Choose a treasure and press a square, or drag over several. Press again to take it back. "
-    "Marking a square Empty, which a right click does too, is only to help you think."
+    "Putting Empty on a square, which a right click does too, is only to help you think."
   </p>
   <p>
     <b>"Tilt"</b>" the floor to hold your layout against a sketch. A "<b>"hint"</b>
     " chalks what each column could leave in one row, so that you can fit the row’s sequence to it. "
     "Every hoard has just one answer, and you never need to guess."
+  </p>
+  <p>
+    "Switch on the "<b>"pencil"</b>" to note what a square could hold. A press or a drag then adds "
+    "the chosen thing to an undecided square’s marks, or rubs it out. Marks decide nothing, but a "
+    "hint will tell you if they leave out what lay there. "<b>"Keep chalk"</b>
+    " turns a hint’s chalk into marks, and where you have some, keeps only those that are chalked."
   </p>
 }
 
@@ -78,7 +84,9 @@ view Example() {
 view Keys() {
   <details>
     <summary>"Keys"</summary>
-    <p>"On the floor, the arrows move, Space puts down and Delete takes back."</p>
+    <p>
+      "On the floor, the arrows move, and Space puts down or pencils. Delete takes back, or rubs out an undecided square’s marks."
+    </p>
     <shortcuts.Sheet commands={keys.commands}/>
   </details>
 }
