@@ -223,7 +223,7 @@ h1 {
 #pencil[aria-pressed="true"] {
   border-color: var(--gold);
   color: #2c1b0e;
-  background: var(--gold);
+  background: #f6e9c6;
 }
 
 .tools { height: 5.6rem }
@@ -240,26 +240,28 @@ h1 {
   flex-direction: column;
   gap: 0.15rem;
   height: auto;
-  padding-block: 0.6rem 0.4rem;
+  padding: 0.6rem 0 0.4rem;
 }
 
 .things canvas,
 #pencil svg {
-  width: 3rem;
-  height: 3rem;
+  width: min(3rem, 4.7vw);
+  height: min(3rem, 4.7vw);
 }
 
 #pencil svg { scale: 0.7 }
 
 /* No label in this row ever changes, so each button can be as wide as its own needs. */
 .controls > .edits {
+  container-type: inline-size;
   grid-auto-columns: auto;
   gap: 0;
 }
 
-.controls .edits button {
+.edits button {
   column-gap: 0.25rem;
   padding-inline: 0.1rem;
+  font-size: min(0.875rem, 4.6cqw);
 }
 
 /* The help */
@@ -279,6 +281,12 @@ h1 {
 }
 
 .help p { color: inherit }
+
+/* The way out stays in view, though the rules are longer than a phone's screen. */
+.help > button {
+  position: sticky;
+  bottom: 0;
+}
 
 .help figcaption {
   margin-top: 0.4rem;

@@ -1,5 +1,5 @@
 import test_tabs { BoundingBox, BrowserTab, css, open_tab, wait }
-import ./pixels { chalk, frames }
+import ./pixels { chalk, drawn_marks, frames, has_bare_edges }
 import ./playing { enter_cave, floor, open_still_tab, speech, square }
 import ./rules/caves { Cave }
 
@@ -58,8 +58,7 @@ test "on a phone held sideways, the Abyss's first hint is in view with its row a
 
 // The board has the sketches, the floor, and its letters and numbers.
 fn expect_all_in_view(tab: BrowserTab, width: Int, height: Int) {
-  remark = if width >= 844 { ", .speech [role=status]" } else { "" }
-  parts = tab.bounding_boxes(css(".board, .controls button, [role=tablist]{remark}"))
+  parts = tab.bounding_boxes(css(".board, .controls button, [role=tablist], .speech [role=status]"))
   for i, part in parts {
     expect is_within(part, window_of(width, height))
     expect not parts[..i].any(other => other.overlaps(part))
@@ -103,8 +102,55 @@ test "in any short, wide window, every cave can be played without scrolling" {
   expect_all_in_view(tab, width, height)
 }
 
+test "an Abyss that's full of marks is in view with its hint and every button" {
+  set_time_limit(120s)
+  tab = open_still_tab()
+  enter_cave(tab, "Abyss")
+  tab.press("p")
+  for key in ["1", "2", "3", "4"] {
+    tab.press(key)
+    tab.point_at(square("A1"), 20.0, 20.0)
+    tab.pointer_down()
+    for name in "G1 G2 A2 A3 G3 G4 A4 A5 G5 G6 A6 A7 G7".split(' ') {
+      tab.point_at(square(name), 20.0, 20.0)
+    }
+
+    tab.pointer_up()
+  }
+
+  tab.click("Hint")
+  for (width, height) in [(1280, 800), (390, 800), (844, 390), (667, 375)] {
+    tab.resize(width, height, pixel_ratio: 3.0)
+    for row in 0..6 {
+      expect drawn_marks(tab, row) == List.filled(7, "ogu.") and has_bare_edges(tab, row)
+    }
+
+    expect drawn_marks(tab, 6).join("") == ""
+    expect chalk(tab, 6) == [".g", ".g", ".u", ".ogu", ".ogu", ".u", ".g"]
+    expect tab.count(css(".controls button")) == 12
+    expect_all_in_view(tab, width, height)
+  }
+}
+
+test "five things and four edits fit their rows in the narrowest panels" {
+  (width, height) = each((320, 640), (560, 320), (800, 780), (961, 800))
+  tab = open_still_tab()
+  tab.resize(width, height)
+  for name in ["Coin", "Empty", "Pencil", "Undo", "Keep chalk"] {
+    expect not tab.overflows_horizontally(name)
+    expect is_within(tab.bounding_box(name), tab.bounding_box(css(".controls")))
+  }
+}
+
+test "on a phone, the way out of the help is in view" {
+  tab = open_still_tab()
+  tab.resize(390, 800)
+  tab.click("How to play")
+  expect is_within(tab.bounding_box("Back to the hoard"), tab.bounding_box(css("dialog")))
+}
+
 fn places_to_press(tab: BrowserTab) -> List<BoundingBox> {
-  tab.bounding_boxes(css(".squares, .controls > div, [role=tablist]"))
+  tab.bounding_boxes(css(".squares, .controls > div, .controls button, [role=tablist]"))
 }
 
 test "nothing that can be pressed moves, whatever the dragon says" {
@@ -120,14 +166,17 @@ test "nothing that can be pressed moves, whatever the dragon says" {
   wait(1s)
   before = places_to_press(tab)
 
-  // She gives a hint and its answer, finds a mistake and takes it back, and judges a tilt.
+  // She gives a hint and its answer, finds a mistake and takes it back, judges a tilt, and then
+  // finds wrong marks and rubs them out.
   var said = speech(tab)
-  for key in ["h", "h", "space", "h", "h", "l", "l"] {
-    tab.press(key)
+  for keys in ["h", "k h", "space", "h", "h", "l", "l", "p 2 space h", "h"] {
+    for key in keys.split(' ') { tab.press(key) }
     wait(100ms)
     expect replace(edit said, speech(tab)) != said
     expect places_to_press(tab) == before
   }
+
+  expect said == "There. Think again about G7."
 }
 
 test "the notice of an unreadable save moves nothing, and hides only the dragon" {

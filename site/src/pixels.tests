@@ -1,7 +1,7 @@
 // Reads the board back from its canvases, at any size, in the notation of rules/notation.tests. The
 // measurements are written out again here, so that a slip in art/layout.stet isn't shared.
 import test_tabs { BrowserTab, TestColor, css }
-import ./rules/grid { Wall }
+import ./rules/grid { Wall, indexes }
 
 // Points are in the board's own units, of which there are 1000 across it.
 data Canvas { tab: BrowserTab, id: Text, scale: F64, size: Size }
@@ -134,6 +134,16 @@ pub fn drawn_marks(tab: BrowserTab, row: Size) -> List<Text> {
     }
 
     letters
+  })
+}
+
+// Whether there's only stone and shadow round the slips of each square in a row.
+pub fn has_bare_edges(tab: BrowserTab, row: Size) -> Bool {
+  canvas = canvas_of(tab, "#scene")
+  indexes(canvas.size).all(column => {
+    [(0.06, 0.3), (0.7, 0.06), (0.94, 0.7), (0.3, 0.94)].all(((across, down)) => {
+      canvas.on_floor(F64(column) + across, F64(row) + down).g < 110
+    })
   })
 }
 
