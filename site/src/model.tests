@@ -2,14 +2,16 @@
 // does. That covers the page's own state, which lies between the controls and the proved rules.
 import random
 import test_tabs { BrowserTab, css, wait }
-import ./playing { enter_cave, floor, open_still_tab }
+import ./playing { enter_cave, floor, marks, open_still_tab }
 import ./rules/caves { Cave }
 import ./rules/notation { hoard_text }
 
 with test_tabs
 
-// A floor is a letter for each square, in reading order.
-type Squares = List<u8>
+// A floor is a letter for each square, in reading order, and the letters of its marks.
+data Square { letter: u8 = '_', marks: List<u8> = [] }
+
+type Squares = List<Square>
 
 data Steps { to_undo: List<Squares> = [], to_redo: List<Squares> = [] }
 
@@ -23,14 +25,24 @@ data CaveModel {
 
 data Model { caves: List<CaveModel>, shown: Size = 0 }
 
-fn blank(cave: Cave) -> Squares { List.filled(cave.size * cave.size, u8('_')) }
+fn blank(cave: Cave) -> Squares { List.filled(cave.size * cave.size, Square {}) }
 
-fn CaveModel.hoard(self) -> Squares {
+fn CaveModel.hoard(self) -> List<u8> {
   hoard_text(@cave.puzzle(@number)).bytes.filter(letter => letter != ' ')
 }
 
 fn CaveModel.is_restored(self) -> Bool {
-  @squares.map(letter => if letter == '_' { u8('.') } else { letter }) == @hoard()
+  @squares.map(square => if square.letter == '_' { u8('.') } else { square.letter }) == @hoard()
+}
+
+fn CaveModel.shown_marks(self) -> Text {
+  var shown = List<Text>()
+  for at, square in @squares {
+    if square.letter != '_' or square.marks.is_empty() or @is_restored() { continue }
+    shown.push("{Char('A' + u8(at % @cave.size))}{at / @cave.size + 1}:{square.marks.utf8_lossy()}")
+  }
+
+  shown.join(" ")
 }
 
 fn Model.here(self) -> CaveModel { @caves[@shown] }
@@ -49,27 +61,95 @@ fn Model.step_to(edit self, player: Size, squares: Squares) {
 }
 
 fn Model.press(edit self, player: Size, tab: BrowserTab, at: Size, letter: u8) {
-  size = @here().cave.size
-  tab.press("{("ogu.".bytes.find(letter) else panic("it's a thing's letter")) + 1}")
-  tab.click(css("#square-{at / size}-{at % size}"))
+  choose(tab, letter)
+  tab.click(@target(at))
   var squares = @here().squares
-  squares[at] = if squares[at] == letter { '_' } else { letter }
+  squares[at].letter = if squares[at].letter == letter { '_' } else { letter }
   @step_to(player, squares)
 }
 
-type Turn = press | solve | undo | redo | clear | tilt | hint | go_on | change_cave | reload
+fn choose(tab: BrowserTab, letter: u8) {
+  tab.press("{("ogu.".bytes.find(letter) else panic("it's a thing's letter")) + 1}")
+}
+
+fn Model.target(self, at: Size) -> Text {
+  css("#square-{at / @here().cave.size}-{at % @here().cave.size}")
+}
+
+// Drags the pencil from a square to the end of its row.
+fn Model.pencil(edit self, player: Size, tab: BrowserTab, from: Size, letter: u8) {
+  size = @here().cave.size
+  to = from / size * size + size - 1
+  choose(tab, letter)
+  tab.press("p")
+  if from == to { tab.click(@target(from)) } else { tab.drag(@target(from), @target(to)) }
+  tab.press("p")
+  var squares = @here().squares
+  if squares[from].letter != '_' { return }
+  is_added = not squares[from].marks.has(letter)
+  for at in from..=to {
+    if squares[at].letter != '_' { continue }
+    squares[at].marks = "ogu.".bytes.filter(mark => if mark == letter {
+      is_added
+    } else {
+      squares[at].marks.has(mark)
+    })
+  }
+
+  @step_to(player, squares)
+}
+
+// The model takes the chalk from what a screen reader is told, as in "A1: empty or coin. ".
+fn Model.keep_chalk(edit self, player: Size, tab: BrowserTab) {
+  var squares = @here().squares
+  for offer in tab.texts(css(".speech .sr-only")).join("").split_text(". ") {
+    at = Int(offer[1] - '1') * @here().cave.size + Int(offer[0] - 'A')
+    if squares[at].letter != '_' { continue }
+    chalked = [("coin", u8('o')), ("gem", 'g'), ("cup", 'u'), ("empty", '.')]
+      .filter(((name, _)) => offer.contains(name))
+      .map(((_, letter)) => letter)
+    had = copy squares[at].marks
+    squares[at].marks = if had.is_empty() { chalked } else { had.filter(mark => chalked.has(mark)) }
+  }
+
+  tab.press("k")
+  @step_to(player, squares)
+}
+
+type Turn =
+  | press
+  | pencil
+  | delete
+  | solve
+  | undo
+  | redo
+  | clear
+  | tilt
+  | hint
+  | go_on
+  | change_cave
+  | reload
 
 const turns: List<Turn> = [
   :press, :press, :press, :press, :undo, :undo, :undo, :redo, :redo, :clear, :tilt, :solve, :go_on,
-  :change_cave, :change_cave, :change_cave, :hint, :reload,
+  :change_cave, :change_cave, :change_cave, :hint, :reload, :pencil, :pencil, :pencil, :delete,
+  :delete, :hint,
 ]
 
 fn Model.take_turn(edit self, turn: Turn, player: Size, tab: BrowserTab, edit rng: random.Rng) {
   here = @here()
   match turn {
     :press => @press(player, tab, rng.below(here.squares.size), "ogu."[rng.below(4)])
+    :pencil => @pencil(player, tab, rng.below(here.squares.size), "ogu."[rng.below(4)])
+    :delete => {
+      at = rng.below(here.squares.size)
+      tab.press_in(@target(at), "delete")
+      var squares = copy here.squares
+      if squares[at].letter == '_' { squares[at].marks = [] } else { squares[at].letter = '_' }
+      @step_to(player, squares)
+    }
     :solve => for at, letter in here.hoard() {
-      if here.squares[at] != letter and (here.squares[at] != '_' or letter != '.') {
+      if here.squares[at].letter != letter and (here.squares[at].letter != '_' or letter != '.') {
         @press(player, tab, at, letter)
       }
     }
@@ -97,7 +177,10 @@ fn Model.take_turn(edit self, turn: Turn, player: Size, tab: BrowserTab, edit rn
       wait(100ms)
       tab.press(key)
     }
-    :hint => if tab.is_visible("Hint") { tab.press("h") }
+    :hint => {
+      if tab.is_visible("Hint") { tab.press("h") }
+      if tab.is_enabled("Keep chalk") and rng.chance(0.7) { @keep_chalk(player, tab) }
+    }
     :go_on => {
       if tab.is_visible("Next hoard") { tab.click("Next hoard") }
       if not here.is_restored() { return }
@@ -121,7 +204,9 @@ fn Model.take_turn(edit self, turn: Turn, player: Size, tab: BrowserTab, edit rn
 fn Model.expect_shown(self, player: Size, tab: BrowserTab) {
   here = @here()
   restored = @caves.sum(cave => cave.number - if cave.is_restored() { 0 } else { 1 })
-  expect floor(tab).replace(" ", "") == here.squares.utf8_lossy()
+  expect floor(tab).replace(" ", "") == here.squares.map(square => square.letter).utf8_lossy()
+  expect marks(tab) == here.shown_marks()
+  expect tab.is_enabled("Clear") == not (here.is_restored() or here.squares == blank(here.cave))
   expect tab.texts(css(".tally span")) == [
     "{here.cave.title} hoard no. {here.number}",
     "{restored.with_noun("hoard", "hoards")} restored",
@@ -132,7 +217,7 @@ fn Model.expect_shown(self, player: Size, tab: BrowserTab) {
 
 test "two tabs that take turns at random both show what a plain model does" {
   set_time_limit(120s)
-  var rng = random.new(each(1..=4)), player: Size = 0
+  var rng = random.new(each(1..=6)), player: Size = 0
   var model = Model {
     caves: [Cave.nook, :den].map(cave => CaveModel { cave, squares: blank(cave) }),
   }
