@@ -25,7 +25,7 @@ live level = Level(@cave, @number)
 pub live cave = @saved.value.cave
 pub live number = Int(@attempt.number)
 pub live puzzle = @level.puzzle
-pub live work = @attempt.work(@cave.size)
+pub live work = @attempt.work(@cave)
 pub live notes = @work.notes
 pub live is_restored = @puzzle.is_solved_by(@notes)
 pub live shown_marks = if @is_restored { blank_work(@cave.size).marks } else { @work.shown_marks() }

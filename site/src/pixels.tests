@@ -130,7 +130,9 @@ pub fn drawn_marks(tab: BrowserTab, row: Size) -> List<Text> {
     var letters = ""
     for (letter, paper, across, down) in slips {
       TestColor { r, g, b, .. } = canvas.on_floor(column + across - 0.14, F64(row) + down + 0.13)
-      if (r - paper.r).abs() + (g - paper.g).abs() + (b - paper.b).abs() < 20 { letters.add(letter) }
+      if (r - paper.r).abs() + (g - paper.g).abs() + (b - paper.b).abs() < 20 {
+        letters.add(letter)
+      }
     }
 
     letters

@@ -11,7 +11,13 @@ import ./seals { draw_seals, ring_clashes }
 import ./slab { Slab }
 import ./slips { draw_marks }
 
-pub data Scene { slab: Slab, marks: Grid<Marks>, trials: List<Trial>, hint: Hint?, chalk: RowMatch? }
+pub data Scene {
+  slab: Slab,
+  marks: Grid<Marks>,
+  trials: List<Trial>,
+  hint: Hint?,
+  chalk: RowMatch?,
+}
 
 pub fn Scene.draw(self, pen: Pen) {
   @slab.draw(pen)

@@ -91,6 +91,9 @@ pub fn hint_for(puzzle: Puzzle, work: Work) -> Hint? {
   claim if result is some(:row(matched)) { matched.is_chalked_from(puzzle.sketches, notes) }
   claim if result is some(:row(matched)) { matched.follows_from_chalk(puzzle.sketches, notes) }
 
+  // Marks have no say in which row it is, or in its chalk and squares.
+  claim if result is some(:row(matched)) { best_match(puzzle.sketches, notes) == matched }
+
   // The chalk never rules out what really lay there.
   claim if result is some(:row(matched)) {
     is_among(puzzle.hoard.line(:left, matched.row), matched.offers)
@@ -248,21 +251,11 @@ pub fn Hint.carry_out(self, edit work: Work) {
 pub fn RowMatch.keep_chalk(self, edit work: Work) {
   require @row < work.size() == @offers.size
   claim work.notes == old work.notes
-  claim every spot: Spot {
-    if work.notes.has_spot(spot) {
-      had = (old work).marks.at(spot)
-      if spot.row == @row and work.notes.at(spot) is none {
-        every thing: Thing {
-          work.marks.at(spot).has(thing)
-            == (@offers[spot.column].has(thing) and (had == no_marks or had.has(thing)))
-        }
-      } else {
-        work.marks.at(spot) == had
-      }
-    }
-  }
+  claim @is_kept(old work, work, work.size())
 
   for column, offer in @offers {
+    invariant work.notes == old work.notes and @is_kept(old work, work, column)
+
     spot = Spot { row: @row, column }
     if work.notes.at(spot) is not none { continue }
     marks = work.marks.at(spot)
@@ -270,6 +263,23 @@ pub fn RowMatch.keep_chalk(self, edit work: Work) {
       spot,
       marks_where(thing => offer.has(thing) and (marks == no_marks or marks.has(thing))),
     )
+  }
+}
+
+// The chalk has been kept in the row's first few columns, and no other square's marks have changed.
+spec fn RowMatch.is_kept(self, before: Work, now: Work, columns: Size) -> Bool {
+  every spot: Spot {
+    if now.notes.has_spot(spot) {
+      had = before.marks.at(spot)
+      if spot.row == @row and spot.column < columns and now.notes.at(spot) is none {
+        every thing: Thing {
+          now.marks.at(spot).has(thing)
+            == (@offers[spot.column].has(thing) and (had == no_marks or had.has(thing)))
+        }
+      } else {
+        now.marks.at(spot) == had
+      }
+    }
   }
 }
 
@@ -284,18 +294,28 @@ pub fn Hint.is_still_open(self, puzzle: Puzzle, given_for: Work, now: Work) -> B
   // Nobody is asked to work on a hoard that they've restored, since its floor can't be changed.
   claim if result { floor_from(now.notes) != puzzle.hoard }
 
+  // No change to the marks closes a row's hint, since only the notes have a say.
+  claim if self is :row(matched) {
+    result
+      == (floor_from(now.notes) != puzzle.hoard
+        and matched.is_under_way(given_for.notes, now.notes))
+  }
+
   if puzzle.is_solved_by(now.notes) { return false }
   match self {
     :mistake(spot) => now.notes.at(spot) == given_for.notes.at(spot)
     :wrong_marks(spot) =>
       now.notes.at(spot) is none and now.marks.at(spot) == given_for.marks.at(spot)
-    :row(matched) => matched.finds.any(find => now.notes.at(find.spot) != find.thing)
-      and every row in 0..now.size() {
-        every column in 0..now.size() {
-          now.notes.rows[row][column] == given_for.notes.rows[row][column]
-            or (row == matched.row and given_for.notes.rows[row][column] is none)
-        }
-      }
+    :row(matched) => matched.is_under_way(given_for.notes, now.notes)
+  }
+}
+
+fn RowMatch.is_under_way(self, given_for: Notes, now: Notes) -> Bool {
+  @finds.any(find => now.at(find.spot) != find.thing) and every row in 0..now.size() {
+    every column in 0..now.size() {
+      now.rows[row][column] == given_for.rows[row][column]
+        or (row == @row and given_for.rows[row][column] is none)
+    }
   }
 }
 
@@ -328,30 +348,6 @@ pub fn hints_only_help(puzzle: Puzzle, given_for: Work, now: Work) -> ProofOnly<
           is_marked_wrongly(puzzle, now, spot)
         }
       }
-  )
-}
-
-// Two floors that differ only in their marks get the same row, chalk and squares, and a row's hint
-// is open on both or on neither.
-pub fn row_hints_ignore_marks(
-  puzzle: Puzzle,
-  given_for: Work,
-  one: Work,
-  other: Work,
-) -> ProofOnly<Bool> {
-  require one.notes == other.notes and one.size() == given_for.size() == puzzle.size()
-  claim result
-
-  is_same_match = match (hint_for(puzzle, one), hint_for(puzzle, other)) {
-    (some(:row(first)), some(:row(second))) => first == second
-    else => true
-  }
-
-  some(:row(matched)) = hint_for(puzzle, given_for) else return proof_only(is_same_match)
-  hint = Hint.row(matched)
-  proof_only(
-    is_same_match
-      and hint.is_still_open(puzzle, given_for, one) == hint.is_still_open(puzzle, given_for, other)
   )
 }
 

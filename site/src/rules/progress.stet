@@ -2,7 +2,7 @@
 // saves.
 import json { Json }
 import ./caves { Cave, Level }
-import ./grid { Grid, Spot }
+import ./grid { Grid }
 import ./marks { Marks, no_marks }
 import ./notes { Notes }
 import ./slide { Thing }
@@ -34,11 +34,12 @@ pub fn Attempt.notes(self, size: Size) -> Notes {
 }
 
 // Any square that the saved marks lack has none, as in a save from before there were marks.
-pub fn Attempt.work(self, size: Size) -> Work {
-  claim result.notes == @notes(size)
+pub fn Attempt.marks_grid(self, size: Size) -> Grid<Marks> {
+  claim result.size() == size
+  claim if @marks.size == size and @marks.all(row => row.size == size) { result.rows == @marks }
   claim every row in 0..size {
     every column in 0..size {
-      result.marks.rows[row][column]
+      result.rows[row][column]
         == if row < @marks.size and column < @marks[row].size {
           @marks[row][column]
         } else {
@@ -47,10 +48,14 @@ pub fn Attempt.work(self, size: Size) -> Work {
     }
   }
 
-  Work(@notes(size), Grid.filled_by(size, spot => @marks_at(spot) else no_marks))
+  Grid.filled_by(size, spot => @marks.get(spot.row)?.get(spot.column) else no_marks)
 }
 
-fn Attempt.marks_at(self, spot: Spot) -> Marks? { (try @marks.get(spot.row)).get(spot.column) }
+pub fn Attempt.work(self, cave: Cave) -> Work {
+  claim result.notes == @notes(cave.size) and result.marks == @marks_grid(cave.size)
+
+  Work(@notes(cave.size), @marks_grid(cave.size))
+}
 
 // A save has no room for a higher number than the largest u32, so that hoard is a cave's last.
 pub fn Attempt.is_last(self) -> Bool { @number == u32.max_value() }
@@ -88,19 +93,9 @@ pub fn Progress.play(edit self, level: Level, move: Move) -> Bool {
     @attempt(level.cave).rows.is_empty() and @attempt(level.cave).marks.is_empty()
   }
 
-  // A floor reads back just as it was given, with its hidden marks.
-  claim if result and move is :change_floor(_, to) {
-    @attempt(level.cave).work(level.cave.size) == to
-  }
-
-  // Marks alone never restore a hoard.
-  claim if result and move is :change_floor(from, to) and from.notes == to.notes {
-    not is_won(level, @attempt(level.cave)) and not @attempt(level.cave).is_restored
-  }
-
   // A hint is only counted if it's for the floor that the player then sees.
   claim if @attempt(level.cave).hints > before.hints {
-    @cave == level.cave and move == :take_hint(on: @attempt(level.cave).work(level.cave.size))
+    @cave == level.cave and move == :take_hint(on: @attempt(level.cave).work(level.cave))
   }
 
   // Play in one cave leaves the others alone.
@@ -127,8 +122,8 @@ fn Attempt.after(self, level: Level, move: Move) -> Attempt? {
     == (@number == level.number and match move {
       :enter(_) => false
       :change_floor(from, to) =>
-        not is_won(level, self) and from == @work(size) and to.size() == size
-      :take_hint(on) => not is_won(level, self) and on == @work(size)
+        not is_won(level, self) and from == @work(level.cave) and to.size() == size
+      :take_hint(on) => not is_won(level, self) and on == @work(level.cave)
       :go_on => is_won(level, self) and @number < u32.max_value()
     })
 
@@ -145,8 +140,16 @@ fn Attempt.after(self, level: Level, move: Move) -> Attempt? {
     }
   }
 
+  // A floor reads back just as it was given, with its hidden marks.
+  claim if result is some(now) and move is :change_floor(_, to) { now.work(level.cave) == to }
+
+  // Marks alone never restore a hoard.
+  claim if result is some(now) and move is :change_floor(from, to) and from.notes == to.notes {
+    not is_won(level, now) and not now.is_restored
+  }
+
   if @number != level.number { return none }
-  work = @work(level.cave.size)
+  work = @work(level.cave)
   is_solved = level.puzzle.is_solved_by(work.notes)
   match move {
     :change_floor(from, to)

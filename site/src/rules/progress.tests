@@ -1,4 +1,4 @@
-import ./notation { notes_of, unmarked }
+import ./notation { notes_of, unmarked, work_of }
 
 test "saved rows of the wrong shape still give notes of the cave's size" {
   attempt = Attempt { rows: [[some(:gem), none, some(:empty)], [some(:cup)]] }
@@ -8,12 +8,12 @@ test "saved rows of the wrong shape still give notes of the cave's size" {
 
 test "saved marks of the wrong shape still give marks of the cave's size" {
   (gem, cup) = (Marks { gem: true }, Marks { cup: true })
-  attempt = Attempt { marks: [[no_marks, gem, cup], [cup]] }
-  expect attempt.work(2).marks.rows == [[no_marks, gem], [cup, no_marks]]
+  attempt = Attempt { marks: [[no_marks, gem, no_marks, cup], [cup]] }
+  expect attempt.work(:nook) == work_of("___ ___ ___", marks: "B1:g A2:u")
 }
 
 fn restore(edit progress: Progress, level: Level) -> Bool {
-  from = progress.attempt(level.cave).work(level.cave.size)
+  from = progress.attempt(level.cave).work(level.cave)
   to = unmarked(Grid.filled_by(level.cave.size, spot => some(level.puzzle.hoard.at(spot))))
   progress.play(level, :change_floor(from, to))
 }
@@ -22,7 +22,7 @@ test "a change for a hoard that's been left behind is dropped" {
   var progress = Progress()
   first = Level(:den, 1)
   expect restore(edit progress, first) and progress.play(first, :go_on)
-  expect not progress.play(first, each(Move.take_hint(on: Attempt {}.work(4)), :go_on))
+  expect not progress.play(first, each(Move.take_hint(on: Attempt {}.work(:den)), :go_on))
     and not restore(edit progress, first)
   expect progress.attempt(:den) == Attempt { number: 2 }
 }

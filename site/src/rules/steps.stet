@@ -31,11 +31,13 @@ pub fn Steps.catch_up(edit self, progress: Progress) {
   claim every cave, trail in old @trails {
     @trails.has(cave)
       == (progress.attempt(cave).number == trail.number
-        and progress.attempt(cave).work(cave.size) == trail.floor)
+        and progress.attempt(cave).work(cave) == trail.floor)
   }
 
   @trails.retain((cave, trail) => {
     saved = progress.attempt(cave)
-    saved.number == trail.number and saved.work(cave.size) == trail.floor
+    saved.number == trail.number
+      and saved.notes(cave.size) == trail.floor.notes
+      and saved.marks_grid(cave.size) == trail.floor.marks
   })
 }
