@@ -286,6 +286,8 @@ h1 {
 .help > button {
   position: sticky;
   bottom: 0;
+  width: 100%;
+  box-shadow: 0 1.5rem 0 2rem #1f1830;
 }
 
 .help figcaption {
