@@ -30,17 +30,18 @@ pub live carried_out = if @current is some(given) and given.is_carried_out {
 }
 
 // A row's hint, for as long as its chalk covers that row's marks.
-pub live chalk = if @open_hint is some(:row(matched)) and not game.pencilled_rows.has(matched.row) {
-  some(matched)
+pub live chalk = if @open_hint is some(:row(matched))
+    and not game.pencilled_rows.has(matched.chalk.row) {
+  some(matched.chalk)
 } else {
   none
 }
 
 // Chalk only shows on a level floor, and on undecided squares.
-pub live can_keep_chalk = @chalk is some(matched)
+pub live can_keep_chalk = @chalk is some(chalk)
   and tilt.toward is none
   and tilt.lean.has_reached(none)
-  and game.notes.rows[matched.row].any(note => note is none)
+  and game.notes.rows[chalk.row].any(note => note is none)
 
 fn Advice.applies_to(self, puzzle: Puzzle, work: Work) -> Bool {
   if puzzle.sketches != @sketches { return false }
@@ -65,7 +66,7 @@ pub fn ask() {
 }
 
 pub fn keep_chalk() {
-  if @can_keep_chalk and @chalk is some(matched) { game.keep_chalk(matched) }
+  if @can_keep_chalk and @chalk is some(chalk) { game.keep_chalk(chalk) }
 }
 
 fn carry_out(hint: Hint) {

@@ -120,9 +120,11 @@ test "in every cave, each hint is drawn and filled in as the rules give it, unti
   while not puzzle.is_solved_by(work.notes) {
     some(:row(matched)) = hint_for(puzzle, work) else panic("these notes have no mistake")
     tab.click("Hint")
-    drawn = chalk(tab, matched.row)
-    for column, offer in matched.offers {
-      if work.notes.rows[matched.row][column] is none { expect drawn[column] == line_text(offer) }
+    drawn = chalk(tab, matched.chalk.row)
+    for column, offer in matched.chalk.offers {
+      if work.notes.rows[matched.chalk.row][column] is none {
+        expect drawn[column] == line_text(offer)
+      }
     }
 
     framed = Grid.filled_by(cave.size, spot => if matched.finds.any(find => find.spot == spot) {

@@ -17,7 +17,11 @@ live pointed = if tilt.toward is none { squares.pointed } else { none }
 
 live backdrop = Backdrop {
   sketches: game.puzzle.sketches,
-  lit_row: if advice.open_hint is some(:row(matched)) { some(matched.row) } else { @pointed?.row },
+  lit_row: if advice.open_hint is some(:row(matched)) {
+    some(matched.chalk.row)
+  } else {
+    @pointed?.row
+  },
   lit_column: @pointed?.column,
 }
 

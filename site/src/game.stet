@@ -4,8 +4,8 @@ import storage
 import extra/undo { History }
 import widgets/toasts
 import ./rules/caves { Cave, Level }
+import ./rules/chalk { Chalk }
 import ./rules/grid { Spot }
-import ./rules/hints { RowMatch }
 import ./rules/marks { no_marks }
 import ./rules/notes { Notes }
 import ./rules/progress { Move, Progress }
@@ -119,10 +119,10 @@ pub fn take_back(spot: Spot) {
   }
 }
 
-pub fn keep_chalk(matched: RowMatch) {
+pub fn keep_chalk(chalk: Chalk) {
   var changed = copy @work
-  matched.keep_chalk(edit changed)
-  if step_to(changed) { @pencilled_rows.add(matched.row) }
+  chalk.keep(edit changed)
+  if step_to(changed) { @pencilled_rows.add(chalk.row) }
 }
 
 pub fn clear() {

@@ -2,8 +2,9 @@
 import ./advice
 import ./game
 import ./rules/caves { Cave }
+import ./rules/chalk { Chalk }
 import ./rules/grid { Spot }
-import ./rules/hints { Find, Hint, RowMatch }
+import ./rules/hints { Find, Hint }
 import ./rules/trial { Trial }
 import ./tilt
 import ./words { line_names, listed, row_name, sequence, square_name }
@@ -43,8 +44,8 @@ fn about_hint(hint: Hint) -> Text {
     :mistake(spot) => "Hmph. {square_name(spot)} isn’t as I left it."
     :wrong_marks(spot) => "Hmph. Your marks on {square_name(spot)} leave out what lay there."
     :row(matched) => {
-      marks = game.puzzle.sketches.line(:left, matched.row)
-      "Row {row_name(matched.row)} reads {sequence(marks)}. I’ve chalked what each column could leave in it. "
+      marks = game.puzzle.sketches.line(:left, matched.chalk.row)
+      "Row {row_name(matched.chalk.row)} reads {sequence(marks)}. I’ve chalked what each column could leave in it. "
         + "Fit the row to those, and you can settle {listed(matched.finds.map(find => square_name(find.spot)))}."
     }
   }
@@ -53,7 +54,7 @@ fn about_hint(hint: Hint) -> Text {
 fn about_answer(hint: Hint) -> Text {
   match hint {
     :mistake(spot) | :wrong_marks(spot) => "There. Think again about {square_name(spot)}."
-    :row(matched) => "However row {row_name(matched.row)} is fitted to the columns, {listed(matched.finds.map(about_find))}."
+    :row(matched) => "However row {row_name(matched.chalk.row)} is fitted to the columns, {listed(matched.finds.map(about_find))}."
   }
 }
 
@@ -63,11 +64,11 @@ fn about_find(find: Find) -> Text {
 }
 
 // The chalk marks in words, for a screen reader.
-fn about_offers(matched: RowMatch) -> Text {
+fn about_offers(chalk: Chalk) -> Text {
   var text = ""
-  for column, offer in matched.offers {
+  for column, offer in chalk.offers {
     text.add(
-      "{square_name(Spot { row: matched.row, column })}: {offer.map(thing => thing.name).join(" or ")}. "
+      "{square_name(Spot { row: chalk.row, column })}: {offer.map(thing => thing.name).join(" or ")}. "
     )
   }
 
@@ -92,6 +93,6 @@ fn about_trial(trial: Trial) -> Text {
 pub view Speech() {
   <section class="speech" aria-label="The dragon says">
     <p role="status">{remark()}</p>
-    if advice.chalk is some(matched) { <p class="sr-only">{about_offers(matched)}</p> }
+    if advice.chalk is some(chalk) { <p class="sr-only">{about_offers(chalk)}</p> }
   </section>
 }

@@ -1,7 +1,8 @@
 // A hint, chalked on the floor.
 import browser
+import ../rules/chalk { Chalk }
 import ../rules/grid { Spot }
-import ../rules/hints { Hint, RowMatch }
+import ../rules/hints { Hint }
 import ../rules/narrow { Choices }
 import ../rules/notes { Notes }
 import ./layout { corner_for, floor_point, square_corners, square_side }
@@ -20,9 +21,9 @@ pub fn draw_frames(pen: Pen, hint: Hint, notes: Notes) {
   }
 }
 
-pub fn draw_chalk(pen: Pen, matched: RowMatch, notes: Notes) {
-  for column, offer in matched.offers {
-    spot = Spot { row: matched.row, column }
+pub fn draw_chalk(pen: Pen, chalk: Chalk, notes: Notes) {
+  for column, offer in chalk.offers {
+    spot = Spot { row: chalk.row, column }
     if notes.at(spot) is none { draw_offer(pen, notes.size(), spot, offer) }
   }
 }

@@ -1,23 +1,18 @@
 // The floor, and the marks that tilts and hints leave on the board.
 import browser
+import ../rules/chalk { Chalk }
 import ../rules/grid { Grid }
-import ../rules/hints { Hint, RowMatch }
+import ../rules/hints { Hint }
 import ../rules/marks { Marks }
 import ../rules/notes { floor_from }
 import ../rules/trial { Trial }
-import ./chalk { draw_chalk, draw_frames }
+import ./chalk as chalk_art { draw_chalk, draw_frames }
 import ./pen { Pen }
 import ./seals { draw_seals, ring_clashes }
 import ./slab { Slab }
 import ./slips { draw_marks }
 
-pub data Scene {
-  slab: Slab,
-  marks: Grid<Marks>,
-  trials: List<Trial>,
-  hint: Hint?,
-  chalk: RowMatch?,
-}
+pub data Scene { slab: Slab, marks: Grid<Marks>, trials: List<Trial>, hint: Hint?, chalk: Chalk? }
 
 pub fn Scene.draw(self, pen: Pen) {
   @slab.draw(pen)
@@ -33,6 +28,6 @@ fn Scene.draw_marks_and_hint(self, pen: Pen) {
     if @chalk?.row != spot.row { draw_marks(pen, @marks.size(), spot, @marks.at(spot)) }
   }
 
-  if @chalk is some(matched) { draw_chalk(pen, matched, @slab.notes) }
+  if @chalk is some(chalk) { draw_chalk(pen, chalk, @slab.notes) }
   if @hint is some(hint) { draw_frames(pen, hint, @slab.notes) }
 }

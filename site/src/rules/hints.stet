@@ -1,9 +1,10 @@
 // Hints, which only say what the player could have worked out from the sketches, unless it's to
 // point out a mistake.
-import ./deduce { column_offers, could_leave, deduce, is_forced }
+import ./chalk { Chalk }
+import ./deduce { deduce, is_forced }
 import ./grid { Spot, indexes }
-import ./marks { marks_where, no_marks }
-import ./narrow { Choices, is_among }
+import ./marks { no_marks }
+import ./narrow { is_among }
 import ./notes { Notes, floor_from, is_complete, is_part_of, is_true_of }
 import ./puzzle { Puzzle }
 import ./sketch { Sketches }
@@ -13,26 +14,22 @@ import ./work { Work }
 pub data Find { spot: Spot, thing: Thing }
 
 // What the columns could leave in each square of a row, and what matching the row to that settles.
-pub data RowMatch { row: Size, offers: List<Choices>, finds: List<Find> }
-
-// Each square of the row is chalked with all that its column could leave there, and nothing else.
-spec fn RowMatch.is_chalked_from(self, sketches: Sketches, notes: Notes) -> Bool {
-  @row < notes.size() == @offers.size and every column in 0..notes.size() {
-    every thing: Thing {
-      @offers[column].has(thing) == could_leave(sketches, notes, Spot { row: @row, column }, thing)
-    }
-  }
-}
+pub data RowMatch { chalk: Chalk, finds: List<Find> }
 
 // The finds are the undecided squares of the row that its sequence and the chalk force, and no
 // others.
 spec fn RowMatch.follows_from_chalk(self, sketches: Sketches, notes: Notes) -> Bool {
-  @row < notes.size() == sketches.size() and every find: Find {
+  @chalk.row < notes.size() == sketches.size() and every find: Find {
     @finds.has(find)
-      == (find.spot.row == @row
+      == (find.spot.row == @chalk.row
         and notes.has_spot(find.spot)
         and notes.at(find.spot) is none
-        and is_forced(@offers, sketches.line(:left, @row), find.spot.column, find.thing))
+        and is_forced(
+          @chalk.offers,
+          sketches.line(:left, @chalk.row),
+          find.spot.column,
+          find.thing,
+        ))
   }
 }
 
@@ -88,7 +85,7 @@ pub fn hint_for(puzzle: Puzzle, work: Work) -> Hint? {
   }
 
   // The chalk and the squares come from the sketches and the notes, with no look at the hoard.
-  claim if result is some(:row(matched)) { matched.is_chalked_from(puzzle.sketches, notes) }
+  claim if result is some(:row(matched)) { matched.chalk.is_chalked_from(puzzle.sketches, notes) }
   claim if result is some(:row(matched)) { matched.follows_from_chalk(puzzle.sketches, notes) }
 
   // Marks have no say in which row it is, or in its chalk and squares.
@@ -96,7 +93,7 @@ pub fn hint_for(puzzle: Puzzle, work: Work) -> Hint? {
 
   // The chalk never rules out what really lay there.
   claim if result is some(:row(matched)) {
-    is_among(puzzle.hoard.line(:left, matched.row), matched.offers)
+    is_among(puzzle.hoard.line(:left, matched.chalk.row), matched.chalk.offers)
   }
 
   if first_mistake(puzzle, work.notes) is some(spot) { return some(:mistake(spot)) }
@@ -107,8 +104,7 @@ pub fn hint_for(puzzle: Puzzle, work: Work) -> Hint? {
 fn best_match(sketches: Sketches, notes: Notes) -> RowMatch? {
   deduced = deduce(sketches, notes)
   row = try best_row(notes, deduced)
-  offers = column_offers(sketches, notes).line(:left, row)
-  RowMatch { row, offers, finds: finds_in(row, notes, deduced) }
+  RowMatch { chalk: Chalk.of(sketches, notes, row), finds: finds_in(row, notes, deduced) }
 }
 
 fn is_mistake(puzzle: Puzzle, notes: Notes, spot: Spot) -> Bool {
@@ -246,43 +242,6 @@ pub fn Hint.carry_out(self, edit work: Work) {
   }
 }
 
-// Each undecided square of the row gets its chalk as marks, or keeps only the marks that are
-// chalked.
-pub fn RowMatch.keep_chalk(self, edit work: Work) {
-  require @row < work.size() == @offers.size
-  claim work.notes == old work.notes
-  claim @is_kept(old work, work, work.size())
-
-  for column, offer in @offers {
-    invariant work.notes == old work.notes and @is_kept(old work, work, column)
-
-    spot = Spot { row: @row, column }
-    if work.notes.at(spot) is not none { continue }
-    marks = work.marks.at(spot)
-    work.set_marks(
-      spot,
-      marks_where(thing => offer.has(thing) and (marks == no_marks or marks.has(thing))),
-    )
-  }
-}
-
-// The chalk has been kept in the row's first few columns, and no other square's marks have changed.
-spec fn RowMatch.is_kept(self, before: Work, now: Work, columns: Size) -> Bool {
-  every spot: Spot {
-    if now.notes.has_spot(spot) {
-      had = before.marks.at(spot)
-      if spot.row == @row and spot.column < columns and now.notes.at(spot) is none {
-        every thing: Thing {
-          now.marks.at(spot).has(thing)
-            == (@offers[spot.column].has(thing) and (had == no_marks or had.has(thing)))
-        }
-      } else {
-        now.marks.at(spot) == had
-      }
-    }
-  }
-}
-
 // A hint stays up while the player works on its row's undecided squares, until its own are done,
 // another square changes or the hoard is restored.
 pub fn Hint.is_still_open(self, puzzle: Puzzle, given_for: Work, now: Work) -> Bool {
@@ -311,12 +270,7 @@ pub fn Hint.is_still_open(self, puzzle: Puzzle, given_for: Work, now: Work) -> B
 }
 
 fn RowMatch.is_under_way(self, given_for: Notes, now: Notes) -> Bool {
-  @finds.any(find => now.at(find.spot) != find.thing) and every row in 0..now.size() {
-    every column in 0..now.size() {
-      now.rows[row][column] == given_for.rows[row][column]
-        or (row == @row and given_for.rows[row][column] is none)
-    }
-  }
+  @finds.any(find => now.at(find.spot) != find.thing) and @chalk.still_applies(given_for, now)
 }
 
 // A hint for an unfinished floor is open when it's given. Carrying it out at any time while it's
@@ -359,7 +313,7 @@ pub fn kept_chalk_does_no_harm(puzzle: Puzzle, given_for: Work, now: Work) -> Pr
 
   some(:row(matched)) = hint_for(puzzle, given_for) else return proof_only(true)
   var after = copy now
-  matched.keep_chalk(edit after)
+  matched.chalk.keep(edit after)
   proof_only(
     every spot: Spot {
       if now.notes.has_spot(spot) {

@@ -13,16 +13,14 @@ test "a hint matches a row's sequence against what the columns offer" {
   // The columns read "u", "o" and "guo". The last row reads "uo", and the third column is full.
   hint = hint_for(puzzle_of("..g .ou u.o"), work_of("..g .ou ___"))
   expect hint == some(:row(RowMatch {
-    row: 2,
-    offers: ["u", ".", "o"].map(line_of),
+    chalk: Chalk { row: 2, offers: ["u", ".", "o"].map(line_of) },
     finds: [find(2, 0, :cup), find(2, 1, :empty), find(2, 2, :coin)],
   }))
 }
 
 test "on a blank floor, the hint is the first row that gives the most treasures" {
   expect hint_for(puzzle_of("..g .ou u.o"), blank_work(3)) == some(:row(RowMatch {
-    row: 1,
-    offers: [".u", ".o", "u"].map(line_of),
+    chalk: Chalk { row: 1, offers: [".u", ".o", "u"].map(line_of) },
     finds: [find(1, 0, :empty), find(1, 1, :coin), find(1, 2, :cup)],
   }))
 }
@@ -45,14 +43,6 @@ test "wrong marks come after wrong squares, along the rows, and hidden ones don'
 }
 
 expect hint_for(puzzle_of("..g .ou u.o"), work_of("..g .ou u.o")) is none
-
-test "keeping chalk marks a bare square, narrows a marked one, and leaves the rest alone" {
-  matched = RowMatch { row: 1, offers: [".u", ".o", "u", "g"].map(line_of), finds: [] }
-  notes = "____ __u_ ____ ____"
-  var work = work_of(notes, marks: "A1:g B2:og C2:gu D2:o")
-  matched.keep_chalk(edit work)
-  expect work == work_of(notes, marks: "A1:g A2:u. B2:o C2:gu")
-}
 
 test "hints finish any hoard from any start, so no guess is ever needed" {
   (cave, number) = (each(Cave.all), each(1..=15))
