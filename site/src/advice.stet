@@ -1,6 +1,7 @@
 // Asking the dragon for help. She first shows where to look, and only then gives the answer.
 import ./game
 import ./rules/hints { Hint, hint_for }
+import ./rules/notes { has_undecided }
 import ./rules/puzzle { Puzzle }
 import ./rules/sketch { Sketches }
 import ./rules/work { Work }
@@ -41,7 +42,7 @@ pub live chalk = if @open_hint is some(:row(matched))
 pub live can_keep_chalk = @chalk is some(chalk)
   and tilt.toward is none
   and tilt.lean.has_reached(none)
-  and game.notes.rows[chalk.row].any(note => note is none)
+  and has_undecided(game.notes, chalk.row)
 
 fn Advice.applies_to(self, puzzle: Puzzle, work: Work) -> Bool {
   if puzzle.sketches != @sketches { return false }

@@ -1,9 +1,10 @@
 // The dragon's chalk, which shows what each column could leave in one row.
 import ./deduce { column_offers, could_leave }
-import ./grid { Spot }
+import ./grid { Spot, indexes }
 import ./marks { marks_where, no_marks }
 import ./narrow { Choices }
-import ./notes { Notes }
+import ./notes { Notes, floor_from, has_undecided, is_part_of, is_true_of }
+import ./puzzle { Puzzle }
 import ./sketch { Sketches }
 import ./slide { Thing }
 import ./work { Work }
@@ -23,6 +24,48 @@ pub spec fn Chalk.is_chalked_from(self, sketches: Sketches, notes: Notes) -> Boo
       @offers[column].has(thing) == could_leave(sketches, notes, Spot { row: @row, column }, thing)
     }
   }
+}
+
+// The chalk for a row that the player has chosen. There's none if it would leave out what lay on an
+// undecided square, since keeping it could then turn good marks into a mistake.
+pub fn chalk_for(puzzle: Puzzle, notes: Notes, row: Size) -> Chalk? {
+  require row < notes.size() == puzzle.size()
+  claim if result is some(chalk) {
+    chalk.row == row and chalk.is_chalked_from(puzzle.sketches, notes)
+  }
+
+  claim (result is not none) == every column in 0..notes.size() {
+    spot = Spot { row, column }
+    notes.at(spot) is not none or could_leave(puzzle.sketches, notes, spot, puzzle.hoard.at(spot))
+  }
+
+  // So whenever there's no chalk, there's a wrong square for a hint to point out.
+  claim if result is none { not is_true_of(notes, puzzle.hoard) }
+
+  chalk = Chalk.of(puzzle.sketches, notes, row)
+  would_mislead = indexes(notes.size()).any(column => {
+    spot = Spot { row, column }
+    notes.at(spot) is none and not chalk.offers[column].has(puzzle.hoard.at(spot))
+  })
+
+  if would_mislead { none } else { chalk }
+}
+
+// Chalk that was asked for stays while the player fills in its row.
+pub fn Chalk.is_still_open(self, puzzle: Puzzle, given_for: Notes, now: Notes) -> Bool {
+  require @row < now.size() == given_for.size()
+  claim result
+    == (floor_from(now) != puzzle.hoard
+      and any column in 0..now.size() { now.at(Spot { row: @row, column }) is none }
+      and @still_applies(given_for, now))
+
+  // All that it was worked out from is still on the floor, and no other row has changed.
+  claim if result {
+    is_part_of(given_for, now)
+      and every row in 0..now.size() { row == @row or now.rows[row] == given_for.rows[row] }
+  }
+
+  not puzzle.is_solved_by(now) and has_undecided(now, @row) and @still_applies(given_for, now)
 }
 
 // No square has changed since the chalk was given, but for those of its row that were undecided.

@@ -21,6 +21,8 @@ pub fn is_complete(notes: Notes) -> Bool {
   notes.rows.all(row => row.all(note => note is not none))
 }
 
+pub fn has_undecided(notes: Notes, row: Size) -> Bool { notes.rows[row].any(note => note is none) }
+
 // All that's been decided is true of this floor.
 pub spec fn is_true_of(notes: Notes, floor: Floor) -> Bool {
   notes.size() == floor.size() and every row in 0..notes.size() {
