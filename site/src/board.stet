@@ -20,7 +20,7 @@ live backdrop = Backdrop {
   lit_row: if advice.open_hint is some(:row(matched)) {
     some(matched.chalk.row)
   } else {
-    @pointed?.row
+    advice.asked_chalk?.row else @pointed?.row
   },
   lit_column: @pointed?.column,
 }
@@ -29,7 +29,7 @@ live scene = Scene {
   slab: Slab { notes: game.notes, lean: tilt.lean, pointed: @pointed, cheer: celebration.progress },
   marks: game.shown_marks,
   trials: tilt.trials,
-  hint: advice.open_hint,
+  hint: advice.framed_hint,
   chalk: advice.chalk,
 }
 

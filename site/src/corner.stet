@@ -18,7 +18,7 @@ fn mood() -> Mood {
   match advice.open_hint {
     some(:mistake(_) | :wrong_marks(_)) => :cross
     some(:row(_)) => :thoughtful
-    none => :content
+    none => if advice.asked_chalk is none { :content } else { :thoughtful }
   }
 }
 

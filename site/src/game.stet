@@ -65,8 +65,9 @@ pub fn next_hoard() {
 
 // Returns false if this tab was behind, so that its hint is for a floor that has gone.
 pub fn count_hint() -> Bool {
+  if not play(:take_hint(on: @work)) { return false }
   @pencilled_rows.clear()
-  play(:take_hint(on: @work))
+  true
 }
 
 pub fn choose(thing: Thing) { @chosen = thing }

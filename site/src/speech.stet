@@ -12,6 +12,10 @@ import ./words { line_names, listed, row_name, sequence, square_name }
 fn remark() -> Text {
   if game.is_restored { return praise() }
   if tilt.result is some(trial) { return about_trial(trial) }
+  if advice.asked_chalk is some(chalk) {
+    return "I’ve chalked what each column could leave in row {row_name(chalk.row)}."
+  }
+
   if advice.open_hint is some(hint) { return about_hint(hint) }
   if advice.carried_out is some(hint) { return about_answer(hint) }
   greeting(game.cave)
@@ -67,9 +71,11 @@ fn about_find(find: Find) -> Text {
 fn about_offers(chalk: Chalk) -> Text {
   var text = ""
   for column, offer in chalk.offers {
-    text.add(
-      "{square_name(Spot { row: chalk.row, column })}: {offer.map(thing => thing.name).join(" or ")}. "
-    )
+    spot = Spot { row: chalk.row, column }
+
+    // A row that was asked for may have a wrong square, where its column could leave nothing.
+    if advice.asked_chalk is not none and game.notes.at(spot) is not none { continue }
+    text.add("{square_name(spot)}: {offer.map(thing => thing.name).join(" or ")}. ")
   }
 
   text

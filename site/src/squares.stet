@@ -3,6 +3,8 @@
 import browser
 import page
 import widgets/list_keys
+import widgets/shortcuts
+import ./advice
 import ./art/layout
 import ./game
 import ./rules/grid { Spot }
@@ -132,6 +134,9 @@ fn press_key(event: KeyEvent, spot: Spot) {
     // A held key would take a square back, and then rub out the marks that it had been hiding.
     is_held_over_marks = event.repeat and game.notes.at(spot) is none
     if not tilt.level() and not is_held_over_marks { game.take_back(spot) }
+  } else if shortcuts.keys_of(event) == "c" {
+    // A held key would spend another hint as soon as the chalk went.
+    if not event.repeat { advice.ask_for_chalk(spot.row) }
   } else {
     return
   }
