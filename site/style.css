@@ -122,7 +122,17 @@ h1 {
   -webkit-tap-highlight-color: transparent;
 }
 
-.squares button {
+/* A finger can still scroll the page from the sketch. */
+.sketch-rows {
+  position: absolute;
+  display: grid;
+  grid-auto-rows: 1fr;
+  touch-action: manipulation;
+  -webkit-tap-highlight-color: transparent;
+}
+
+.squares button,
+.sketch-rows button {
   min-width: 0;
   min-height: 0;
   padding: 0;

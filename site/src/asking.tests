@@ -1,6 +1,6 @@
 // Asking for her chalk on a row that the player chooses.
-import test_tabs { BrowserTab, css, open_tab, wait }
-import ./pixels { chalk, drawn_marks, frames }
+import test_tabs { BrowserTab, css, open_blank_tab, open_tab, wait }
+import ./pixels { chalk, drawn_floor, drawn_marks, frames }
 import ./playing {
   enter_cave, first_hoard, floor, lay_out, marks, open_still_tab, pencil, speech, square,
 }
@@ -8,6 +8,33 @@ import ./playing {
 with test_tabs
 
 fn ask_by_key(tab: BrowserTab, row: Int) { tab.press_in(square("A{row}"), "c") }
+
+fn sketch_row(row: Int) -> Text { css("[aria-label='Chalk row {row}']") }
+
+// A point of the board, in its own units, of which there are 1000 across it. These measurements are
+// written out again, so that a slip in art/layout.stet isn't shared.
+fn on_board(tab: BrowserTab, x: F64, y: F64) -> (F64, F64) {
+  scale = tab.bounding_box(css(".board")).width / 1000.0
+  (x * scale, y * scale)
+}
+
+fn middle_of_row(tab: BrowserTab, row: Int) -> (F64, F64) {
+  size = F64(tab.count(css(".squares button"))).sqrt()
+  on_board(tab, 206.0, 494.0 + (F64(row) - 0.5) * 520.0 / size)
+}
+
+fn click_row(tab: BrowserTab, row: Int) {
+  (x, y) = middle_of_row(tab, row)
+  tab.point_at(css(".board"), x, y)
+  tab.pointer_down()
+  tab.pointer_up()
+}
+
+fn touch(tab: BrowserTab, from: (F64, F64), to: (F64, F64)? = none) {
+  tab.finger_down(css(".board"), from.0, from.1)
+  if to is some((x, y)) { tab.finger_move(css(".board"), x, y) }
+  tab.finger_up()
+}
 
 fn heard_chalk(tab: BrowserTab) -> Text { tab.texts(css(".speech .sr-only")).join("") }
 
@@ -172,4 +199,138 @@ test "a tab that's behind gets no chalk, and doesn't bring back a hint's that wa
   ask_by_key(tab, 3)
   expect marks(tab) == "" and tab.is_visible("Show me") and tab.is_disabled("Keep chalk")
   expect_hints(tab, "1 hint")
+}
+
+test "a click on the sketch chalks that row, once, until another row changes" {
+  tab = open_tab("/")
+  for _ in 0..2 {
+    click_row(tab, 3)
+    expect_asked(tab, 3, [".o", ".g", "u"])
+    expect frames(tab) == "___ ___ ___" and tab.is_disabled("Undo")
+  }
+
+  lay_out(tab, "___ ___ __u")
+  expect chalk(tab, 2)[..2] == [".o", ".g"]
+  lay_out(tab, "_g_ ___ ___")
+  expect_no_chalk(tab)
+  expect chalk(tab, 2)[..2] == ["", ""]
+  expect_hints(tab, "1 hint", rest: "__o o_g ___")
+  click_row(tab, 2)
+  expect_no_chalk(tab)
+  expect speech(tab).contains("with 1 hint from me")
+}
+
+test "a full row asks nothing, and pencilling in a chalked row ends its chalk" {
+  tab = open_tab("/")
+  enter_cave(tab, "Den")
+  lay_out(tab, ".u.u ____ ____ ____")
+  click_row(tab, 1)
+  expect_no_chalk(tab)
+  click_row(tab, 2)
+  expect_asked(tab, 2, ["ogu", ".g", ".ogu", ".o"])
+  pencil(tab, "A2:g")
+  expect_no_chalk(tab)
+  expect chalk(tab, 1).join("") == "" and drawn_marks(tab, 1) == ["g", "", "", ""]
+  expect_hints(tab, "1 hint", rest: "____ gg_o ogg_ g___")
+}
+
+test "a hint and asked chalk take each other's place, unless that row's chalk already shows" {
+  tab = open_tab("/")
+  enter_cave(tab, "Den")
+  click_row(tab, 1)
+  expect_asked(tab, 1, [".ogu", ".u", ".ogu", ".u"])
+  tab.click("Hint")
+  said = speech(tab)
+  expect chalk(tab, 0).join("") == "" and said.starts_with("Row 3 reads")
+  click_row(tab, 3)
+  expect frames(tab) == "____ ____ ++++ ____" and tab.is_visible("Show me") and speech(tab) == said
+  click_row(tab, 4)
+  expect_asked(tab, 4, [".g", ".g", ".ogu", ".o"])
+  expect frames(tab) == "____ ____ ____ ____" and chalk(tab, 2).join("") == ""
+  expect_hints(tab, "3 hints", rest: "_u_u gg_o ogg_ g___")
+}
+
+test "asking levels a tilted floor, unless there's nothing to chalk" {
+  tab = open_tab("/")
+  lay_out(tab, "_g_ ___ ___")
+  tab.click("Tilt left")
+  wait(1s)
+  click_row(tab, 2)
+  wait(1s)
+  expect drawn_floor(tab).starts_with(".g.") and floor(tab) == "_g_ ___ ___"
+  expect_asked(tab, 2, [".o", ".", "ogu"])
+  lay_out(tab, "._o ___ ___")
+  tab.click("Tilt left")
+  click_row(tab, 1)
+  expect tab.attribute("Tilt left", "aria-pressed") == "true"
+}
+
+test "on a phone, a tap on each row chalks it and moves nothing, and no other touch asks" {
+  set_time_limit(120s)
+  (width, height) = each((390, 800), (667, 375))
+  tab = open_blank_tab()
+  tab.add_touch_screen()
+  tab.resize(width, height, pixel_ratio: 3.0)
+  tab.visit("/")
+  enter_cave(tab, "Abyss")
+  places = css(".squares, .controls button")
+  before = tab.bounding_boxes(places)
+  for (x, y) in [(200.0, 464.0), (200.0, 488.0), (694.0, 234.0), (440.0, 390.0)] {
+    touch(tab, on_board(tab, x, y))
+    expect_no_chalk(tab)
+  }
+
+  touch(tab, middle_of_row(tab, 1), to: middle_of_row(tab, 3))
+  touch(tab, on_board(tab, 80.0, 530.0), to: on_board(tab, 300.0, 530.0))
+  expect_no_chalk(tab)
+  for row in 1..=7 {
+    touch(tab, middle_of_row(tab, row))
+    expect speech(tab).ends_with("in row {row}.") and not chalk(tab, row - 1).has("")
+    expect tab.bounding_boxes(places) == before
+  }
+}
+
+test "a finger scrolls the page from the sketch, and asks nothing" {
+  tab = open_blank_tab()
+  tab.add_touch_screen()
+  tab.resize(390, 600)
+  tab.visit("/")
+  before = tab.bounding_box(css(".board"))
+  touch(tab, middle_of_row(tab, 3), to: middle_of_row(tab, 1))
+  wait(1s)
+  expect tab.bounding_box(css(".board")).y < before.y
+  expect_no_chalk(tab)
+}
+
+test "a mouse's drag, wheel or right click asks nothing, but a click that wobbles does" {
+  tab = open_tab("/")
+  tab.resize(390, 600)
+  tab.drag(sketch_row(1), sketch_row(3))
+  tab.right_click(sketch_row(2))
+  for way in [[60.0], [60.0, 20.0]] {
+    tab.point_at(sketch_row(1), 20.0, 20.0)
+    tab.pointer_down()
+    for x in way { tab.point_at(sketch_row(1), x, 20.0) }
+    tab.pointer_up()
+  }
+
+  expect_no_chalk(tab)
+  tab.scroll_by(sketch_row(2), 0.0, 20.0)
+  tab.point_at(sketch_row(2), 20.0, 10.0)
+  tab.pointer_down()
+  tab.scroll_by(sketch_row(2), 0.0, 30.0)
+  wait(1s)
+  tab.pointer_up()
+  expect_no_chalk(tab)
+  tab.point_at(sketch_row(1), 20.0, 20.0)
+  tab.pointer_down()
+  tab.point_at(sketch_row(1), 21.0, 21.0)
+  tab.pointer_up()
+  expect speech(tab).ends_with("in row 1.")
+}
+
+test "a screen reader can press a row's button" {
+  tab = open_tab("/")
+  tab.press_in("Chalk row 2", "enter")
+  expect heard_chalk(tab) == "A2: empty or coin. B2: empty or gem. C2: coin or gem or cup."
 }

@@ -9,6 +9,7 @@ import ./corner { Corner }
 import ./game
 import ./picture { Picture }
 import ./rules/grid { Wall }
+import ./sketch_rows { SketchRows }
 import ./squares { Squares }
 import ./tilt
 import ./words { line_names, sequence }
@@ -39,6 +40,7 @@ pub view Board() {
     <Picture id="scene" subject={:scene(@scene)}/>
     <Corner/>
     <SketchesInWords/>
+    <SketchRows/>
     <Squares/>
   </tabs.Panel>
 }

@@ -11,6 +11,10 @@ pub const floor_left = 434.0
 pub const floor_top = 494.0
 pub const floor_side = 520.0
 
+// How far across the board the left sketch's paper reaches.
+pub const left_sheet_from = 10.0
+pub const left_sheet_to = 392.0
+
 // A sketch's lines are shorter than the floor's, since their treasures are packed together.
 pub const sketch_length = 316.0
 

@@ -13,8 +13,8 @@ fn sheet_for(wall: Wall) -> Sheet {
     :left => Sheet {
       title: "← After it slid left",
       title_at: Point { x: 200.0, y: 464.0 },
-      from: Point { x: 10.0, y: 434.0 },
-      to: Point { x: 392.0, y: 1036.0 },
+      from: Point { x: layout.left_sheet_from, y: 434.0 },
+      to: Point { x: layout.left_sheet_to, y: 1036.0 },
     }
     :door => Sheet {
       title: "↑ After it slid to the door",
