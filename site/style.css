@@ -140,6 +140,18 @@ h1 {
   outline-offset: -3px;
 }
 
+.sketch-rows button {
+  border-radius: 0.5rem;
+  outline-color: #2c1b0e;
+  cursor: pointer;
+}
+
+.sketch-rows button[aria-disabled="true"] { cursor: default }
+
+@media (hover: hover) {
+  .sketch-rows button:not([aria-disabled="true"]):hover { box-shadow: inset 0 0 0 3px #b5651d }
+}
+
 /* The panel */
 
 /* The speech's room doesn't depend on what's said, or a remark would move the floor and the buttons

@@ -1,6 +1,6 @@
 // Asking for her chalk on a row that the player chooses.
 import test_tabs { BrowserTab, css, open_blank_tab, open_tab, wait }
-import ./pixels { chalk, drawn_floor, drawn_marks, frames }
+import ./pixels { arrowheads, chalk, color_at, drawn_floor, drawn_marks, frames }
 import ./playing {
   enter_cave, first_hoard, floor, lay_out, marks, open_still_tab, pencil, speech, square,
 }
@@ -333,4 +333,16 @@ test "a screen reader can press a row's button" {
   tab = open_tab("/")
   tab.press_in("Chalk row 2", "enter")
   expect heard_chalk(tab) == "A2: empty or coin. B2: empty or gem. C2: coin or gem or cup."
+}
+
+test "the sketch shows which rows can be pressed, and lights the one that's chalked" {
+  tab = open_tab("/")
+  expect arrowheads(tab) == ">>>"
+  lay_out(tab, ".go ___ ___")
+  expect arrowheads(tab) == "_>>" and tab.attribute(sketch_row(1), "aria-disabled") == "true"
+  click_row(tab, 3)
+  lit = [520.0, 693.0, 866.0].map(y => color_at(tab, 300.0, y, canvas: "#backdrop").b > 205)
+  expect lit == [false, false, true]
+  lay_out(tab, "___ o_g __u")
+  expect arrowheads(tab) == "___"
 }

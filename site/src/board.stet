@@ -8,7 +8,7 @@ import ./celebration
 import ./corner { Corner }
 import ./game
 import ./picture { Picture }
-import ./rules/grid { Wall }
+import ./rules/grid { Wall, indexes }
 import ./sketch_rows { SketchRows }
 import ./squares { Squares }
 import ./tilt
@@ -24,6 +24,7 @@ live backdrop = Backdrop {
     advice.asked_chalk?.row else @pointed?.row
   },
   lit_column: @pointed?.column,
+  rows_to_press: indexes(game.notes.size()).filter(row => advice.can_chalk(row)),
 }
 
 live scene = Scene {

@@ -55,10 +55,14 @@ view Rules() {
     "Every hoard has just one answer, and you never need to guess."
   </p>
   <p>
+    <b>"Press a row of the left sketch"</b>" for just her chalk, on the row that you choose. "
+    "That counts as a hint. If a wrong square would spoil the chalk, she points out a mistake instead."
+  </p>
+  <p>
     "Switch on the "<b>"pencil"</b>" to note what a square could hold. A press or a drag then adds "
     "the chosen thing to an undecided square’s marks, or rubs it out. Marks decide nothing, but a "
     "hint will tell you if they leave out what lay there. "<b>"Keep chalk"</b>
-    " turns a hint’s chalk into marks, and where you have some, keeps only those that are chalked."
+    " turns her chalk into marks, and where you have some, keeps only those that are chalked."
   </p>
 }
 
@@ -85,7 +89,8 @@ view Keys() {
   <details>
     <summary>"Keys"</summary>
     <p>
-      "On the floor, the arrows move, and Space puts down or pencils. Delete takes back, or rubs out an undecided square’s marks."
+      "On the floor, the arrows move, and Space puts down or pencils. Delete takes back, or rubs out an undecided square’s marks. "
+      "C asks for her chalk on that square’s row."
     </p>
     <shortcuts.Sheet commands={keys.commands}/>
   </details>

@@ -92,6 +92,20 @@ pub fn seals(tab: BrowserTab, wall: Wall) -> Text {
   letters.join("")
 }
 
+// The rows of the left sketch that are shown as ones to press, as `>`.
+pub fn arrowheads(tab: BrowserTab) -> Text {
+  canvas = canvas_of(tab, "#backdrop")
+  letters = canvas.each_line(line => {
+    if canvas.color(375.0, 494.0 + (line + 0.5) * 520.0 / F64(canvas.size)).r < 100 {
+      ">"
+    } else {
+      "_"
+    }
+  })
+
+  letters.join("")
+}
+
 // The places in a sketch that are ringed in red, as `x`.
 pub fn rings(tab: BrowserTab, wall: Wall) -> Text {
   canvas = canvas_of(tab, "#scene")

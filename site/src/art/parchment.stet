@@ -43,6 +43,17 @@ pub fn draw_sketch(pen: Pen, sketches: Sketches, wall: Wall, lit_line: Size?) {
   }
 }
 
+// A row that can be pressed is outlined like a button, with an arrowhead toward its squares.
+pub fn outline_row(pen: Pen, size: Size, row: Size) {
+  (left, right) = (layout.left_sheet_from + 12.0, layout.left_sheet_to - 5.0)
+  top = sketch_point(size, :left, F64(row), 0.0).y + 4.0
+  bottom = sketch_point(size, :left, F64(row + 1), 0.0).y - 4.0
+  edge = "M{left + 12.0} {top}H{right - 12.0}q12 0 12 12V{bottom - 12.0}q0 12-12 12"
+    + "H{left + 12.0}q-12 0-12-12V{top + 12.0}q0-12 12-12Z"
+  stroke(pen, edge, "rgb(120 80 30 / 0.75)", 2.5)
+  fill(pen, "M{right - 16.0} {(top + bottom) / 2.0 - 12.0}l12 12-12 12Z", ink)
+}
+
 fn draw_paper(pen: Pen, sheet: Sheet) {
   edge = torn_edge(sheet.from, sheet.to)
   at(pen, Point { x: 3.0, y: 7.0 }, () => fill(pen, edge, "rgb(0 0 0 / 0.4)"))
