@@ -273,6 +273,16 @@ h1 {
 
 #pencil svg { scale: 0.7 }
 
+/* In a narrow panel the labels shrink, and the buttons stay as they are. */
+.tries { container-type: inline-size }
+
+@container (max-width: 21rem) {
+  .tries button {
+    column-gap: 0.2rem;
+    font-size: 4.1cqw;
+  }
+}
+
 /* No label in this row ever changes, so each button can be as wide as its own needs. */
 .controls > .edits {
   container-type: inline-size;

@@ -142,6 +142,20 @@ test "five things and four edits fit their rows in the narrowest panels" {
   }
 }
 
+test "Tilt to door has room in its button, and Take it back fits, in the narrowest panels" {
+  (width, height) = each((320, 640), (340, 700), (360, 740), (560, 320), (800, 780), (961, 800))
+  tab = open_still_tab()
+  tab.resize(width, height)
+  tab.click(square("A1"))
+  tab.click("Hint")
+  expect tab.is_visible("Take it back")
+
+  // An icon and its label are centered together, so there's as much room after them as before.
+  icons = tab.bounding_boxes(css(".tries svg"))
+  expect icons[1].x - tab.bounding_box("Tilt to door").x >= 6.0
+  expect icons[2].x - tab.bounding_box("Take it back").x > 2.0
+}
+
 test "on a phone, the way out of the help is in view" {
   tab = open_still_tab()
   tab.resize(390, 800)

@@ -50,7 +50,7 @@ view PencilButton() {
 }
 
 view Tries() {
-  <div>
+  <div class="tries">
     <button aria-pressed={tilt.toward == some(:left)} on.click={tilt.toggle(:left)}>
       <Icon name={icons.arrow_left_to_line}/>"Tilt left"
     </button>
