@@ -2,9 +2,10 @@
 // does. That covers the page's own state, which lies between the controls and the proved rules.
 import random
 import test_tabs { BrowserTab, css, wait }
-import ./playing { enter_cave, floor, marks, open_still_tab }
+import ./playing { enter_cave, floor, marks, open_still_tab, speech }
 import ./rules/caves { Cave }
-import ./rules/notation { hoard_text }
+import ./rules/notation { hoard_text, line_of }
+import ./rules/sketch { slides_into }
 
 with test_tabs
 
@@ -23,7 +24,10 @@ data CaveModel {
   steps: List<Steps> = [Steps {}, Steps {}],
 }
 
-data Model { caves: List<CaveModel>, shown: Size = 0 }
+// Chalk that a tab has asked for, as the letters on each square of its row.
+data Asked { row: Size, chalk: List<List<u8>>, given_for: Squares }
+
+data Model { caves: List<CaveModel>, shown: Size = 0, asked: List<Asked?> = [none, none] }
 
 fn blank(cave: Cave) -> Squares { List.filled(cave.size * cave.size, Square {}) }
 
@@ -45,11 +49,83 @@ fn CaveModel.shown_marks(self) -> Text {
   shown.join(" ")
 }
 
+fn CaveModel.is_full(self, row: Size) -> Bool {
+  @squares[row * @cave.size..(row + 1) * @cave.size].all(square => square.letter != '_')
+}
+
+// Tries every way of laying out the column.
+fn CaveModel.could_leave(self, row: Size, column: Size) -> List<u8> {
+  var layouts: List<Text> = [""]
+  for depth in 0..@cave.size {
+    letter = @squares[depth * @cave.size + column].letter
+    letters = ".ogu".bytes.filter(other => letter == '_' or other == letter)
+    layouts = layouts.flat_map(above => letters.map(next => "{above}{Char(next)}"))
+  }
+
+  sketched = @cave.puzzle(@number).sketches.line(:door, column)
+  layouts.retain(layout => slides_into(line_of(layout), sketched))
+  ".ogu".bytes.filter(letter => layouts.any(layout => layout[row] == letter))
+}
+
+fn Asked.stays_on(self, here: CaveModel) -> Bool {
+  for at, square in here.squares {
+    was = @given_for[at].letter
+    if square.letter != was and (was != '_' or at / here.cave.size != @row) { return false }
+  }
+
+  not here.is_restored() and not here.is_full(@row)
+}
+
+fn Asked.in_words(self, here: CaveModel) -> Text {
+  var phrases = List<Text>()
+  for column, letters in @chalk {
+    if here.squares[@row * here.cave.size + column].letter != '_' { continue }
+    names = line_of(letters.utf8_lossy()).map(thing => thing.name)
+    phrases.push("{Char('A' + u8(column))}{@row + 1}: {names.join(" or ")}.")
+  }
+
+  phrases.join(" ")
+}
+
 fn Model.here(self) -> CaveModel { @caves[@shown] }
 
 fn Model.write(edit self, player: Size, squares: Squares) {
   @caves[@shown].squares = squares
   @caves[@shown].steps[1 - player] = Steps {}
+  here = @here()
+  for edit asked in @asked {
+    if asked is some(given) and not given.stays_on(here) { asked = none }
+  }
+}
+
+// A press, a drag or Delete that changes the marks in a row ends the chalk that was asked for
+// there.
+fn Model.step_by_hand(edit self, player: Size, squares: Squares) {
+  here = @here()
+  for at, square in squares {
+    if square.marks != here.squares[at].marks and @asked[player]?.row == at / here.cave.size {
+      @asked[player] = none
+    }
+  }
+
+  @step_to(player, squares)
+}
+
+fn Model.ask(edit self, player: Size, tab: BrowserTab, row: Size) {
+  (here, size) = (@here(), @here().cave.size)
+  is_hinted =
+    speech(tab).starts_with("Row {row + 1} reads") and tab.is_visible(css(".speech .sr-only"))
+  tab.press_in(@target(row * size), "c")
+  if here.is_restored() or here.is_full(row) or is_hinted or @asked[player]?.row == row { return }
+  chalk = List.filled_by(size, column => here.could_leave(row, column))
+  @asked[player] = Asked { row, chalk, given_for: here.squares }
+  for column, letters in chalk {
+    at = row * size + column
+    if here.squares[at].letter == '_' and not letters.has(here.hoard()[at]) {
+      @asked[player] = none
+      expect tab.is_visible("Take it back")
+    }
+  }
 }
 
 fn Model.step_to(edit self, player: Size, squares: Squares) {
@@ -96,7 +172,7 @@ fn Model.pencil(edit self, player: Size, tab: BrowserTab, from: Size, letter: u8
     })
   }
 
-  @step_to(player, squares)
+  @step_by_hand(player, squares)
 }
 
 // The model takes the chalk from what a screen reader is told, as in "A1: empty or coin. ".
@@ -113,6 +189,7 @@ fn Model.keep_chalk(edit self, player: Size, tab: BrowserTab) {
   }
 
   tab.press("k")
+  @asked[player] = none
   @step_to(player, squares)
 }
 
@@ -126,6 +203,7 @@ type Turn =
   | clear
   | tilt
   | hint
+  | ask
   | go_on
   | change_cave
   | reload
@@ -133,7 +211,7 @@ type Turn =
 const turns: List<Turn> = [
   :press, :press, :press, :press, :undo, :undo, :undo, :redo, :redo, :clear, :tilt, :solve, :go_on,
   :change_cave, :change_cave, :change_cave, :hint, :reload, :pencil, :pencil, :pencil, :delete,
-  :delete, :hint,
+  :delete, :hint, :ask, :ask, :ask, :ask,
 ]
 
 fn Model.take_turn(edit self, turn: Turn, player: Size, tab: BrowserTab, edit rng: random.Rng) {
@@ -146,7 +224,7 @@ fn Model.take_turn(edit self, turn: Turn, player: Size, tab: BrowserTab, edit rn
       tab.press_in(@target(at), "delete")
       var squares = copy here.squares
       if squares[at].letter == '_' { squares[at].marks = [] } else { squares[at].letter = '_' }
-      @step_to(player, squares)
+      @step_by_hand(player, squares)
     }
     :solve => for at, letter in here.hoard() {
       if here.squares[at].letter != letter and (here.squares[at].letter != '_' or letter != '.') {
@@ -179,7 +257,12 @@ fn Model.take_turn(edit self, turn: Turn, player: Size, tab: BrowserTab, edit rn
     }
     :hint => {
       if tab.is_visible("Hint") { tab.press("h") }
+      @asked[player] = none
       if tab.is_enabled("Keep chalk") and rng.chance(0.7) { @keep_chalk(player, tab) }
+    }
+    :ask => {
+      @ask(player, tab, rng.below(here.cave.size))
+      if tab.is_enabled("Keep chalk") and rng.chance(0.25) { @keep_chalk(player, tab) }
     }
     :go_on => {
       if tab.is_visible("Next hoard") { tab.click("Next hoard") }
@@ -192,10 +275,12 @@ fn Model.take_turn(edit self, turn: Turn, player: Size, tab: BrowserTab, edit rn
     }
     :change_cave => {
       @shown = 1 - @shown
+      @asked = [none, none]
       enter_cave(tab, @here().cave.title)
     }
     :reload => {
       tab.reload()
+      @asked[player] = none
       for edit cave in @caves { cave.steps[player] = Steps {} }
     }
   }
@@ -206,6 +291,13 @@ fn Model.expect_shown(self, player: Size, tab: BrowserTab) {
   restored = @caves.sum(cave => cave.number - if cave.is_restored() { 0 } else { 1 })
   expect floor(tab).replace(" ", "") == here.squares.map(square => square.letter).utf8_lossy()
   expect marks(tab) == here.shown_marks()
+  if @asked[player] is some(asked) {
+    expect speech(tab) == "I’ve chalked what each column could leave in row {asked.row + 1}."
+    expect tab.texts(css(".speech .sr-only")) == [asked.in_words(here)] and tab.is_visible("Hint")
+  } else {
+    expect not speech(tab).starts_with("I’ve chalked")
+  }
+
   expect tab.is_enabled("Clear") == not (here.is_restored() or here.squares == blank(here.cave))
   expect tab.texts(css(".tally span")) == [
     "{here.cave.title} hoard no. {here.number}",
