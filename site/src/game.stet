@@ -19,10 +19,19 @@ const save_key = "sliding-hoard"
 const unreadable_notice = "Your saved game couldn’t be read, so every cave starts afresh."
 
 live saved = storage.slot(save_key, Progress(), on.outside_change: catch_up())
-live attempt = @saved.value.attempt(@cave)
+
+// Once a save has failed, that slot holds on to its own moves and no longer follows the storage.
+// This one never saves, so it always does.
+live stored = storage.slot(save_key, Progress(), on.outside_change: give_way())
+
+// Another tab has saved since this one's save failed, so this one's unsaved moves have gone.
+var has_given_way = false
+
+live progress = if @has_given_way { @stored.value } else { @saved.value }
+live attempt = @progress.attempt(@cave)
 live level = Level(@cave, @number)
 
-pub live cave = @saved.value.cave
+pub live cave = @progress.cave
 pub live number = Int(@attempt.number)
 pub live puzzle = @level.puzzle
 pub live work = @attempt.work(@cave)
@@ -31,7 +40,7 @@ pub live is_restored = @puzzle.is_solved_by(@notes)
 pub live shown_marks = if @is_restored { blank_work(@cave.size).marks } else { @work.shown_marks() }
 pub live is_last_hoard = @attempt.is_last()
 pub live hints_taken = Int(@attempt.hints)
-pub live restored_count = @saved.value.restored_count()
+pub live restored_count = @progress.restored_count()
 
 // What a press on the floor puts down.
 pub var chosen = Thing.coin
@@ -182,23 +191,48 @@ fn play(move: Move) -> ignorable Bool {
 
   // This tab may have missed the write that spoiled the save, which it's about to replace.
   @saved.read_again()
+  @stored.read_again()
   announce_if_unreadable()
-  @saved.change(it => it.play(shown, move))
+  is_made = if @saved.has_failed {
+    play_after_failure(shown, move)
+  } else {
+    @saved.change(it => it.play(shown, move))
+  }
+
+  // It would otherwise go on calling the save unreadable until it had heard of this one.
+  @stored.read_again()
+  is_made
+}
+
+// By now `change` would refuse for good if anything else had touched the save.
+fn play_after_failure(shown: Level, move: Move) -> Bool {
+  var played = copy @progress
+  is_made = played.play(shown, move)
+  @saved.set(played)
+  @has_given_way = false
+  is_made
+}
+
+fn give_way() {
+  // A save that has been removed holds nobody's work.
+  if not @saved.has_failed or @stored.found is none { return }
+  @has_given_way = true
+  catch_up()
 }
 
 fn catch_up() {
   end_stroke()
-  @steps.catch_up(@saved.value)
+  @steps.catch_up(@progress)
 }
 
 task watch_save {
-  restart on @saved.is_unreadable, @announced
+  restart on @stored.is_unreadable, @announced
 
   announce_if_unreadable()
 }
 
 fn announce_if_unreadable() {
-  unreadable = if @saved.is_unreadable { Storage.get(:local, save_key) } else { none }
+  unreadable = if @stored.is_unreadable { Storage.get(:local, save_key) } else { none }
   is_news = unreadable is not none and unreadable != @announced
   @announced = unreadable
 

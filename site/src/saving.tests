@@ -50,6 +50,14 @@ test "if no other tab has saved, a move that couldn't be saved goes in with the 
   expect floor(tab) == "_g_ __g ___"
 }
 
+test "a notice that's been dismissed stays away while storage stays full" {
+  tab = open_tab("/")
+  miss_a_save(tab)
+  tab.set_storage_full(true)
+  tab.click(square("C2"))
+  expect floor(tab) == "_g_ __g ___" and not tab.is_visible(full_notice)
+}
+
 const two_caves: List<Cave> = [:nook, :den]
 
 // A game in which only coins are put down, so that no hoard is ever restored.
