@@ -10,4 +10,7 @@ limits site
   only site/src/squares, site/src/sketch_rows may use site/src/advice.ask_for_chalk
   only site/src/advice may use site/src/game.step_to, site/src/game.keep_chalk
 
+  // Every canvas is a Picture, which knows when it has to be painted again.
+  only site/src/picture may use site/src/art/pen.pen_for
+
 ui site/

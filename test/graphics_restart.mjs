@@ -50,3 +50,17 @@ await withGame({ width: 390, height: 800, flags }, async (tab, browser) => {
   await tab.click("Undo")
   assert.deepEqual(await tab.floor(), ["B1: cup"])
 })
+
+// Between them, these screens have every kind of picture that the page draws.
+const screens = [
+  ["Abyss", "G7", "Hint", "Tilt left"],
+  ["Hint", "How to play"],
+  ["Hint", "Show me", "Hint", "Show me", "Hint", "Show me"],
+]
+
+for (const presses of screens) {
+  await withGame({ width: 1280, height: 800, flags }, async (tab, browser) => {
+    await tab.click(...presses)
+    for (let restart = 0; restart < 2; restart++) await expectPicturesBack(tab, browser)
+  })
+}
