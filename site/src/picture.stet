@@ -1,4 +1,5 @@
-// A canvas that's painted again whenever its subject or its size changes, and at no other time.
+// A canvas that's painted again whenever its subject or its size changes or the browser has wiped
+// it, and at no other time.
 import browser
 import ./art/backdrop { Backdrop }
 import ./art/dragon { Dragon, dragon_width }
@@ -29,18 +30,21 @@ fn Subject.paint(self, canvas: HTMLCanvasElement) {
 
 pub view Picture(subject: Subject, ...canvas) {
   var surface: HTMLCanvasElement? = none
-  var resizes = 0
+  var repaints = 0
 
   fn watch(element: HTMLCanvasElement) {
     @surface = element
-    ResizeObserver(_ => @resizes += 1).observe(element)
+    ResizeObserver(_ => @repaints += 1).observe(element)
 
     // Zooming changes how many pixels a canvas needs, even if its size stays the same.
-    window.on_resize(_ => @resizes += 1)
+    window.on_resize(_ => @repaints += 1)
+
+    // When the browser's graphics restart, it gives the canvas back blank.
+    element.on_contextrestored(_ => @repaints += 1)
   }
 
   task paint {
-    restart on subject, @resizes
+    restart on subject, @repaints
 
     subject.paint(@surface else return)
   }
