@@ -126,12 +126,12 @@ test "the chalk and her remark go for good on each change that closes it" {
   pencil(tab, "B2:g")
   ask_by_key(tab, 2)
   expect heard_chalk(tab) == "B2: empty. C2: coin or gem or cup."
-  match each("full", "its own square", "another row", "delete", "cave", "restored") {
+  match each("full", "its own square", "another row", "delete", "reload", "restored") {
     "full" => lay_out(tab, "___ _uu ___")
     "its own square" => tab.press_in(square("A2"), "delete")
     "another row" => tab.right_click(square("A1"))
     "delete" => tab.press_in(square("B2"), "delete")
-    "cave" => for title in ["Den", "Nook"] { enter_cave(tab, title) }
+    "reload" => tab.reload()
     else => lay_out(tab, "___ __g ___")
   }
 

@@ -1,7 +1,11 @@
 // Each cave keeps its own hint and chalk while the player is in another.
-import test_tabs { open_tab }
+import random
+import test_tabs { BrowserTab, css, open_tab }
 import ./pixels { chalk, drawn_marks, frames }
-import ./playing { enter_cave, first_hoard, floor, lay_out, marks, pencil, speech, square }
+import ./playing {
+  enter_cave, first_hoard, floor, lay_out, marks, open_still_tab, pencil, speech, square,
+}
+import ./rules/caves { Cave }
 
 with test_tabs
 
@@ -48,4 +52,64 @@ test "pencilling or a hint in one cave neither lifts another's chalk nor brings 
   enter_cave(tab, "Den")
   expect drawn_marks(tab, 0) == ["ogu.", "u.", "ogu.", "u."]
   expect chalk(tab, 0).join("") == "" and tab.is_disabled("Keep chalk")
+}
+
+// All that the page tells of the cave that's on show, and of her help there.
+fn seen(tab: BrowserTab) -> List<Text> {
+  buttons = ["Keep chalk", "Undo"].map(button => "{button}: {tab.is_enabled(button)}")
+  tab.texts(css(".speech p, .tries button")) + buttons + [floor(tab), marks(tab), frames(tab)]
+}
+
+// Each is the keys to press on some square.
+const turns: List<Text> = ["h", "h", "h", "c", "c", "k", "space", "p space p", "delete", "ctrl+z"]
+
+test "whatever is played in between, each cave goes as it would for a player who never left it" {
+  set_time_limit(120s)
+  var rng = random.new(each(1..=3))
+  visited = [Cave.nook, :den]
+  wanderer = open_still_tab()
+  stayers = visited.map(cave => open_still_tab(browser: cave.title))
+  for i, cave in visited { enter_cave(stayers[i], cave.title) }
+  for turn in 0..24 {
+    (cave, stayer) = (visited[turn % 2], stayers[turn % 2])
+    enter_cave(wanderer, cave.title)
+    expect seen(wanderer) == seen(stayer)
+    target = css("#square-{rng.below(3)}-{rng.below(3)}")
+    for key in turns[rng.below(turns.size)].split(' ') {
+      for tab in [wanderer, stayer] { tab.press_in(target, key) }
+    }
+  }
+}
+
+test "another tab's change ends a hint or chalk for good while its cave is out of sight" {
+  set_time_limit(120s)
+  tab = open_still_tab()
+  tab.click(each("Hint", "Chalk row 1"))
+  enter_cave(tab, "Den")
+  (nook, is_kept) =
+    each((`{"hints": 5}`, true), (`{"rows": [[], ["coin"]]}`, false), (`{"number": 2}`, false))
+
+  // The second save puts the Nook back as it was.
+  for attempt in [nook, `{}`] {
+    tab.store(
+      :local,
+      "sliding-hoard",
+      "\{\"cave\": \"den\", \"attempts\": [[\"nook\", {attempt}]]}",
+    )
+  }
+
+  enter_cave(tab, "Nook")
+  expect chalk(tab, 0) == if is_kept { [".o", ".g", "o"] } else { ["", "", ""] }
+  expect speech(tab).starts_with("My floor tilted") == not is_kept
+}
+
+test "what a tab does in a cave that it didn't know was left stays with that cave" {
+  tab = open_tab("/")
+  tab.click("Hint")
+  tab.store(:local, "sliding-hoard", `{"cave": "den"}`, is_heard: false)
+  (button, remark) = each(("Show me", "However row 1"), ("Keep chalk", "Row 1 reads"))
+  tab.click(button)
+  expect speech(tab).starts_with("My claws")
+  enter_cave(tab, "Nook")
+  expect speech(tab).starts_with(remark) and tab.is_disabled("Keep chalk")
 }

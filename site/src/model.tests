@@ -16,18 +16,19 @@ type Squares = List<Square>
 
 data Steps { to_undo: List<Squares> = [], to_redo: List<Squares> = [] }
 
-// Each tab has its own steps in each cave.
+// Chalk that a tab has asked for, as the letters on each square of its row.
+data Asked { row: Size, chalk: List<List<u8>>, given_for: Squares }
+
+// Each tab has its own steps and chalk in each cave.
 data CaveModel {
   cave: Cave,
   number: Int = 1,
   squares: Squares,
   steps: List<Steps> = [Steps {}, Steps {}],
+  asked: List<Asked?> = [none, none],
 }
 
-// Chalk that a tab has asked for, as the letters on each square of its row.
-data Asked { row: Size, chalk: List<List<u8>>, given_for: Squares }
-
-data Model { caves: List<CaveModel>, shown: Size = 0, asked: List<Asked?> = [none, none] }
+data Model { caves: List<CaveModel>, shown: Size = 0 }
 
 fn blank(cave: Cave) -> Squares { List.filled(cave.size * cave.size, Square {}) }
 
@@ -93,7 +94,7 @@ fn Model.write(edit self, player: Size, squares: Squares) {
   @caves[@shown].squares = squares
   @caves[@shown].steps[1 - player] = Steps {}
   here = @here()
-  for edit asked in @asked {
+  for edit asked in @caves[@shown].asked {
     if asked is some(given) and not given.stays_on(here) { asked = none }
   }
 }
@@ -103,8 +104,8 @@ fn Model.write(edit self, player: Size, squares: Squares) {
 fn Model.step_by_hand(edit self, player: Size, squares: Squares) {
   here = @here()
   for at, square in squares {
-    if square.marks != here.squares[at].marks and @asked[player]?.row == at / here.cave.size {
-      @asked[player] = none
+    if square.marks != here.squares[at].marks and here.asked[player]?.row == at / here.cave.size {
+      @caves[@shown].asked[player] = none
     }
   }
 
@@ -116,13 +117,16 @@ fn Model.ask(edit self, player: Size, tab: BrowserTab, row: Size) {
   is_hinted =
     speech(tab).starts_with("Row {row + 1} reads") and tab.is_visible(css(".speech .sr-only"))
   tab.press_in(@target(row * size), "c")
-  if here.is_restored() or here.is_full(row) or is_hinted or @asked[player]?.row == row { return }
+  if here.is_restored() or here.is_full(row) or is_hinted or here.asked[player]?.row == row {
+    return
+  }
+
   chalk = List.filled_by(size, column => here.could_leave(row, column))
-  @asked[player] = Asked { row, chalk, given_for: here.squares }
+  @caves[@shown].asked[player] = Asked { row, chalk, given_for: here.squares }
   for column, letters in chalk {
     at = row * size + column
     if here.squares[at].letter == '_' and not letters.has(here.hoard()[at]) {
-      @asked[player] = none
+      @caves[@shown].asked[player] = none
       expect tab.is_visible("Take it back")
     }
   }
@@ -189,7 +193,7 @@ fn Model.keep_chalk(edit self, player: Size, tab: BrowserTab) {
   }
 
   tab.press("k")
-  @asked[player] = none
+  @caves[@shown].asked[player] = none
   @step_to(player, squares)
 }
 
@@ -257,7 +261,7 @@ fn Model.take_turn(edit self, turn: Turn, player: Size, tab: BrowserTab, edit rn
     }
     :hint => {
       if tab.is_visible("Hint") { tab.press("h") }
-      @asked[player] = none
+      @caves[@shown].asked[player] = none
       if tab.is_enabled("Keep chalk") and rng.chance(0.7) { @keep_chalk(player, tab) }
     }
     :ask => {
@@ -275,13 +279,14 @@ fn Model.take_turn(edit self, turn: Turn, player: Size, tab: BrowserTab, edit rn
     }
     :change_cave => {
       @shown = 1 - @shown
-      @asked = [none, none]
       enter_cave(tab, @here().cave.title)
     }
     :reload => {
       tab.reload()
-      @asked[player] = none
-      for edit cave in @caves { cave.steps[player] = Steps {} }
+      for edit cave in @caves {
+        cave.steps[player] = Steps {}
+        cave.asked[player] = none
+      }
     }
   }
 }
@@ -291,7 +296,7 @@ fn Model.expect_shown(self, player: Size, tab: BrowserTab) {
   restored = @caves.sum(cave => cave.number - if cave.is_restored() { 0 } else { 1 })
   expect floor(tab).replace(" ", "") == here.squares.map(square => square.letter).utf8_lossy()
   expect marks(tab) == here.shown_marks()
-  if @asked[player] is some(asked) {
+  if here.asked[player] is some(asked) {
     expect speech(tab) == "I’ve chalked what each column could leave in row {asked.row + 1}."
     expect tab.texts(css(".speech .sr-only")) == [asked.in_words(here)] and tab.is_visible("Hint")
   } else {

@@ -91,8 +91,8 @@ pub fn speech(tab: BrowserTab) -> Text { tab.texts(css(".speech [role=status]"))
 pub fn enter_cave(tab: BrowserTab, title: Str) { tab.click(css("[role=tab] span", text: title)) }
 
 // With reduced motion, a tilt runs to its end at once, which saves painting the frames between.
-pub fn open_still_tab() -> BrowserTab {
-  tab = open_blank_tab()
+pub fn open_still_tab(browser: Str = "tab") -> BrowserTab {
+  tab = open_blank_tab(browser: browser)
   tab.set_reduced_motion(true)
   tab.visit("/")
   tab
