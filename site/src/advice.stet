@@ -1,31 +1,22 @@
 // Asking the dragon for help. She first shows where to look, and only then gives the answer.
 import ./game
-import ./rules/chalk { Chalk, chalk_for }
+import ./rules/caves { Cave }
+import ./rules/chalk { chalk_for }
+import ./rules/given { Advice, Asked }
 import ./rules/hints { Hint, hint_for }
-import ./rules/notes { Notes, has_undecided }
-import ./rules/puzzle { Puzzle }
-import ./rules/sketch { Sketches }
-import ./rules/work { Work }
+import ./rules/notes { has_undecided }
 import ./tilt
 
-// A hint, with the sketches and the floor that it was given for.
-data Advice { hint: Hint, sketches: Sketches, work: Work, is_carried_out: Bool = false }
+var advice = Map<Cave, Advice>()
+var asked = Map<Cave, Asked>()
 
-// Chalk on a row that the player chose, with the sketches and the squares that it was given for.
-data Asked { chalk: Chalk, sketches: Sketches, notes: Notes }
-
-var advice: Advice? = none
-var asked: Asked? = none
-
-live current = if @advice is some(given) and given.applies_to(game.puzzle, game.work) {
+live current = if @advice.get(game.cave) is some(given) and given.applies_to(game.progress) {
   some(given)
 } else {
   none
 }
 
-pub live asked_chalk = if @asked is some(given)
-    and given.applies_to(game.puzzle, game.notes)
-    and not game.pencilled_rows.has(given.chalk.row) {
+pub live asked_chalk = if @asked.get(game.cave) is some(given) and is_still_chalked(given) {
   some(given.chalk)
 } else {
   none
@@ -50,7 +41,7 @@ pub live carried_out = if @current is some(given) and given.is_carried_out {
 
 // The chalk of a row's hint, or that was asked for, for as long as it covers that row's marks.
 pub live chalk = if @open_hint is some(:row(matched))
-    and not game.pencilled_rows.has(matched.chalk.row) {
+    and not game.pencilled_rows.has((game.cave, matched.chalk.row)) {
   some(matched.chalk)
 } else {
   @asked_chalk
@@ -62,26 +53,22 @@ pub live can_keep_chalk = @chalk is some(chalk)
   and tilt.lean.has_reached(none)
   and has_undecided(game.notes, chalk.row)
 
-fn Advice.applies_to(self, puzzle: Puzzle, work: Work) -> Bool {
-  if puzzle.sketches != @sketches { return false }
-  if @is_carried_out { work == @work } else { @hint.is_still_open(puzzle, @work, work) }
-}
-
-fn Asked.applies_to(self, puzzle: Puzzle, notes: Notes) -> Bool {
-  puzzle.sketches == @sketches and @chalk.is_still_open(puzzle, @notes, notes)
+fn is_still_chalked(given: Asked) -> Bool {
+  given.applies_to(game.progress)
+    and not game.pencilled_rows.has((given.level.cave, given.chalk.row))
 }
 
 // Otherwise an undo would bring back advice that the player had moved on from.
 task forget_stale_advice {
-  run while @advice is not none and @current is none
+  run while @advice.any((_, given) => not given.applies_to(game.progress))
 
-  @advice = none
+  @advice.retain((_, given) => given.applies_to(game.progress))
 }
 
 task forget_stale_chalk {
-  run while @asked is not none and @asked_chalk is none
+  run while @asked.any((_, given) => not is_still_chalked(given))
 
-  @asked = none
+  @asked.retain((_, given) => is_still_chalked(given))
 }
 
 pub fn ask() {
@@ -93,14 +80,14 @@ pub fn ask() {
 fn give_hint() {
   // She goes back to a mistake that's still framed, which has been counted already.
   if @is_mistake_framed {
-    @asked = none
+    _ = @asked.swap_remove(game.cave)
     return
   }
 
   hint = hint_for(game.puzzle, game.work) else panic("an unfinished hoard always has a hint")
   if game.count_hint() {
-    @advice = Advice { hint, sketches: game.puzzle.sketches, work: game.work }
-    @asked = none
+    @advice[game.cave] = Advice { hint, level: game.level, work: game.work }
+    _ = @asked.swap_remove(game.cave)
   }
 }
 
@@ -117,8 +104,8 @@ pub fn ask_for_chalk(row: Size) {
   // There's no chalk only if a wrong square has spoiled it, and then her hint is a mistake.
   chalked = chalk_for(game.puzzle, game.notes, row) else return give_hint()
   if not game.count_hint() { return }
-  @asked = Asked { chalk: chalked, sketches: game.puzzle.sketches, notes: game.notes }
-  if not @is_mistake_framed { @advice = none }
+  @asked[game.cave] = Asked { chalk: chalked, level: game.level, notes: game.notes }
+  if not @is_mistake_framed { _ = @advice.swap_remove(game.cave) }
 }
 
 pub fn keep_chalk() {
@@ -126,10 +113,12 @@ pub fn keep_chalk() {
 }
 
 fn carry_out(hint: Hint) {
+  // A tab that was behind may be showing another cave once it has played.
+  level = copy game.level
   var work = copy game.work
   hint.carry_out(edit work)
 
   // A tab that had only missed some marks still has its row's hint once it has caught up.
   if not game.step_to(work) { return }
-  @advice = Advice { hint, sketches: game.puzzle.sketches, work, is_carried_out: true }
+  @advice[level.cave] = Advice { hint, level, work, is_carried_out: true }
 }

@@ -27,10 +27,10 @@ live stored = storage.slot(save_key, Progress(), on.outside_change: give_way())
 // Another tab has saved since this one's save failed, so this one's unsaved moves have gone.
 var has_given_way = false
 
-live progress = if @has_given_way { @stored.value } else { @saved.value }
 live attempt = @progress.attempt(@cave)
-live level = Level(@cave, @number)
 
+pub live progress = if @has_given_way { @stored.value } else { @saved.value }
+pub live level = Level(@cave, @number)
 pub live cave = @progress.cave
 pub live number = Int(@attempt.number)
 pub live puzzle = @level.puzzle
@@ -46,8 +46,8 @@ pub live restored_count = @progress.restored_count()
 pub var chosen = Thing.coin
 pub var is_pencil_on = false
 
-// The rows that have been pencilled in since the latest hint, whose chalk then gives way.
-pub var pencilled_rows = Set<Size>()
+// The rows that have been pencilled in since their cave's latest hint, whose chalk then gives way.
+pub var pencilled_rows = Set<(Cave, Size)>()
 
 var stroke: Stroke? = none
 var steps = Steps()
@@ -75,7 +75,7 @@ pub fn next_hoard() {
 // Returns false if this tab was behind, so that its hint is for a floor that has gone.
 pub fn count_hint() -> Bool {
   if not play(:take_hint(on: @work)) { return false }
-  @pencilled_rows.clear()
+  @pencilled_rows.retain(((pencilled, _)) => pencilled != @cave)
   true
 }
 
@@ -99,13 +99,13 @@ pub fn begin_stroke(spot: Spot, thing: Thing) {
 pub fn extend_stroke(spot: Spot) { paint(@stroke else return, spot, @history) }
 
 fn paint(take going: Stroke, spot: Spot, history_after: History<Work>) {
-  before = copy @work
+  (played_cave, before) = (@cave, copy @work)
   var changed = copy before
   going.extend_to(edit changed, spot)
   @stroke = going
   if not write(changed, history_after) { return }
   for row, marks in changed.marks.rows {
-    if marks != before.marks.rows[row] { @pencilled_rows.add(row) }
+    if marks != before.marks.rows[row] { @pencilled_rows.add((played_cave, row)) }
   }
 }
 
@@ -125,14 +125,19 @@ pub fn take_back(spot: Spot) {
     step_to(changed)
   } else if @work.marks.at(spot) != no_marks {
     changed.set_marks(spot, no_marks)
-    if step_to(changed) { @pencilled_rows.add(spot.row) }
+    pencil_in(spot.row, changed)
   }
 }
 
 pub fn keep_chalk(chalk: Chalk) {
   var changed = copy @work
   chalk.keep(edit changed)
-  if step_to(changed) { @pencilled_rows.add(chalk.row) }
+  pencil_in(chalk.row, changed)
+}
+
+fn pencil_in(row: Size, changed: Work) {
+  played_cave = @cave
+  if step_to(changed) { @pencilled_rows.add((played_cave, row)) }
 }
 
 pub fn clear() {

@@ -210,6 +210,13 @@ spec fn Hint.is_about(self, spot: Spot) -> Bool {
   }
 }
 
+pub fn Hint.lies_on(self, notes: Notes) -> Bool {
+  match self {
+    :mistake(spot) | :wrong_marks(spot) => notes.has_spot(spot)
+    :row(matched) => matched.finds.all(find => notes.has_spot(find.spot))
+  }
+}
+
 // Takes back the mistake, or fills in the squares that the row settles.
 pub fn Hint.carry_out(self, edit work: Work) {
   claim work.size() == old work.size()
