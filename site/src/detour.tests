@@ -1,9 +1,9 @@
 // Each cave keeps its own hint and chalk while the player is in another.
 import random
-import test_tabs { BrowserTab, css, open_tab }
+import test_tabs { css, open_tab }
 import ./pixels { chalk, drawn_marks, frames }
 import ./playing {
-  enter_cave, first_hoard, floor, lay_out, marks, open_still_tab, pencil, speech, square,
+  enter_cave, first_hoard, floor, lay_out, marks, open_still_tab, pencil, seen, speech, square,
 }
 import ./rules/caves { Cave }
 
@@ -52,12 +52,6 @@ test "pencilling or a hint in one cave neither lifts another's chalk nor brings 
   enter_cave(tab, "Den")
   expect drawn_marks(tab, 0) == ["ogu.", "u.", "ogu.", "u."]
   expect chalk(tab, 0).join("") == "" and tab.is_disabled("Keep chalk")
-}
-
-// All that the page tells of the cave that's on show, and of her help there.
-fn seen(tab: BrowserTab) -> List<Text> {
-  buttons = ["Keep chalk", "Undo"].map(button => "{button}: {tab.is_enabled(button)}")
-  tab.texts(css(".speech p, .tries button")) + buttons + [floor(tab), marks(tab), frames(tab)]
 }
 
 // Each is the keys to press on some square.

@@ -92,7 +92,7 @@ test "P, Space, Delete and a right click pencil too, and a held key acts once" {
   expect marks(tab) == "A1:ogu."
 }
 
-test "a finger on a decided square doesn't take over another's pencil drag" {
+test "a second finger on a decided square takes back the first's mark, and makes none" {
   tab = open_blank_tab()
   tab.add_touch_screen()
   tab.visit("/")
@@ -103,7 +103,7 @@ test "a finger on a decided square doesn't take over another's pencil drag" {
   tab.finger_move(square("B3"), 20.0, 20.0, finger: 2)
   tab.finger_up(finger: 1)
   tab.finger_up(finger: 2)
-  expect marks(tab) == "A1:o"
+  expect marks(tab) == ""
 }
 
 test "a pencil drag outlasts the pencil's switch, but ends as one step when the floor moves" {

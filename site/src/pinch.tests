@@ -1,6 +1,9 @@
 // Two fingers on the board zoom the page, and change nothing.
-import test_tabs { BrowserTab, open_blank_tab }
-import ./playing { enter_cave, floor, marks, speech, square }
+import random
+import test_tabs { BrowserTab, css, open_blank_tab, wait }
+import ./playing {
+  enter_cave, first_hoard, floor, lay_out, marks, open_still_tab, seen, speech, square,
+}
 
 with test_tabs
 
@@ -20,7 +23,7 @@ fn open_on_phone(cave: Str) -> BrowserTab {
 fn pinch(tab: BrowserTab, first: Str, second: Str) {
   tab.finger_down(first, 14.0, 14.0, finger: 1)
   tab.finger_down(second, 14.0, 14.0, finger: 2)
-  tab.finger_move(first, -14.0, 50.0, finger: 1)
+  tab.finger_move(first, 0.0, 60.0, finger: 1)
   tab.finger_move(second, 70.0, -40.0, finger: 2)
   for finger in [1, 2] { tab.finger_up(finger: finger) }
 }
@@ -57,4 +60,122 @@ test "a second finger ends a drag, which stays as one step" {
   expect floor(tab) == "_______" + bare_row.repeat(6)
   tab.tap(square("E4"))
   expect floor(tab) == "_______" + bare_row.repeat(2) + " ____o__" + bare_row.repeat(3)
+}
+
+// A square, a row of the left sketch, or the sketch by the door.
+fn land_anywhere(tab: BrowserTab, finger: Int, edit rng: random.Rng) {
+  match rng.below(6) {
+    0 => tab.finger_down("Chalk row {rng.below(4) + 1}", 30.0, 20.0, finger: finger)
+    1 => tab.finger_down(css(".board"), 250.0, 80.0, finger: finger)
+    else => tab.finger_down(any_square(edit rng), 20.0, 20.0, finger: finger)
+  }
+}
+
+fn any_square(edit rng: random.Rng) -> Text { css("#square-{rng.below(4)}-{rng.below(4)}") }
+
+// Two fingers land. Then they and a third come, go and move at random, until all have lifted.
+fn fumble(tab: BrowserTab, edit rng: random.Rng) {
+  var down: List<Int> = [1, 2]
+  for finger in down { land_anywhere(tab, finger, edit rng) }
+  while not down.is_empty() {
+    finger = rng.below(3) + 1
+    if not down.has(finger) {
+      if rng.chance(0.3) {
+        land_anywhere(tab, finger, edit rng)
+        down.push(finger)
+      }
+    } else if rng.chance(0.2) {
+      tab.finger_move(any_square(edit rng), 20.0, 20.0, finger: finger)
+    } else if rng.chance(0.1) {
+      tab.cancel_touch()
+      down.clear()
+    } else {
+      tab.finger_up(finger: finger)
+      down.retain(other => other != finger)
+    }
+  }
+}
+
+const keys: List<Text> = ["space", "space", "space", "p", "2", "4", "h", "c", "ctrl+z"]
+
+test "however two or three fingers come and go, the game goes as it would have without them" {
+  set_time_limit(120s)
+  var rng = random.new(each(1..=3))
+  (touched, untouched) = (open_on_phone("Den"), open_still_tab(browser: "other"))
+  enter_cave(untouched, "Den")
+  for _ in 0..12 {
+    (target, key) = (any_square(edit rng), keys[rng.below(keys.size)])
+    for tab in [touched, untouched] { tab.press_in(target, key) }
+    fumble(touched, edit rng)
+    expect seen(touched) == seen(untouched)
+  }
+
+  while untouched.is_enabled("Undo") {
+    for tab in [touched, untouched] { tab.press("ctrl+z") }
+    expect seen(touched) == seen(untouched)
+  }
+}
+
+test "a pinch costs no hint and lifts no chalk, with the pencil or without" {
+  set_time_limit(120s)
+  tab = open_on_phone("Nook")
+  tab.tap(each("Hint", "Chalk row 1"))
+  before = seen(tab)
+  pinch(tab, square("A3"), square("C2"))
+  expect seen(tab) == before
+  tab.tap("Pencil")
+  pinch(tab, square("A1"), square("C1"))
+  expect seen(tab) == before
+}
+
+test "a hoard that the first finger restored stays restored" {
+  tab = open_on_phone("Nook")
+  lay_out(tab, "_go o_g ___")
+  tab.tap("Cup")
+  pinch(tab, square("C3"), square("A1"))
+  expect floor(tab) == first_hoard and speech(tab).starts_with("Every piece")
+}
+
+test "a pinch takes back a press that had ended on its own square, and no press but its own" {
+  set_time_limit(120s)
+  tab = open_on_phone("Nook")
+  tab.finger_down(square("A1"), 14.0, 14.0, finger: 1)
+  (meanwhile, left) = each(
+    ("slides off", "___ ___ ___"),
+    ("resize", "___ ___ ___"),
+    ("lifts", "o__ ___ ___"),
+    ("key", "o__ ___ __o"),
+    ("another tab", "ou_ ___ ___"),
+  )
+
+  match meanwhile {
+    "slides off" => tab.finger_move(square("A1"), -10.0, 14.0, finger: 1)
+    "resize" => tab.resize(380, 800)
+    "lifts" => {
+      tab.finger_up(finger: 1)
+      tab.finger_down("Chalk row 2", 14.0, 14.0, finger: 1)
+    }
+    "key" => tab.press_in(square("C3"), "space")
+    else => {
+      save = `{"attempts": [["nook", {"rows": [["coin", "cup"]]}]]}`
+      tab.store(:local, "sliding-hoard", save, is_heard: each(true, false))
+    }
+  }
+
+  wait(100ms)
+  tab.finger_down(square("C2"), 14.0, 14.0, finger: 2)
+  for finger in [1, 2] { tab.finger_up(finger: finger) }
+  tab.reload()
+  expect floor(tab) == left
+}
+
+test "a finger that rests off the board doesn't stop a tap, unless the two then pinch" {
+  tab = open_on_phone("Nook")
+  tab.finger_down(css(".speech"), 30.0, 30.0, finger: 1)
+  tab.finger_down(square("A1"), 14.0, 14.0, finger: 2)
+  for finger in [2, 1] { tab.finger_up(finger: finger) }
+  expect floor(tab) == "o__ ___ ___"
+  (first, second) = each((css(".speech"), square("B2")), (square("B2"), css(".speech")))
+  pinch(tab, first, second)
+  expect floor(tab) == "o__ ___ ___"
 }

@@ -4,6 +4,7 @@
 //     o . g
 //     . . u
 import test_tabs { BrowserTab, css, open_blank_tab }
+import ./pixels { frames }
 
 pub const first_hoard = "_go o_g __u"
 
@@ -87,6 +88,12 @@ pub fn lay_out(tab: BrowserTab, text: Str) {
 }
 
 pub fn speech(tab: BrowserTab) -> Text { tab.texts(css(".speech [role=status]")).join("") }
+
+// All that the page tells of the cave that's on show, and of her help there.
+pub fn seen(tab: BrowserTab) -> List<Text> {
+  buttons = ["Keep chalk", "Undo", "Redo"].map(button => "{button}: {tab.is_enabled(button)}")
+  tab.texts(css(".speech p, .tries button")) + buttons + [floor(tab), marks(tab), frames(tab)]
+}
 
 pub fn enter_cave(tab: BrowserTab, title: Str) { tab.click(css("[role=tab] span", text: title)) }
 

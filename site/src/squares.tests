@@ -180,7 +180,7 @@ test "a drag goes on if the window changes and the floor stays where it is" {
   expect floor(tab) == "ooo ___ ___"
 }
 
-test "a tap places once, and two fingers don't draw a line between them" {
+test "a tap places once, and two fingers place nothing" {
   tab = open_blank_tab()
   tab.add_touch_screen()
   tab.visit("/")
@@ -191,7 +191,7 @@ test "a tap places once, and two fingers don't draw a line between them" {
   tab.finger_move(square("A3"), 40.0, 40.0, finger: 1)
   tab.finger_up(finger: 1)
   tab.finger_up(finger: 2)
-  expect floor(tab) == "_o_ ___ o_o"
+  expect floor(tab) == "_o_ ___ ___"
 }
 
 test "the arrows move over the floor and stop at its walls" {
