@@ -113,12 +113,13 @@ h1 {
   }
 }
 
+/* One finger drags over the floor, and two zoom the page. */
 .squares {
   position: absolute;
   display: grid;
   aspect-ratio: 1;
   cursor: pointer;
-  touch-action: none;
+  touch-action: pinch-zoom;
   -webkit-tap-highlight-color: transparent;
 }
 

@@ -71,6 +71,20 @@ task forget_stale_chalk {
   @asked.retain((_, given) => is_still_chalked(given))
 }
 
+// Her hint and her chalk in one cave, at some moment.
+pub type Help { cave: Cave, hints_taken: Int, advice: Advice?, asked: Asked? }
+
+pub fn help() -> Help {
+  Help { cave: game.cave, hints_taken: game.hints_taken, advice: @advice.get(game.cave), asked: @asked.get(game.cave) }
+}
+
+// What a press ended comes back when a pinch takes that press back, unless she has said more since.
+pub fn bring_back(help: Help) {
+  if game.progress.attempt(help.cave).hints != help.hints_taken { return }
+  if help.advice is some(given) { @advice[help.cave] = given }
+  if help.asked is some(given) { @asked[help.cave] = given }
+}
+
 pub fn ask() {
   if game.is_restored { return }
   tilt.level()

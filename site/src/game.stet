@@ -86,7 +86,7 @@ pub fn toggle_pencil() { @is_pencil_on = not @is_pencil_on }
 pub fn begin_stroke(spot: Spot, thing: Thing) {
   if @is_restored { return }
 
-  // A press that does nothing mustn't carry on another finger's stroke.
+  // A press that does nothing mustn't carry on another pointer's stroke.
   @stroke = if @is_pencil_on {
     Stroke.of_pencil(@work, spot, thing)
   } else {
@@ -114,6 +114,23 @@ pub fn end_stroke() { @stroke = none }
 pub fn press(spot: Spot, thing: Thing) {
   begin_stroke(spot, thing)
   end_stroke()
+}
+
+// All of the game that a press can change.
+pub type Bookmark { cave: Cave, number: Int, work: Work, history: History<Work>, pencilled_rows: Set<(Cave, Size)> }
+
+pub fn bookmark() -> Bookmark {
+  Bookmark { cave: @cave, number: @number, work: @work, history: @history, pencilled_rows: @pencilled_rows }
+}
+
+// Takes back the press that was made since the bookmark and left this floor, as if it had never
+// been. Returns false if anything else has changed the floor, or the hoard is restored.
+pub fn go_back(bookmark: Bookmark, left: Work) -> Bool {
+  // Another tab's change has ended the steps to undo, even if it came before the press.
+  if (@cave, @number, @work) != (bookmark.cave, bookmark.number, left) or not @can_undo { return false }
+  if not jump_to(bookmark.work, bookmark.history) { return false }
+  @pencilled_rows.retain(row => bookmark.pencilled_rows.has(row))
+  true
 }
 
 // Makes a square undecided, or if it already is, rubs out its marks.

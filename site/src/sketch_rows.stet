@@ -4,6 +4,7 @@ import extra/gestures
 import ./advice
 import ./art/layout
 import ./game
+import ./pinch
 import ./words { row_name }
 
 const main_button = 0
@@ -38,7 +39,7 @@ view SketchRow(row: Size) {
 
   // A pointer that stays still isn't tapping if the page has scrolled under it.
   fn release(event: PointerEvent) {
-    @was_tapped = @pointers.lift(event) and @pressed_at == page.rect(".sketch-rows")
+    @was_tapped = @pointers.lift(event) and @pressed_at == page.rect(".sketch-rows") and not pinch.includes(event)
   }
 
   // A click that no pointer made has a count of 0.

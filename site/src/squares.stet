@@ -7,7 +7,9 @@ import widgets/shortcuts
 import ./advice
 import ./art/layout
 import ./game
+import ./pinch
 import ./rules/grid { Spot }
+import ./rules/slide { Thing }
 import ./tilt
 import ./words { square_name }
 
@@ -71,27 +73,29 @@ fn share_before_wall(from: F64, to: F64) -> F64 {
 
 fn press(event: PointerEvent) {
   place = place_of(event)
-  if not place.is_on_floor() { return }
+  if not place.is_on_floor() or pinch.includes(event) { return }
   if event.button != main_button and event.button != right_button { return }
 
   // On a tilted floor, things aren't on their own squares, so the first press only levels it.
   if tilt.level() { return }
   @drag = Drag { pointer: event.id, last_seen: place, floor: floor_position() }
-  game.begin_stroke(
-    place.nearest_spot(),
-    if event.button == right_button { :empty } else { game.chosen },
-  )
+  spot = place.nearest_spot()
+  thing = if event.button == right_button { Thing.empty } else { game.chosen }
+  pinch.press_for_now(event, spot, () => game.begin_stroke(spot, thing))
 }
 
 fn move(event: PointerEvent) {
   place = place_of(event)
   @last_pointed = if place.is_on_floor() { place.nearest_spot() } else { none }
   end_drag_if_floor_moved()
+  if pinch.includes(event) { release(event) }
   going = @drag else return
   if going.pointer != event.id { return }
 
   // A quick drag that's reported from beyond a wall has crossed the squares on its way there.
-  game.extend_stroke(going.last_seen.farthest_toward(place).nearest_spot())
+  reached = going.last_seen.farthest_toward(place).nearest_spot()
+  game.extend_stroke(reached)
+  pinch.drag_to(reached)
   if place.is_on_floor() { @drag = Drag { ..going, last_seen: place } } else { release(event) }
 }
 
