@@ -56,12 +56,21 @@ async function faultsOf(tab) {
   ])
 }
 
+// These turn every switch on and off, choose each thing and cave, and bring up every other button.
+const presses = [
+  ...["Sound", "Sound", "Gem", "Cup", "Empty", "Pencil", "Pencil", "Tilt left", "Tilt to door"],
+  ...["Den", "Vault", "Hall", "Abyss", "Nook", "Coin", "A1", "Hint", "Take it back"],
+  ...["Hint", "Show me", "Hint", "Show me", "Hint", "Show me", "How to play"],
+]
+
 const faults = new Set()
 for (const theme of ["light", "dark"]) {
   const media = { "forced-colors": "active", "prefers-color-scheme": theme }
   await withGame({ width: 1280, height: 800, media }, async tab => {
-    for (const fault of await faultsOf(tab)) {
-      if (/^(Sound|Coin|Nook)/.test(fault)) faults.add(`${theme}: ${fault}`)
+    // Each button is seen under the pointer, and after the next press, without it.
+    for (const press of presses) {
+      await tab.click(press)
+      for (const fault of await faultsOf(tab)) faults.add(`${theme}: ${fault}`)
     }
   })
 }
