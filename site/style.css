@@ -486,3 +486,29 @@ h1 {
 
   .edits button { min-height: 2rem }
 }
+
+/* In high contrast, the look stops the browser from recoloring whatever is on or chosen. So these
+   have to outrank every color above. */
+@media (forced-colors: active) {
+  .game :is([aria-pressed="true"], [aria-selected="true"]) {
+    border-color: ButtonText !important;
+    outline-color: HighlightText !important;
+    outline-offset: -5px;
+    color: HighlightText !important;
+    background: Highlight !important;
+    box-shadow: none !important;
+  }
+
+  /* A button that can't be pressed is dashed, since a faded one is hard to read. */
+  .game button:disabled {
+    border-style: dashed !important;
+    opacity: 1;
+  }
+
+  /* The things are drawn to be seen on stone. */
+  .things canvas {
+    forced-color-adjust: none;
+    border-radius: 0.3rem;
+    background: var(--stone);
+  }
+}
