@@ -75,7 +75,12 @@ task forget_stale_chalk {
 pub type Help { cave: Cave, hints_taken: Int, advice: Advice?, asked: Asked? }
 
 pub fn help() -> Help {
-  Help { cave: game.cave, hints_taken: game.hints_taken, advice: @advice.get(game.cave), asked: @asked.get(game.cave) }
+  Help {
+    cave: game.cave,
+    hints_taken: game.hints_taken,
+    advice: @advice.get(game.cave),
+    asked: @asked.get(game.cave),
+  }
 }
 
 // What a press ended comes back when a pinch takes that press back, unless she has said more since.

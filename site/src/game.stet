@@ -117,17 +117,32 @@ pub fn press(spot: Spot, thing: Thing) {
 }
 
 // All of the game that a press can change.
-pub type Bookmark { cave: Cave, number: Int, work: Work, history: History<Work>, pencilled_rows: Set<(Cave, Size)> }
+pub type Bookmark {
+  cave: Cave,
+  number: Int,
+  work: Work,
+  history: History<Work>,
+  pencilled_rows: Set<(Cave, Size)>,
+}
 
 pub fn bookmark() -> Bookmark {
-  Bookmark { cave: @cave, number: @number, work: @work, history: @history, pencilled_rows: @pencilled_rows }
+  Bookmark {
+    cave: @cave,
+    number: @number,
+    work: @work,
+    history: @history,
+    pencilled_rows: @pencilled_rows,
+  }
 }
 
 // Takes back the press that was made since the bookmark and left this floor, as if it had never
 // been. Returns false if anything else has changed the floor, or the hoard is restored.
 pub fn go_back(bookmark: Bookmark, left: Work) -> Bool {
   // Another tab's change has ended the steps to undo, even if it came before the press.
-  if (@cave, @number, @work) != (bookmark.cave, bookmark.number, left) or not @can_undo { return false }
+  if (@cave, @number, @work) != (bookmark.cave, bookmark.number, left) or not @can_undo {
+    return false
+  }
+
   if not jump_to(bookmark.work, bookmark.history) { return false }
   @pencilled_rows.retain(row => bookmark.pencilled_rows.has(row))
   true

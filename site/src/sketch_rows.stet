@@ -39,7 +39,9 @@ view SketchRow(row: Size) {
 
   // A pointer that stays still isn't tapping if the page has scrolled under it.
   fn release(event: PointerEvent) {
-    @was_tapped = @pointers.lift(event) and @pressed_at == page.rect(".sketch-rows") and not pinch.includes(event)
+    @was_tapped = @pointers.lift(event)
+      and @pressed_at == page.rect(".sketch-rows")
+      and not pinch.includes(event)
   }
 
   // A click that no pointer made has a count of 0.
