@@ -1,9 +1,11 @@
-import test_tabs { css, open_tab, wait }
+import test_tabs { open_tab, wait }
 import ./pixels { chalk, frames }
-import ./playing { enter_cave, floor, lay_out, marks, pencil, speech, square }
+import ./playing {
+  enter_cave, floor, heard_chalk, lay_out, marks, pencil, shown_mood, speech, square,
+}
 import ./rules/caves { Cave }
 import ./rules/grid { Grid }
-import ./rules/notation { notes_text, line_text }
+import ./rules/notation { line_text, notes_text }
 import ./rules/work { blank_work }
 
 with test_tabs
@@ -13,7 +15,7 @@ test "a hint shows a row and what the columns offer, and fills it in only when a
   tab.click("Hint")
   expect speech(tab).starts_with("Row 1 reads gem, coin.")
   expect speech(tab).ends_with("you can settle A1, B1 and C1.")
-  expect tab.texts(css(".speech .sr-only")) == ["A1: empty or coin. B1: empty or gem. C1: coin."]
+  expect heard_chalk(tab) == "A1: empty or coin. B1: empty or gem. C1: coin."
   expect chalk(tab, 0) == [".o", ".g", "o"]
   expect floor(tab) == "___ ___ ___" and frames(tab) == "+++ ___ ___"
   tab.click("Show me")
@@ -160,7 +162,7 @@ test "wrong marks are pointed out after wrong squares, and count as a hint" {
   tab.click("Take it back")
   tab.click("Hint")
   expect speech(tab) == "Hmph. Your marks on A1 leave out what lay there."
-  expect frames(tab) == "x__ ___ ___" and tab.attribute(css("#dragon"), "data-mood") == "cross"
+  expect frames(tab) == "x__ ___ ___" and shown_mood(tab) == "cross"
   tab.click("Take it back")
   expect marks(tab) == "B1:gu" and speech(tab) == "There. Think again about A1."
   tab.click("Hint")

@@ -10,7 +10,7 @@ test "the page fits a phone, a tablet and a small laptop" {
   (width, height) = each((320, 640), (390, 844), (820, 1180), (1024, 640), (1366, 640))
   tab = open_tab("/")
   tab.resize(width, height)
-  tab.click(css("[role=tab] span", text: "Abyss"))
+  enter_cave(tab, "Abyss")
   before = tab.bounding_box(css(".things"))
   tab.click("Hint")
   expect not tab.overflows_horizontally(css("html"))

@@ -1,8 +1,9 @@
 // Asking for her chalk on a row that the player chooses.
-import test_tabs { BrowserTab, css, open_blank_tab, open_tab, wait }
-import ./pixels { arrowheads, chalk, color_at, drawn_floor, drawn_marks, frames }
+import test_tabs { BrowserTab, css, open_tab, wait }
+import ./pixels { arrowheads, chalk, color_at, drawn_floor, drawn_marks, floor_size, frames }
 import ./playing {
-  enter_cave, first_hoard, floor, lay_out, marks, open_still_tab, pencil, speech, square,
+  enter_cave, first_hoard, floor, heard_chalk, lay_out, marks, open_still_tab, open_touch_tab,
+  pencil, shown_mood, speech, square,
 }
 
 with test_tabs
@@ -19,7 +20,7 @@ fn on_board(tab: BrowserTab, x: F64, y: F64) -> (F64, F64) {
 }
 
 fn middle_of_row(tab: BrowserTab, row: Int) -> (F64, F64) {
-  size = F64(tab.count(css(".squares button"))).sqrt()
+  size = F64(floor_size(tab))
   on_board(tab, 206.0, 494.0 + (F64(row) - 0.5) * 520.0 / size)
 }
 
@@ -35,8 +36,6 @@ fn touch(tab: BrowserTab, from: (F64, F64), to: (F64, F64)? = none) {
   if to is some((x, y)) { tab.finger_move(css(".board"), x, y) }
   tab.finger_up()
 }
-
-fn heard_chalk(tab: BrowserTab) -> Text { tab.texts(css(".speech .sr-only")).join("") }
 
 fn expect_asked(tab: BrowserTab, row: Size, chalked: [Text]) {
   expect speech(tab) == "I’ve chalked what each column could leave in row {row}."
@@ -64,7 +63,7 @@ test "C chalks the focused square's row over its marks, and keeping that is one 
   // Column F has six treasures, and its one gap could be at F4, beside the gem and the cup.
   expect_asked(tab, 4, [".og", ".ogu", ".ogu", ".gu", ".ogu", ".gu", ".ogu"])
   expect drawn_marks(tab, 3).join("") == "" and marks(tab) == "F4:ou"
-  expect tab.attribute(css("#dragon"), "data-mood") == "thoughtful"
+  expect shown_mood(tab) == "thoughtful"
   tab.click("Keep chalk")
   expect marks(tab) == "A4:og. B4:ogu. C4:ogu. D4:gu. E4:ogu. F4:u G4:ogu."
   expect_no_chalk(tab)
@@ -268,10 +267,7 @@ test "asking levels a tilted floor, unless there's nothing to chalk" {
 test "on a phone, a tap on each row chalks it and moves nothing, and no other touch asks" {
   set_time_limit(120s)
   (width, height) = each((390, 800), (667, 375))
-  tab = open_blank_tab()
-  tab.add_touch_screen()
-  tab.resize(width, height, pixel_ratio: 3.0)
-  tab.visit("/")
+  tab = open_touch_tab(width, height, pixel_ratio: 3.0)
   enter_cave(tab, "Abyss")
   places = css(".squares, .controls button")
   before = tab.bounding_boxes(places)
@@ -291,10 +287,7 @@ test "on a phone, a tap on each row chalks it and moves nothing, and no other to
 }
 
 test "a finger scrolls the page from the sketch, and asks nothing" {
-  tab = open_blank_tab()
-  tab.add_touch_screen()
-  tab.resize(390, 600)
-  tab.visit("/")
+  tab = open_touch_tab(390, 600)
   before = tab.bounding_box(css(".board"))
   touch(tab, middle_of_row(tab, 3), to: middle_of_row(tab, 1))
   wait(1s)

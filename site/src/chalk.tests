@@ -1,7 +1,7 @@
 // How a row hint's chalk and the player's marks share a row.
-import test_tabs { BrowserTab, css, open_tab, wait }
+import test_tabs { BrowserTab, open_tab, wait }
 import ./pixels { chalk, drawn_marks, frames }
-import ./playing { enter_cave, floor, lay_out, marks, pencil, square }
+import ./playing { enter_cave, floor, heard_chalk, lay_out, marks, pencil, square }
 
 with test_tabs
 
@@ -29,7 +29,8 @@ fn expect_hint(tab: BrowserTab, has_chalk: Bool) {
   expect tab.is_visible("Show me") and frames(tab) == "+++ ___ ___"
   expect chalk(tab, 0) == if has_chalk { [".o", ".g", "o"] } else { ["", "", ""] }
   expect tab.is_enabled("Keep chalk") == has_chalk
-  expect tab.is_visible(css(".speech .sr-only")) == has_chalk
+  expect heard_chalk(tab)
+    == if has_chalk { "A1: empty or coin. B1: empty or gem. C1: coin." } else { "" }
 }
 
 test "only pencilling in its own row lifts the chalk, and no change to marks closes the hint" {

@@ -1,16 +1,16 @@
-import test_tabs { css, open_tab, wait }
-import ./playing { first_hoard, lay_out }
+import test_tabs { open_tab, wait }
+import ./playing { first_hoard, lay_out, shown_mood }
 
 with test_tabs
 
 test "the dragon's mood follows the game" {
   tab = open_tab("/")
-  expect tab.attribute(css("#dragon"), "data-mood") == "content"
+  expect shown_mood(tab) == "content"
   tab.click("Tilt left")
   wait(1s)
-  expect tab.attribute(css("#dragon"), "data-mood") == "cross"
+  expect shown_mood(tab) == "cross"
   tab.click("Hint")
-  expect tab.attribute(css("#dragon"), "data-mood") == "thoughtful"
+  expect shown_mood(tab) == "thoughtful"
   lay_out(tab, first_hoard)
-  expect tab.attribute(css("#dragon"), "data-mood") == "delighted"
+  expect shown_mood(tab) == "delighted"
 }

@@ -1,9 +1,10 @@
 // Each cave keeps its own hint and chalk while the player is in another.
 import random
-import test_tabs { css, open_tab }
+import test_tabs { open_tab }
 import ./pixels { chalk, drawn_marks, frames }
 import ./playing {
   enter_cave, first_hoard, floor, lay_out, marks, open_still_tab, pencil, seen, speech, square,
+  square_at,
 }
 import ./rules/caves { Cave }
 
@@ -68,7 +69,7 @@ test "whatever is played in between, each cave goes as it would for a player who
     (cave, stayer) = (visited[turn % 2], stayers[turn % 2])
     enter_cave(wanderer, cave.title)
     expect seen(wanderer) == seen(stayer)
-    target = css("#square-{rng.below(3)}-{rng.below(3)}")
+    target = square_at(rng.below(3), rng.below(3))
     for key in turns[rng.below(turns.size)].split(' ') {
       for tab in [wanderer, stayer] { tab.press_in(target, key) }
     }

@@ -1,9 +1,7 @@
 import test_tabs { BrowserTab, css, open_blank_tab, open_tab, wait }
-import ./playing { enter_cave, first_hoard, floor, label, lay_out, speech, square }
+import ./playing { cave_tab, enter_cave, first_hoard, floor, label, lay_out, speech, square, tally }
 
 with test_tabs
-
-fn tally(tab: BrowserTab) -> List<Text> { tab.texts(css(".tally span")) }
 
 test "a restored hoard is counted once, and leads on to the next" {
   tab = open_tab("/")
@@ -115,7 +113,7 @@ test "a save that's spoiled during play is announced, whichever move replaces it
   is_heard = each(true, false)
   tab = open_tab("/")
   expect notices(tab) == 0
-  for target in ["Hint", square("B2"), "Undo", "Clear", css("[role=tab] span", text: "Den")] {
+  for target in ["Hint", square("B2"), "Undo", "Clear", cave_tab("Den")] {
     tab.click(square("A1"))
     expect notices(tab) == 0
     tab.store(:local, "sliding-hoard", unreadable_save, is_heard: is_heard)

@@ -1,8 +1,8 @@
 // Two tabs take random turns at one game, and after each turn both have to show what a plain model
 // does. That covers the page's own state, which lies between the controls and the proved rules.
 import random
-import test_tabs { BrowserTab, css, wait }
-import ./playing { enter_cave, floor, marks, open_still_tab, speech }
+import test_tabs { BrowserTab, wait }
+import ./playing { enter_cave, floor, heard_chalk, marks, open_still_tab, speech, square_at, tally }
 import ./rules/caves { Cave }
 import ./rules/notation { hoard_text, line_of }
 import ./rules/sketch { slides_into }
@@ -114,8 +114,7 @@ fn Model.step_by_hand(edit self, player: Size, squares: Squares) {
 
 fn Model.ask(edit self, player: Size, tab: BrowserTab, row: Size) {
   (here, size) = (@here(), @here().cave.size)
-  is_hinted =
-    speech(tab).starts_with("Row {row + 1} reads") and tab.is_visible(css(".speech .sr-only"))
+  is_hinted = speech(tab).starts_with("Row {row + 1} reads") and heard_chalk(tab) != ""
   tab.press_in(@target(row * size), "c")
   if here.is_restored() or here.is_full(row) or is_hinted or here.asked[player]?.row == row {
     return
@@ -153,7 +152,7 @@ fn choose(tab: BrowserTab, letter: u8) {
 }
 
 fn Model.target(self, at: Size) -> Text {
-  css("#square-{at / @here().cave.size}-{at % @here().cave.size}")
+  square_at(at / @here().cave.size, at % @here().cave.size)
 }
 
 // Drags the pencil from a square to the end of its row.
@@ -182,7 +181,7 @@ fn Model.pencil(edit self, player: Size, tab: BrowserTab, from: Size, letter: u8
 // The model takes the chalk from what a screen reader is told, as in "A1: empty or coin. ".
 fn Model.keep_chalk(edit self, player: Size, tab: BrowserTab) {
   var squares = @here().squares
-  for offer in tab.texts(css(".speech .sr-only")).join("").split_text(". ") {
+  for offer in heard_chalk(tab).split_text(". ") {
     at = Int(offer[1] - '1') * @here().cave.size + Int(offer[0] - 'A')
     if squares[at].letter != '_' { continue }
     chalked = [("coin", u8('o')), ("gem", 'g'), ("cup", 'u'), ("empty", '.')]
@@ -298,13 +297,13 @@ fn Model.expect_shown(self, player: Size, tab: BrowserTab) {
   expect marks(tab) == here.shown_marks()
   if here.asked[player] is some(asked) {
     expect speech(tab) == "I’ve chalked what each column could leave in row {asked.row + 1}."
-    expect tab.texts(css(".speech .sr-only")) == [asked.in_words(here)] and tab.is_visible("Hint")
+    expect heard_chalk(tab) == asked.in_words(here) and tab.is_visible("Hint")
   } else {
     expect not speech(tab).starts_with("I’ve chalked")
   }
 
   expect tab.is_enabled("Clear") == not (here.is_restored() or here.squares == blank(here.cave))
-  expect tab.texts(css(".tally span")) == [
+  expect tally(tab) == [
     "{here.cave.title} hoard no. {here.number}",
     "{restored.with_noun("hoard", "hoards")} restored",
   ]

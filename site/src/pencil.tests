@@ -1,6 +1,8 @@
 import test_tabs { BrowserTab, css, open_blank_tab, open_tab, wait }
 import ./pixels { chalk, drawn_marks, seals }
-import ./playing { enter_cave, floor, label, lay_out, marks, pencil, speech, square }
+import ./playing {
+  enter_cave, floor, label, lay_out, marks, open_touch_tab, pencil, speech, square,
+}
 
 with test_tabs
 
@@ -93,9 +95,7 @@ test "P, Space, Delete and a right click pencil too, and a held key acts once" {
 }
 
 test "a second finger on a decided square takes back the first's mark, and makes none" {
-  tab = open_blank_tab()
-  tab.add_touch_screen()
-  tab.visit("/")
+  tab = open_touch_tab(1280, 800)
   tab.tap(square("C3"))
   tab.tap("Pencil")
   tab.finger_down(square("A1"), 20.0, 20.0, finger: 1)

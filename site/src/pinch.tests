@@ -1,8 +1,9 @@
 // Two fingers on the board zoom the page, and change nothing.
 import random
-import test_tabs { BrowserTab, css, open_blank_tab, wait }
+import test_tabs { BrowserTab, css, wait }
 import ./playing {
-  enter_cave, first_hoard, floor, lay_out, marks, open_still_tab, seen, speech, square,
+  enter_cave, first_hoard, floor, lay_out, marks, open_still_tab, open_touch_tab, seen, speech,
+  square, square_at,
 }
 
 with test_tabs
@@ -10,11 +11,7 @@ with test_tabs
 const bare_row = " _______"
 
 fn open_on_phone(cave: Str) -> BrowserTab {
-  tab = open_blank_tab()
-  tab.add_touch_screen()
-  tab.set_reduced_motion(true)
-  tab.resize(390, 800)
-  tab.visit("/")
+  tab = open_touch_tab(390, 800, is_still: true)
   enter_cave(tab, cave)
   tab
 }
@@ -71,7 +68,7 @@ fn land_anywhere(tab: BrowserTab, finger: Int, edit rng: random.Rng) {
   }
 }
 
-fn any_square(edit rng: random.Rng) -> Text { css("#square-{rng.below(4)}-{rng.below(4)}") }
+fn any_square(edit rng: random.Rng) -> Text { square_at(rng.below(4), rng.below(4)) }
 
 // Two fingers land. Then they and a third come, go and move at random, until all have lifted.
 fn fumble(tab: BrowserTab, edit rng: random.Rng) {

@@ -6,9 +6,13 @@ import ./rules/grid { Wall, indexes }
 // Points are in the board's own units, of which there are 1000 across it.
 data Canvas { tab: BrowserTab, id: Text, scale: F64, size: Size }
 
+// How many squares there are along one side of the floor that's on show.
+pub fn floor_size(tab: BrowserTab) -> Size {
+  F64(tab.count(css(".squares button"))).sqrt().to_int_clamped(1, 9)
+}
+
 fn canvas_of(tab: BrowserTab, id: Str) -> Canvas {
-  size = F64(tab.count(css(".squares button"))).sqrt().to_int_clamped(1, 9)
-  Canvas { tab, id, scale: tab.bounding_box(css(id)).width / 1000.0, size }
+  Canvas { tab, id, scale: tab.bounding_box(css(id)).width / 1000.0, size: floor_size(tab) }
 }
 
 fn Canvas.color(self, x: F64, y: F64) -> TestColor {

@@ -2,7 +2,9 @@
 import json
 import random
 import test_tabs { BrowserTab, css, open_tab }
-import ./playing { enter_cave, first_hoard, floor, lay_out, open_still_tab, square }
+import ./playing {
+  enter_cave, first_hoard, floor, lay_out, open_still_tab, square, square_at, tally,
+}
 import ./rules/caves { Cave }
 import ./rules/notation { notes_text }
 import ./rules/progress { Progress }
@@ -36,7 +38,7 @@ test "a tab whose save failed catches up with another tab, and saves from there"
   first.click("Next hoard")
   lay_out(first, "u__ ___ ___")
   first.reload()
-  expect first.texts(css(".tally span")) == ["Nook hoard no. 2", "1 hoard restored"]
+  expect tally(first) == ["Nook hoard no. 2", "1 hoard restored"]
   expect floor(first) == "u__ ___ ___"
   enter_cave(first, "Den")
   expect floor(first) == den_with_cup
@@ -79,7 +81,7 @@ fn Game.take_turn(edit self, tab: BrowserTab, edit rng: random.Rng) {
     enter_cave(tab, two_caves[@shown].title)
   } else {
     column = rng.below(3)
-    tab.click(css("#square-0-{column}"))
+    tab.click(square_at(0, column))
     was = copy @floors[@shown]
     @floors[@shown] =
       "{was[..column]}{if was[column] == 'o' { "_" } else { "o" }}{was[column + 1..]}"

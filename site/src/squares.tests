@@ -1,6 +1,6 @@
 import random
-import test_tabs { BrowserTab, css, open_blank_tab, open_tab, wait }
-import ./playing { enter_cave, first_hoard, floor, lay_out, speech, square }
+import test_tabs { BrowserTab, css, open_tab, wait }
+import ./playing { enter_cave, first_hoard, floor, lay_out, open_touch_tab, speech, square }
 
 with test_tabs
 
@@ -130,10 +130,8 @@ const joltings: List<List<Jolt>> = [
 test "however the floor moves under a mouse or a finger, the press ends there, as one step" {
   set_time_limit(120s)
   (jolts, is_finger) = (each(joltings), each(false, true))
-  tab = open_blank_tab()
-  if is_finger { tab.add_touch_screen() }
+  tab = if is_finger { open_touch_tab(390, 500) } else { open_tab("/") }
   tab.resize(390, 500)
-  tab.visit("/")
   if is_finger {
     tab.finger_down(square("A1"), 20.0, 20.0)
   } else {
@@ -181,9 +179,7 @@ test "a drag goes on if the window changes and the floor stays where it is" {
 }
 
 test "a tap places once, and two fingers place nothing" {
-  tab = open_blank_tab()
-  tab.add_touch_screen()
-  tab.visit("/")
+  tab = open_touch_tab(1280, 800)
   tab.tap(square("B1"))
   expect floor(tab) == "_o_ ___ ___"
   tab.finger_down(square("A3"), 20.0, 20.0, finger: 1)
