@@ -2,6 +2,7 @@ import test_tabs { BoundingBox, BrowserTab, css, open_tab, wait }
 import ./pixels { chalk, drawn_marks, frames, has_bare_edges }
 import ./playing { enter_cave, floor, open_still_tab, speech, square }
 import ./rules/caves { Cave }
+import ./stored { save_elsewhere }
 
 with test_tabs
 
@@ -199,7 +200,7 @@ test "the notice of an unreadable save moves nothing, and hides only the dragon"
   tab = open_still_tab()
   tab.resize(width, height)
   before = places_to_press(tab)
-  tab.store(:local, "sliding-hoard", "spoiled")
+  save_elsewhere(tab, "spoiled")
   expect is_within(tab.bounding_box(css(".toast")), tab.bounding_box(css("#dragon")))
   expect places_to_press(tab) == before
   tab.click("Dismiss")

@@ -5,6 +5,7 @@ import ./playing {
   enter_cave, first_hoard, floor, heard_chalk, lay_out, marks, open_still_tab, open_touch_tab,
   pencil, shown_mood, speech, square,
 }
+import ./stored { nook_save, save_elsewhere }
 
 with test_tabs
 
@@ -194,7 +195,7 @@ test "a tab that's behind gets no chalk, and doesn't bring back a hint's that wa
   tab = open_tab("/")
   tab.click("Hint")
   tab.click("Keep chalk")
-  tab.store(:local, "sliding-hoard", `{"attempts": [["nook", {"hints": 1}]]}`, is_heard: false)
+  save_elsewhere(tab, nook_save(`{"hints": 1}`), is_heard: false)
   ask_by_key(tab, 3)
   expect marks(tab) == "" and tab.is_visible("Show me") and tab.is_disabled("Keep chalk")
   expect_hints(tab, "1 hint")

@@ -2,6 +2,7 @@
 import test_tabs { BrowserTab, open_tab, wait }
 import ./pixels { chalk, drawn_marks, frames }
 import ./playing { enter_cave, floor, heard_chalk, lay_out, marks, pencil, square }
+import ./stored { nook_save, save_elsewhere }
 
 with test_tabs
 
@@ -89,8 +90,8 @@ test "another tab's marks leave the hint and its chalk, even if this tab missed 
   tab = open_tab("/")
   tab.click("Hint")
   is_heard = each(true, false)
-  save = `{"attempts": [["nook", {"marks": [[{"cup": true, "empty": true}]]}]]}`
-  tab.store(:local, "sliding-hoard", save, is_heard: is_heard)
+  save = nook_save(`{"marks": [[{"cup": true, "empty": true}]]}`)
+  save_elsewhere(tab, save, is_heard: is_heard)
   if not is_heard { tab.click(each("Keep chalk", "Show me")) }
   expect marks(tab) == "A1:u." and floor(tab) == "___ ___ ___"
   expect_hint(tab, true)

@@ -1,5 +1,6 @@
 import test_tabs { open_tab }
 import ./playing { enter_cave, first_hoard, floor, lay_out, square }
+import ./stored { nook_save, save_elsewhere }
 
 with test_tabs
 
@@ -74,8 +75,7 @@ test "a cave's steps end if its floor or its hoard changes while it's out of sig
   tab.click(each("Clear", "Undo"))
   enter_cave(tab, "Den")
   nook = each(`{"number": 2}`, `{"rows": [["gem"]]}`)
-  save = "\{\"cave\": \"den\", \"attempts\": [[\"nook\", {nook}]]}"
-  tab.store(:local, "sliding-hoard", save, is_heard: each(true, false))
+  save_elsewhere(tab, nook_save(nook, shown: :den), is_heard: each(true, false))
   enter_cave(tab, "Nook")
   expect tab.is_disabled("Undo") and tab.is_disabled("Redo")
 }
@@ -83,8 +83,8 @@ test "a cave's steps end if its floor or its hoard changes while it's out of sig
 test "a tab that has missed a hint and a change of cave keeps its steps where it made them" {
   tab = open_tab("/")
   tab.click(square("A1"))
-  save = `{"cave": "den", "attempts": [["nook", {"rows": [["coin"]], "hints": 1}]]}`
-  tab.store(:local, "sliding-hoard", save, is_heard: false)
+  save = nook_save(`{"rows": [["coin"]], "hints": 1}`, shown: :den)
+  save_elsewhere(tab, save, is_heard: false)
   tab.hover(square("B1"))
   tab.pointer_down()
   tab.pointer_up()

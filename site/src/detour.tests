@@ -7,6 +7,7 @@ import ./playing {
   square_at,
 }
 import ./rules/caves { Cave }
+import ./stored { nook_save, save_elsewhere }
 
 with test_tabs
 
@@ -85,13 +86,7 @@ test "another tab's change ends a hint or chalk for good while its cave is out o
     each((`{"hints": 5}`, true), (`{"rows": [[], ["coin"]]}`, false), (`{"number": 2}`, false))
 
   // The second save puts the Nook back as it was.
-  for attempt in [nook, `{}`] {
-    tab.store(
-      :local,
-      "sliding-hoard",
-      "\{\"cave\": \"den\", \"attempts\": [[\"nook\", {attempt}]]}",
-    )
-  }
+  for attempt in [nook, `{}`] { save_elsewhere(tab, nook_save(attempt, shown: :den)) }
 
   enter_cave(tab, "Nook")
   expect chalk(tab, 0) == if is_kept { [".o", ".g", "o"] } else { ["", "", ""] }
@@ -101,7 +96,7 @@ test "another tab's change ends a hint or chalk for good while its cave is out o
 test "what a tab does in a cave that it didn't know was left stays with that cave" {
   tab = open_tab("/")
   tab.click("Hint")
-  tab.store(:local, "sliding-hoard", `{"cave": "den"}`, is_heard: false)
+  save_elsewhere(tab, `{"cave": "den"}`, is_heard: false)
   (button, remark) = each(("Show me", "However row 1"), ("Keep chalk", "Row 1 reads"))
   tab.click(button)
   expect speech(tab).starts_with("My claws")

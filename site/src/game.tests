@@ -1,5 +1,6 @@
-import test_tabs { BrowserTab, css, open_blank_tab, open_tab, wait }
+import test_tabs { BrowserTab, css, open_tab, wait }
 import ./playing { cave_tab, enter_cave, first_hoard, floor, label, lay_out, speech, square, tally }
+import ./stored { nook_save, open_saved, save_elsewhere, unread_text }
 
 with test_tabs
 
@@ -69,7 +70,7 @@ test "a drag ends if another tab changes the cave" {
   enter_cave(first, "Den")
   first.hover(square("D4"))
   first.pointer_down()
-  first.store(:local, "sliding-hoard", `{"cave": "nook"}`)
+  save_elsewhere(first, `{"cave": "nook"}`)
   first.point_at(square("A1"), 20.0, 20.0)
   first.pointer_up()
   expect floor(first) == "___ ___ ___"
@@ -77,7 +78,7 @@ test "a drag ends if another tab changes the cave" {
 
 test "a save that can't be read gives a fresh game" {
   tab = open_tab("/")
-  tab.store(:local, "sliding-hoard", `{"attempts": [["nook", {"number": 0}]]}`)
+  save_elsewhere(tab, nook_save(`{"number": 0}`))
   tab.reload()
   tab.click(square("A1"))
   expect floor(tab) == "o__ ___ ___" and tally(tab)[0] == "Nook hoard no. 1"
@@ -92,9 +93,7 @@ const notice = "Your saved game couldn’t be read, so every cave starts afresh.
 fn notices(tab: BrowserTab) -> Int { tab.count(css("[role=alert] .toast"), showing: notice) }
 
 test "an unreadable save is announced once, and its text is kept" {
-  tab = open_blank_tab()
-  tab.store(:local, "sliding-hoard", unreadable_save)
-  tab.visit("/")
+  tab = open_saved(unreadable_save)
   expect tally(tab)[0] == "Nook hoard no. 1" and notices(tab) == 1
   squares = tab.bounding_box(css(".squares"))
   for target in each([square("A1"), "Dismiss"], ["Dismiss", square("A1")]) {
@@ -103,7 +102,7 @@ test "an unreadable save is announced once, and its text is kept" {
   }
 
   expect notices(tab) == 0 and tab.bounding_box(css(".squares")) == squares
-  expect tab.stored(:local, "sliding-hoard.unread") == unreadable_save
+  expect unread_text(tab) == unreadable_save
   tab.reload()
   expect floor(tab) == "o__ ___ ___" and notices(tab) == 0
 }
@@ -116,7 +115,7 @@ test "a save that's spoiled during play is announced, whichever move replaces it
   for target in ["Hint", square("B2"), "Undo", "Clear", cave_tab("Den")] {
     tab.click(square("A1"))
     expect notices(tab) == 0
-    tab.store(:local, "sliding-hoard", unreadable_save, is_heard: is_heard)
+    save_elsewhere(tab, unreadable_save, is_heard: is_heard)
     if is_heard { expect notices(tab) == 1 }
     tab.click(if tab.is_enabled(target) { target } else { square("C3") })
     expect notices(tab) == 1
@@ -126,12 +125,10 @@ test "a save that's spoiled during play is announced, whichever move replaces it
 
 test "each unreadable save is announced, by one notice at a time" {
   is_dismissed = each(true, false)
-  tab = open_blank_tab()
-  tab.store(:local, "sliding-hoard", each("", "null", `{"cave": "attic"}`))
-  tab.visit("/")
+  tab = open_saved(each("", "null", `{"cave": "attic"}`))
   expect notices(tab) == 1
   if is_dismissed { tab.click("Dismiss") }
-  tab.store(:local, "sliding-hoard", unreadable_save)
+  save_elsewhere(tab, unreadable_save)
   tab.click(square("A1"))
   expect notices(tab) == 1 and floor(tab) == "o__ ___ ___"
 }
@@ -140,7 +137,7 @@ test "a save that's spoiled in the same way again is announced again" {
   is_heard = each(true, false)
   tab = open_tab("/")
   for _ in 0..2 {
-    tab.store(:local, "sliding-hoard", unreadable_save, is_heard: is_heard)
+    save_elsewhere(tab, unreadable_save, is_heard: is_heard)
     tab.click(square("A1"))
     expect notices(tab) == 1
     tab.click("Dismiss")
@@ -149,7 +146,7 @@ test "a save that's spoiled in the same way again is announced again" {
 
 test "an unreadable save that can't be replaced is announced once, and play goes on" {
   tab = open_tab("/")
-  tab.store(:local, "sliding-hoard", unreadable_save)
+  save_elsewhere(tab, unreadable_save)
   tab.set_storage_full(true)
   tab.click("Dismiss")
   lay_out(tab, "_go o__ ___")
@@ -164,14 +161,6 @@ test "the game goes on when nothing can be saved" {
   expect speech(tab).contains("Every piece")
 }
 
-// Opens the page on a save that has only this attempt in the Nook.
-fn open_saved_nook(attempt: Str) -> BrowserTab {
-  tab = open_blank_tab()
-  tab.store(:local, "sliding-hoard", "\{\"attempts\": [[\"nook\", {attempt}]]}")
-  tab.visit("/")
-  tab
-}
-
 fn restore_by_hints(tab: BrowserTab) {
   while tab.is_enabled("Hint") {
     tab.click("Hint")
@@ -180,7 +169,7 @@ fn restore_by_hints(tab: BrowserTab) {
 }
 
 test "the last hoard that can be numbered is played like any other, and has no next" {
-  tab = open_saved_nook(`{"number": 4294967294}`)
+  tab = open_saved(nook_save(`{"number": 4294967294}`))
   restore_by_hints(tab)
   expect speech(tab).ends_with("about my next hoard…")
   tab.click("Next hoard")
@@ -193,21 +182,17 @@ test "the last hoard that can be numbered is played like any other, and has no n
 }
 
 test "hints are still given once their count can go no higher" {
-  tab = open_saved_nook(`{"hints": 4294967295}`)
+  tab = open_saved(nook_save(`{"hints": 4294967295}`))
   restore_by_hints(tab)
   expect speech(tab).contains("with 4,294,967,295 hints from me")
-}
-
-// A tab that's frozen, or that saves at the same moment as another, misses what the other saved.
-fn save_unheard(tab: BrowserTab, nook_rows: Str, is_restored: Bool) {
-  nook = "\{\"rows\": {nook_rows}, \"is_restored\": {is_restored}}"
-  tab.store(:local, "sliding-hoard", "\{\"attempts\": [[\"nook\", {nook}]]}", is_heard: false)
 }
 
 test "a tab that's behind can't spoil a hoard that another has restored" {
   tab = open_tab("/")
   tab.click(square("A3"))
-  save_unheard(tab, `[[null, "gem", "coin"], ["coin", null, "gem"], [null, null, "cup"]]`, true)
+  restored = `{"rows": [[null, "gem", "coin"], ["coin", null, "gem"], [null, null, "cup"]], `
+    + `"is_restored": true}`
+  save_elsewhere(tab, nook_save(restored), is_heard: false)
   tab.click(each(square("A1"), "Undo", "Clear", "Hint"))
   tab.reload()
   expect floor(tab) == first_hoard and tally(tab)[1] == "1 hoard restored"
@@ -217,7 +202,7 @@ test "a tab that's behind can't spoil a hoard that another has restored" {
 test "a tab that's behind catches up, and doesn't erase what it hadn't seen" {
   tab = open_tab("/")
   tab.click(square("A3"))
-  save_unheard(tab, `[[null, "gem", null], [], ["coin"]]`, false)
+  save_elsewhere(tab, nook_save(`{"rows": [[null, "gem", null], [], ["coin"]]}`), is_heard: false)
   tab.click(each(square("A1"), "Undo", "Clear"))
   expect floor(tab) == "_g_ ___ o__" and tab.is_disabled("Undo") and tab.is_disabled("Redo")
   tab.click(square("C1"))
@@ -226,7 +211,7 @@ test "a tab that's behind catches up, and doesn't erase what it hadn't seen" {
 
 test "a tab that has missed the next hoard puts nothing on it" {
   tab = open_tab("/")
-  tab.store(:local, "sliding-hoard", `{"attempts": [["nook", {"number": 2}]]}`, is_heard: false)
+  save_elsewhere(tab, nook_save(`{"number": 2}`), is_heard: false)
   tab.click(square("A1"))
   expect tally(tab)[0] == "Nook hoard no. 2" and floor(tab) == "___ ___ ___"
   expect tab.is_disabled("Undo")
@@ -234,7 +219,7 @@ test "a tab that has missed the next hoard puts nothing on it" {
 
 test "a tab that's behind isn't charged for a hint that it never shows" {
   tab = open_tab("/")
-  save_unheard(tab, `[[], [], [null, null, "cup"]]`, false)
+  save_elsewhere(tab, nook_save(`{"rows": [[], [], [null, null, "cup"]]}`), is_heard: false)
   tab.click("Hint")
   expect floor(tab) == "___ ___ __u" and tab.is_visible("Hint")
   lay_out(tab, "_go o_g ___")
@@ -243,7 +228,7 @@ test "a tab that's behind isn't charged for a hint that it never shows" {
 
 test "a tab that has missed a change of cave isn't charged for a hint in the old one" {
   tab = open_tab("/")
-  tab.store(:local, "sliding-hoard", `{"cave": "den"}`, is_heard: false)
+  save_elsewhere(tab, `{"cave": "den"}`, is_heard: false)
   tab.click("Hint")
   expect tally(tab)[0] == "Den hoard no. 1" and tab.is_visible("Hint")
   enter_cave(tab, "Nook")
@@ -255,7 +240,7 @@ const marked_nook =
   `{"rows": [[null, "gem"]], "marks": [[{"empty": true, "coin": true}, {"cup": true}]]}`
 
 test "saved marks are read out on undecided squares, and are cleared and brought back with the floor" {
-  tab = open_saved_nook(marked_nook)
+  tab = open_saved(nook_save(marked_nook))
   expect label(tab, "A1") == "A1: undecided, marked coin, empty" and label(tab, "B1") == "B1: gem"
   tab.click("Clear")
   expect label(tab, "A1") == "A1: undecided" and label(tab, "B1") == "B1: undecided"
@@ -269,8 +254,8 @@ test "saved marks are read out on undecided squares, and are cleared and brought
 test "a tab that has missed only a mark catches up, and doesn't erase it" {
   tab = open_tab("/")
   tab.click(square("A1"))
-  save = `{"attempts": [["nook", {"rows": [["coin"]], "marks": [[{}, {"gem": true}]]}]]}`
-  tab.store(:local, "sliding-hoard", save, is_heard: false)
+  save = nook_save(`{"rows": [["coin"]], "marks": [[{}, {"gem": true}]]}`)
+  save_elsewhere(tab, save, is_heard: false)
   tab.click(each(square("C3"), "Undo", "Clear", "Hint"))
   expect floor(tab) == "o__ ___ ___" and label(tab, "B1") == "B1: undecided, marked gem"
   expect tab.is_disabled("Undo") and tab.is_visible("Hint")

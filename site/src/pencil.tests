@@ -1,8 +1,9 @@
-import test_tabs { BrowserTab, css, open_blank_tab, open_tab, wait }
+import test_tabs { BrowserTab, css, open_tab, wait }
 import ./pixels { chalk, drawn_marks, seals }
 import ./playing {
   enter_cave, floor, label, lay_out, marks, open_touch_tab, pencil, speech, square,
 }
+import ./stored { open_saved, saved_text }
 
 with test_tabs
 
@@ -66,9 +67,7 @@ const save_from_before_marks = `{"cave":"nook","attempts":[["nook",{"number":1,`
   + `"rows":[[null,null,null],["coin",null,null],[null,null,null]],"hints":0,"is_restored":false}]]}`
 
 test "an older save opens with no marks, and another tab's mark ends this one's steps" {
-  first = open_blank_tab()
-  first.store(:local, "sliding-hoard", save_from_before_marks)
-  first.visit("/")
+  first = open_saved(save_from_before_marks)
   expect floor(first) == "___ o__ ___" and marks(first) == "" and first.count(css(".toast")) == 0
   first.click(square("C1"))
   pencil(open_tab("/"), "B1:g")
@@ -146,10 +145,10 @@ test "marks count for nothing in a tilt or a win, and neither shows them" {
   expect speech(tab).contains("Every piece")
   expect marks(tab) == "" and drawn_marks(tab, 1) == ["", "", ""]
 
-  saved = tab.stored(:local, "sliding-hoard")
+  saved = saved_text(tab)
   tab.focus(square("B2"))
   for key in ["delete", "p", "space"] { tab.press(key) }
-  expect tab.stored(:local, "sliding-hoard") == saved
+  expect saved_text(tab) == saved
   tab.click("Next hoard")
   expect marks(tab) == "" and tab.is_disabled("Clear")
 }

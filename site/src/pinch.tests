@@ -5,6 +5,7 @@ import ./playing {
   enter_cave, first_hoard, floor, lay_out, marks, open_still_tab, open_touch_tab, seen, speech,
   square, square_at,
 }
+import ./stored { nook_save, save_elsewhere }
 
 with test_tabs
 
@@ -154,8 +155,8 @@ test "a pinch takes back a press that had ended on its own square, and no press 
     }
     "key" => tab.press_in(square("C3"), "space")
     else => {
-      save = `{"attempts": [["nook", {"rows": [["coin", "cup"]]}]]}`
-      tab.store(:local, "sliding-hoard", save, is_heard: each(true, false))
+      save = nook_save(`{"rows": [["coin", "cup"]]}`)
+      save_elsewhere(tab, save, is_heard: each(true, false))
     }
   }
 

@@ -8,10 +8,10 @@ import ./playing {
 import ./rules/caves { Cave }
 import ./rules/notation { notes_text }
 import ./rules/progress { Progress }
+import ./stored { nook_save, save_elsewhere, saved_text, unread_text }
 
 with test_tabs
 
-const save_key = "sliding-hoard"
 const full_notice = "Your changes couldn't be saved on this device."
 const den_with_cup = "_u__ ____ ____ ____"
 
@@ -66,7 +66,7 @@ const two_caves: List<Cave> = [:nook, :den]
 data Game { shown: Size = 0, floors: List<Text> = ["___ ___ ___", "____ ____ ____ ____"] }
 
 fn saved_game(tab: BrowserTab) -> Game {
-  text = tab.stored(:local, save_key) else return Game {}
+  text = saved_text(tab) else return Game {}
   progress = json.try_decode<Progress>(text) else panic("the save can be read")
   Game {
     shown: two_caves.find(progress.cave) else panic("no other cave is entered"),
@@ -104,12 +104,12 @@ test "however storage fills and empties, a move is saved if there's room, and er
       tabs[player].reload()
       shown[player] = saved
     } else {
-      text_before = tabs[player].stored(:local, save_key)
+      text_before = saved_text(tabs[player])
       shown[player].take_turn(tabs[player], edit rng)
       if not is_full { saved = shown[player] }
 
       // A tab only loses the moves that it couldn't save when another has changed the save.
-      if tabs[player].stored(:local, save_key) != text_before { shown[1 - player] = saved }
+      if saved_text(tabs[player]) != text_before { shown[1 - player] = saved }
     }
 
     expect saved_game(tabs[0]) == saved
@@ -121,7 +121,7 @@ test "a tab whose save failed, and that missed another's, loses one press and no
   tab = open_tab("/")
   tab.click(square("A3"))
   miss_a_save(tab)
-  tab.store(:local, save_key, `{"attempts": [["nook", {"rows": [["cup"]]}]]}`, is_heard: false)
+  save_elsewhere(tab, nook_save(`{"rows": [["cup"]]}`), is_heard: false)
   tab.click(each(square("C1"), "Undo", "Clear", "Hint"))
   expect floor(tab) == "u__ ___ ___" and tab.is_disabled("Undo") and tab.is_visible("Hint")
   tab.click(square("C2"))
@@ -132,7 +132,7 @@ test "a tab whose save failed, and that missed another's, loses one press and no
 test "a tab that catches up while storage is still full saves its later moves once there's room" {
   tab = open_tab("/")
   miss_a_save(tab)
-  tab.store(:local, save_key, `{"attempts": [["nook", {"rows": [["cup"]]}]]}`)
+  save_elsewhere(tab, nook_save(`{"rows": [["cup"]]}`))
   tab.set_storage_full(true)
   for name in ["A2", "B2"] { tab.click(square(name)) }
   expect tab.is_visible(full_notice)
@@ -147,11 +147,11 @@ test "a tab whose save failed loses nothing if the save is then removed or spoil
   tab = open_tab("/")
   tab.click(square("A3"))
   miss_a_save(tab)
-  tab.store(:local, save_key, replacement, is_heard: is_heard)
+  save_elsewhere(tab, replacement, is_heard: is_heard)
   tab.click(square("C2"))
   expect tab.count(css(".toast"), showing: "couldn’t be read")
     == if replacement is none { 0 } else { 1 }
-  expect tab.stored(:local, "sliding-hoard.unread") == replacement
+  expect unread_text(tab) == replacement
   tab.reload()
   expect floor(tab) == "_g_ __g o__"
 }

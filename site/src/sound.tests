@@ -1,5 +1,6 @@
 import test_tabs { open_tab }
 import ./playing { square }
+import ./stored { saved_text }
 
 test "the sound stays off after a reload" with test_tabs {
   tab = open_tab("/")
@@ -12,9 +13,9 @@ test "the sound stays off after a reload" with test_tabs {
 test "the sound switch leaves the saved game alone" with test_tabs {
   tab = open_tab("/")
   tab.click(square("A1"))
-  saved = tab.stored(:local, "sliding-hoard") else panic("a press is saved")
+  saved = saved_text(tab) else panic("a press is saved")
   for _ in 0..2 {
     tab.click("Sound")
-    expect tab.stored(:local, "sliding-hoard") == saved
+    expect saved_text(tab) == saved
   }
 }
