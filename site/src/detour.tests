@@ -1,6 +1,6 @@
 // Each cave keeps its own hint and chalk while the player is in another.
 import random
-import test_tabs { open_tab }
+import test_tabs { open_tab, wait }
 import ./pixels { chalk, drawn_marks, frames }
 import ./playing {
   enter_cave, first_hoard, floor, lay_out, marks, open_still_tab, pencil, seen, speech, square,
@@ -34,6 +34,19 @@ test "each cave keeps its own hint, shows it only there, and counts it once" {
   expect floor(tab) == "____ ____ ogg. ____"
   lay_out(tab, "_u_u gg_o ____ g___")
   expect speech(tab).contains("with 1 hint from me")
+}
+
+test "a tilt and a hint are left behind in their cave" {
+  tab = open_tab("/")
+  enter_cave(tab, "Abyss")
+  tab.click(square("G7"))
+  tab.click("Hint")
+  tab.click("Tilt left")
+  wait(1s)
+  enter_cave(tab, "Nook")
+  expect speech(tab).starts_with("My floor tilted") and tab.is_visible("Hint")
+  expect tab.attribute("Tilt left", "aria-pressed") == "false"
+  expect tab.attribute(square("A1"), "tabindex") == "0"
 }
 
 test "pencilling or a hint in one cave neither lifts another's chalk nor brings it back" {

@@ -1,9 +1,9 @@
-import test_tabs { BrowserTab, css, open_tab, wait }
+import test_tabs { BrowserTab, open_tab, wait }
 import ./pixels { chalk, drawn_marks, seals }
 import ./playing {
   enter_cave, floor, label, lay_out, marks, open_touch_tab, pencil, speech, square,
 }
-import ./stored { open_saved, saved_text }
+import ./stored { saved_text }
 
 with test_tabs
 
@@ -61,17 +61,6 @@ test "deciding a square hides its marks, which Delete and Clear remove and Undo 
   expect label(tab, "B1") == "B1: gem"
   tab.press_in(square("B1"), "delete")
   expect label(tab, "B1") == "B1: undecided, marked gem, cup"
-}
-
-const save_from_before_marks = `{"cave":"nook","attempts":[["nook",{"number":1,`
-  + `"rows":[[null,null,null],["coin",null,null],[null,null,null]],"hints":0,"is_restored":false}]]}`
-
-test "an older save opens with no marks, and another tab's mark ends this one's steps" {
-  first = open_saved(save_from_before_marks)
-  expect floor(first) == "___ o__ ___" and marks(first) == "" and first.count(css(".toast")) == 0
-  first.click(square("C1"))
-  pencil(open_tab("/"), "B1:g")
-  expect floor(first) == "__o o__ ___" and marks(first) == "B1:g" and first.is_disabled("Undo")
 }
 
 test "P, Space, Delete and a right click pencil too, and a held key acts once" {

@@ -1,16 +1,142 @@
-// What's kept when the browser's storage fills up, and then has room again.
+// The save: what it keeps, a save that can't be read, and storage that fills up and empties.
 import json
 import random
-import test_tabs { BrowserTab, css, open_tab }
+import test_tabs { BrowserTab, css, open_tab, wait }
 import ./playing {
-  enter_cave, first_hoard, floor, lay_out, open_still_tab, square, square_at, tally,
+  cave_tab, enter_cave, first_hoard, floor, label, lay_out, marks, open_still_tab, pencil, speech,
+  square, square_at, tally,
 }
 import ./rules/caves { Cave }
 import ./rules/notation { notes_text }
 import ./rules/progress { Progress }
-import ./stored { nook_save, save_elsewhere, saved_text, unread_text }
+import ./stored { nook_save, open_saved, save_elsewhere, saved_text, unread_text }
 
 with test_tabs
+
+test "each cave keeps its own floor, through a reload too" {
+  tab = open_tab("/")
+  lay_out(tab, "_g_ ___ .__")
+  enter_cave(tab, "Den")
+  expect floor(tab) == "____ ____ ____ ____" and tab.is_disabled("Undo")
+  lay_out(tab, "____ ____ ____ ___u")
+  tab.reload()
+  expect floor(tab) == "____ ____ ____ ___u"
+  enter_cave(tab, "Nook")
+  expect floor(tab) == "_g_ ___ .__"
+}
+
+const marked_nook =
+  `{"rows": [[null, "gem"]], "marks": [[{"empty": true, "coin": true}, {"cup": true}]]}`
+
+test "saved marks are read out on undecided squares, and are cleared and brought back with the floor" {
+  tab = open_saved(nook_save(marked_nook))
+  expect label(tab, "A1") == "A1: undecided, marked coin, empty" and label(tab, "B1") == "B1: gem"
+  tab.click("Clear")
+  expect label(tab, "A1") == "A1: undecided" and label(tab, "B1") == "B1: undecided"
+  tab.click("Undo")
+  tab.reload()
+  tab.press_in(square("B1"), "delete")
+  expect label(tab, "A1") == "A1: undecided, marked coin, empty"
+  expect label(tab, "B1") == "B1: undecided, marked cup"
+}
+
+const save_from_before_marks = `{"cave":"nook","attempts":[["nook",{"number":1,`
+  + `"rows":[[null,null,null],["coin",null,null],[null,null,null]],"hints":0,"is_restored":false}]]}`
+
+test "an older save opens with no marks, and another tab's mark ends this one's steps" {
+  first = open_saved(save_from_before_marks)
+  expect floor(first) == "___ o__ ___" and marks(first) == "" and first.count(css(".toast")) == 0
+  first.click(square("C1"))
+  pencil(open_tab("/"), "B1:g")
+  expect floor(first) == "__o o__ ___" and marks(first) == "B1:g" and first.is_disabled("Undo")
+}
+
+test "a save that can't be read gives a fresh game" {
+  tab = open_tab("/")
+  save_elsewhere(tab, nook_save(`{"number": 0}`))
+  tab.reload()
+  tab.click(square("A1"))
+  expect floor(tab) == "o__ ___ ___" and tally(tab)[0] == "Nook hoard no. 1"
+}
+
+const unreadable_save =
+  `{"cave": "den", "attempts": [["den", {"number": 12}], ["nook", {"number": 0}]]}`
+
+const unreadable_words = "Your saved game couldn’t be read, so every cave starts afresh."
+
+// The notices that a screen reader is told of.
+fn notices(tab: BrowserTab) -> Int {
+  tab.count(css("[role=alert] .toast"), showing: unreadable_words)
+}
+
+test "an unreadable save is announced once, and its text is kept" {
+  tab = open_saved(unreadable_save)
+  expect tally(tab)[0] == "Nook hoard no. 1" and notices(tab) == 1
+  squares = tab.bounding_box(css(".squares"))
+  for target in each([square("A1"), "Dismiss"], ["Dismiss", square("A1")]) {
+    wait(10s)
+    tab.click(target)
+  }
+
+  expect notices(tab) == 0 and tab.bounding_box(css(".squares")) == squares
+  expect unread_text(tab) == unreadable_save
+  tab.reload()
+  expect floor(tab) == "o__ ___ ___" and notices(tab) == 0
+}
+
+test "a save that's spoiled during play is announced, whichever move replaces it" {
+  set_time_limit(120s)
+  is_heard = each(true, false)
+  tab = open_tab("/")
+  expect notices(tab) == 0
+  for target in ["Hint", square("B2"), "Undo", "Clear", cave_tab("Den")] {
+    tab.click(square("A1"))
+    expect notices(tab) == 0
+    save_elsewhere(tab, unreadable_save, is_heard: is_heard)
+    if is_heard { expect notices(tab) == 1 }
+    tab.click(if tab.is_enabled(target) { target } else { square("C3") })
+    expect notices(tab) == 1
+    tab.click("Dismiss")
+  }
+}
+
+test "each unreadable save is announced, by one notice at a time" {
+  is_dismissed = each(true, false)
+  tab = open_saved(each("", "null", `{"cave": "attic"}`))
+  expect notices(tab) == 1
+  if is_dismissed { tab.click("Dismiss") }
+  save_elsewhere(tab, unreadable_save)
+  tab.click(square("A1"))
+  expect notices(tab) == 1 and floor(tab) == "o__ ___ ___"
+}
+
+test "a save that's spoiled in the same way again is announced again" {
+  is_heard = each(true, false)
+  tab = open_tab("/")
+  for _ in 0..2 {
+    save_elsewhere(tab, unreadable_save, is_heard: is_heard)
+    tab.click(square("A1"))
+    expect notices(tab) == 1
+    tab.click("Dismiss")
+  }
+}
+
+test "an unreadable save that can't be replaced is announced once, and play goes on" {
+  tab = open_tab("/")
+  save_elsewhere(tab, unreadable_save)
+  tab.set_storage_full(true)
+  tab.click("Dismiss")
+  lay_out(tab, "_go o__ ___")
+  tab.press("ctrl+z")
+  expect floor(tab) == "__o o__ ___" and notices(tab) == 0
+}
+
+test "the game goes on when nothing can be saved" {
+  tab = open_tab("/")
+  tab.set_storage_full(true)
+  lay_out(tab, first_hoard)
+  expect speech(tab).contains("Every piece")
+}
 
 const full_notice = "Your changes couldn't be saved on this device."
 const den_with_cup = "_u__ ____ ____ ____"
