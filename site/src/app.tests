@@ -1,6 +1,6 @@
 import test_tabs { BoundingBox, BrowserTab, css, open_tab, wait }
 import ./pixels { chalk, drawn_marks, frames, has_bare_edges }
-import ./playing { enter_cave, floor, open_still_tab, speech, square }
+import ./playing { enter_cave, open_still_tab, speech, square }
 import ./rules/caves { Cave }
 import ./stored { save_elsewhere }
 
@@ -21,22 +21,6 @@ test "the page fits a phone, a tablet and a small laptop" {
   things = tab.bounding_box(css(".things"))
   expect things == before and things.y + things.height <= F64(height)
   expect not things.overlaps(tab.bounding_box(css(".board")))
-}
-
-test "on a phone held sideways, a press that ends a hint changes only its own square" {
-  tab = open_tab("/")
-  tab.resize(844, 390)
-  enter_cave(tab, "Abyss")
-  tab.press("h")
-  (pressed, squares) = (tab.bounding_box(square("C2")), tab.bounding_box(css(".squares")))
-  tab.point_at(square("C2"), 12.0, pressed.height - 6.0)
-  tab.pointer_down()
-
-  // The finger wobbles by a pixel on the screen, wherever the floor now is.
-  moved_by = tab.bounding_box(css(".squares")).y - squares.y
-  tab.point_at(square("C2"), 13.0, pressed.height - 6.0 - moved_by)
-  tab.pointer_up()
-  expect floor(tab) == "_______ __o____" + " _______".repeat(5)
 }
 
 fn window_of(width: Int, height: Int) -> BoundingBox {

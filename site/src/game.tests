@@ -1,8 +1,18 @@
 import test_tabs { BrowserTab, open_tab }
-import ./playing { floor, lay_out, speech, tally }
+import ./playing { first_hoard, floor, lay_out, speech, square, tally }
 import ./stored { nook_save, open_saved }
 
 with test_tabs
+
+test "the hoard is restored by its last treasure, and then stays as it is" {
+  tab = open_tab("/")
+  lay_out(tab, "_go o_g ___")
+  expect not speech(tab).contains("Every piece")
+  lay_out(tab, "___ ___ __u")
+  expect speech(tab).contains("Every piece")
+  tab.click(square("A1"))
+  expect floor(tab) == first_hoard
+}
 
 test "a restored hoard is counted once, and leads on to the next" {
   tab = open_tab("/")

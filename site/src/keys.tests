@@ -14,6 +14,21 @@ test "a hoard can be restored by the keyboard alone" {
   expect floor(tab) == ".go o_g __u" and speech(tab).contains("Every piece")
 }
 
+test "the arrows move over the floor and stop at its walls" {
+  tab = open_tab("/")
+  tab.focus(square("A1"))
+  for key in ["left", "up", "right", "down", "down", "down", "space", "right", "right", "enter"] {
+    tab.press(key)
+  }
+
+  expect floor(tab) == "___ ___ _oo"
+  tab.press("backspace")
+  tab.press("backspace")
+  expect floor(tab) == "___ ___ _o_"
+  tab.press("home")
+  expect tab.is_focused(square("A3"))
+}
+
 test "keys tilt, hint, undo and redo" {
   tab = open_tab("/")
   tab.press("l")
@@ -28,16 +43,6 @@ test "keys tilt, hint, undo and redo" {
   expect floor(tab) == "___ ___ ___"
   tab.press("ctrl+shift+z")
   expect floor(tab) == ".go ___ ___"
-}
-
-test "an undo in the middle of a drag ends the drag" {
-  tab = open_tab("/")
-  tab.hover(square("A1"))
-  tab.pointer_down()
-  tab.press("ctrl+z")
-  tab.point_at(square("B1"), 20.0, 20.0)
-  tab.pointer_up()
-  expect floor(tab) == "___ ___ ___"
 }
 
 test "a held key doesn't rock the floor, or spend hint after hint" {

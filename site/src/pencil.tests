@@ -1,8 +1,6 @@
 import test_tabs { BrowserTab, open_tab, wait }
 import ./pixels { chalk, drawn_marks, seals }
-import ./playing {
-  enter_cave, floor, label, lay_out, marks, open_touch_tab, pencil, speech, square,
-}
+import ./playing { enter_cave, floor, label, lay_out, marks, pencil, speech, square }
 import ./stored { saved_text }
 
 with test_tabs
@@ -80,18 +78,6 @@ test "P, Space, Delete and a right click pencil too, and a held key acts once" {
   expect marks(tab) == "A1:ogu." and not is_pencil_on(tab)
   for key in "p delete delete ctrl+z".split(' ') { tab.press(key) }
   expect marks(tab) == "A1:ogu."
-}
-
-test "a second finger on a decided square takes back the first's mark, and makes none" {
-  tab = open_touch_tab(1280, 800)
-  tab.tap(square("C3"))
-  tab.tap("Pencil")
-  tab.finger_down(square("A1"), 20.0, 20.0, finger: 1)
-  tab.finger_down(square("C3"), 20.0, 20.0, finger: 2)
-  tab.finger_move(square("B3"), 20.0, 20.0, finger: 2)
-  tab.finger_up(finger: 1)
-  tab.finger_up(finger: 2)
-  expect marks(tab) == ""
 }
 
 test "a pencil drag outlasts the pencil's switch, but ends as one step when the floor moves" {

@@ -26,6 +26,30 @@ fn pinch(tab: BrowserTab, first: Str, second: Str) {
   for finger in [1, 2] { tab.finger_up(finger: finger) }
 }
 
+test "a tap places once, and two fingers place nothing" {
+  tab = open_touch_tab(1280, 800)
+  tab.tap(square("B1"))
+  expect floor(tab) == "_o_ ___ ___"
+  tab.finger_down(square("A3"), 20.0, 20.0, finger: 1)
+  tab.finger_down(square("C3"), 20.0, 20.0, finger: 2)
+  tab.finger_move(square("A3"), 40.0, 40.0, finger: 1)
+  tab.finger_up(finger: 1)
+  tab.finger_up(finger: 2)
+  expect floor(tab) == "_o_ ___ ___"
+}
+
+test "a second finger on a decided square takes back the first's mark, and makes none" {
+  tab = open_touch_tab(1280, 800)
+  tab.tap(square("C3"))
+  tab.tap("Pencil")
+  tab.finger_down(square("A1"), 20.0, 20.0, finger: 1)
+  tab.finger_down(square("C3"), 20.0, 20.0, finger: 2)
+  tab.finger_move(square("B3"), 20.0, 20.0, finger: 2)
+  tab.finger_up(finger: 1)
+  tab.finger_up(finger: 2)
+  expect marks(tab) == ""
+}
+
 test "a pinch leaves the squares, the marks and the step to redo, and asks for no chalk" {
   tab = open_on_phone("Abyss")
   for name in ["B1", "C4", "A5"] { tab.tap(square(name)) }

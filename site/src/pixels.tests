@@ -175,3 +175,15 @@ pub fn frames(tab: BrowserTab) -> Text {
     if color.r < 200 { "_" } else if color.g > 150 { "+" } else { "x" }
   })
 }
+
+// Where a point in the board's own units is, in pixels from the board's corner.
+pub fn on_board(tab: BrowserTab, x: F64, y: F64) -> (F64, F64) {
+  scale = tab.bounding_box(css(".board")).width / 1000.0
+  (x * scale, y * scale)
+}
+
+// The middle of a row of the left sketch, counting from 1.
+pub fn middle_of_row(tab: BrowserTab, row: Int) -> (F64, F64) {
+  size = F64(floor_size(tab))
+  on_board(tab, 206.0, 494.0 + (F64(row) - 0.5) * 520.0 / size)
+}

@@ -4,7 +4,7 @@
 //     o . g
 //     . . u
 import test_tabs { BrowserTab, css, open_blank_tab }
-import ./pixels { floor_size, frames }
+import ./pixels { floor_size, frames, middle_of_row }
 
 pub const first_hoard = "_go o_g __u"
 
@@ -89,6 +89,14 @@ pub fn lay_out(tab: BrowserTab, text: Str) {
   }
 }
 
+// Clicks the middle of a row of the left sketch, counting from 1.
+pub fn click_row(tab: BrowserTab, row: Int) {
+  (x, y) = middle_of_row(tab, row)
+  tab.point_at(css(".board"), x, y)
+  tab.pointer_down()
+  tab.pointer_up()
+}
+
 pub fn speech(tab: BrowserTab) -> Text { tab.texts(css(".speech [role=status]")).join("") }
 
 // What a screen reader hears of her chalk, as in "A1: empty or coin. C1: coin."
@@ -98,6 +106,17 @@ pub fn shown_mood(tab: BrowserTab) -> Text? { tab.attribute(css("#dragon"), "dat
 
 // Which hoard is on show, and how many have been restored.
 pub fn tally(tab: BrowserTab) -> List<Text> { tab.texts(css(".tally span")) }
+
+pub fn expect_no_chalk(tab: BrowserTab) {
+  expect not speech(tab).contains("chalked") and heard_chalk(tab) == ""
+  expect tab.is_disabled("Keep chalk")
+}
+
+// Lays out the rest of the hoard, to hear how many hints she has counted.
+pub fn expect_hints(tab: BrowserTab, count: Str, rest: Str = first_hoard) {
+  lay_out(tab, rest)
+  expect speech(tab).starts_with("Every piece where it lay, with {count} from me.")
+}
 
 // All that the page tells of the cave that's on show, and of her help there.
 pub fn seen(tab: BrowserTab) -> List<Text> {

@@ -1,6 +1,7 @@
+// A press on the floor by one pointer, and the drag that may follow it.
 import random
 import test_tabs { BrowserTab, css, open_tab, wait }
-import ./playing { enter_cave, first_hoard, floor, lay_out, open_touch_tab, speech, square }
+import ./playing { enter_cave, floor, open_touch_tab, square }
 
 with test_tabs
 
@@ -178,49 +179,28 @@ test "a drag goes on if the window changes and the floor stays where it is" {
   expect floor(tab) == "ooo ___ ___"
 }
 
-test "a tap places once, and two fingers place nothing" {
-  tab = open_touch_tab(1280, 800)
-  tab.tap(square("B1"))
-  expect floor(tab) == "_o_ ___ ___"
-  tab.finger_down(square("A3"), 20.0, 20.0, finger: 1)
-  tab.finger_down(square("C3"), 20.0, 20.0, finger: 2)
-  tab.finger_move(square("A3"), 40.0, 40.0, finger: 1)
-  tab.finger_up(finger: 1)
-  tab.finger_up(finger: 2)
-  expect floor(tab) == "_o_ ___ ___"
-}
-
-test "the arrows move over the floor and stop at its walls" {
+test "an undo in the middle of a drag ends the drag" {
   tab = open_tab("/")
-  tab.focus(square("A1"))
-  for key in ["left", "up", "right", "down", "down", "down", "space", "right", "right", "enter"] {
-    tab.press(key)
-  }
-
-  expect floor(tab) == "___ ___ _oo"
-  tab.press("backspace")
-  tab.press("backspace")
-  expect floor(tab) == "___ ___ _o_"
-  tab.press("home")
-  expect tab.is_focused(square("A3"))
-}
-
-test "clearing the floor can be undone" {
-  tab = open_tab("/")
-  expect ["Undo", "Redo", "Clear"].all(button => tab.is_disabled(button))
-  lay_out(tab, "g__ _._ __u")
-  tab.click("Clear")
+  tab.hover(square("A1"))
+  tab.pointer_down()
+  tab.press("ctrl+z")
+  tab.point_at(square("B1"), 20.0, 20.0)
+  tab.pointer_up()
   expect floor(tab) == "___ ___ ___"
-  tab.click("Undo")
-  expect floor(tab) == "g__ _._ __u"
 }
 
-test "the hoard is restored by its last treasure, and then stays as it is" {
+test "on a phone held sideways, a press that ends a hint changes only its own square" {
   tab = open_tab("/")
-  lay_out(tab, "_go o_g ___")
-  expect not speech(tab).contains("Every piece")
-  lay_out(tab, "___ ___ __u")
-  expect speech(tab).contains("Every piece")
-  tab.click(square("A1"))
-  expect floor(tab) == first_hoard
+  tab.resize(844, 390)
+  enter_cave(tab, "Abyss")
+  tab.press("h")
+  (pressed, squares) = (tab.bounding_box(square("C2")), tab.bounding_box(css(".squares")))
+  tab.point_at(square("C2"), 12.0, pressed.height - 6.0)
+  tab.pointer_down()
+
+  // The finger wobbles by a pixel on the screen, wherever the floor now is.
+  moved_by = tab.bounding_box(css(".squares")).y - squares.y
+  tab.point_at(square("C2"), 13.0, pressed.height - 6.0 - moved_by)
+  tab.pointer_up()
+  expect floor(tab) == "_______ __o____" + " _______".repeat(5)
 }

@@ -1,3 +1,4 @@
+// Undo, Redo and Clear, and when a cave's steps end.
 import test_tabs { open_tab }
 import ./playing { enter_cave, first_hoard, floor, lay_out, square }
 import ./stored { nook_save, save_elsewhere }
@@ -6,6 +7,16 @@ with test_tabs
 
 const bare_den = "____ ____ ____ ____"
 const den_with_cup = "_u__ ____ ____ ____"
+
+test "clearing the floor can be undone" {
+  tab = open_tab("/")
+  expect ["Undo", "Redo", "Clear"].all(button => tab.is_disabled(button))
+  lay_out(tab, "g__ _._ __u")
+  tab.click("Clear")
+  expect floor(tab) == "___ ___ ___"
+  tab.click("Undo")
+  expect floor(tab) == "g__ _._ __u"
+}
 
 test "each cave keeps its own steps to undo and redo" {
   tab = open_tab("/")
