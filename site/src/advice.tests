@@ -181,3 +181,17 @@ test "wrong marks stay framed until they or their square change" {
   if each(true, false) { pencil(tab, "A1:g") } else { tab.right_click(square("A1")) }
   expect frames(tab) == "___ ___ ___" and tab.is_visible("Hint")
 }
+
+test "a hint waits out a tilt, and her answer goes for good with the next change" {
+  tab = open_tab("/")
+  for button in ["Hint", "Tilt to door"] { tab.click(button) }
+  wait(1.5s)
+  expect speech(tab).contains("Columns A, B and C don’t match") and tab.is_disabled("Keep chalk")
+  tab.click("Show me")
+  expect tab.attribute("Tilt to door", "aria-pressed") == "false" and floor(tab) == ".go ___ ___"
+  expect speech(tab).starts_with("However row 1")
+  pencil(tab, "A3:o")
+  expect speech(tab).starts_with("My floor tilted")
+  tab.click("Undo")
+  expect marks(tab) == "" and speech(tab).starts_with("My floor tilted")
+}

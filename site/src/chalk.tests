@@ -1,7 +1,7 @@
 // How a row hint's chalk and the player's marks share a row.
 import test_tabs { BrowserTab, open_tab, wait }
 import ./pixels { chalk, drawn_marks, frames }
-import ./playing { enter_cave, floor, heard_chalk, lay_out, marks, pencil, square }
+import ./playing { click_row, enter_cave, floor, heard_chalk, lay_out, marks, pencil, square }
 import ./stored { nook_save, save_elsewhere }
 
 with test_tabs
@@ -97,4 +97,14 @@ test "another tab's marks leave the hint and its chalk, even if this tab missed 
   expect_hint(tab, true)
   tab.click("Keep chalk")
   expect marks(tab) == "A1:. B1:g. C1:o"
+}
+
+test "a screen reader hears all of a hint's chalk, and asked chalk only on undecided squares" {
+  tab = open_tab("/")
+  tab.click("Hint")
+  lay_out(tab, "_g_ ___ ___")
+  expect heard_chalk(tab) == "A1: empty or coin. B1: empty or gem. C1: coin."
+  tab.click("Keep chalk")
+  click_row(tab, 1)
+  expect heard_chalk(tab) == "A1: empty or coin. C1: coin."
 }

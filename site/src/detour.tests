@@ -3,8 +3,8 @@ import random
 import test_tabs { open_tab, wait }
 import ./pixels { chalk, drawn_marks, frames }
 import ./playing {
-  enter_cave, first_hoard, floor, lay_out, marks, open_still_tab, pencil, seen, speech, square,
-  square_at,
+  click_row, enter_cave, expect_hints, expect_no_chalk, first_hoard, floor, heard_chalk, lay_out,
+  marks, open_still_tab, pencil, seen, speech, square, square_at,
 }
 import ./rules/caves { Cave }
 import ./stored { nook_save, save_elsewhere }
@@ -115,4 +115,22 @@ test "what a tab does in a cave that it didn't know was left stays with that cav
   expect speech(tab).starts_with("My claws")
   enter_cave(tab, "Nook")
   expect speech(tab).starts_with(remark) and tab.is_disabled("Keep chalk")
+}
+
+test "a framed mistake and asked chalk outlast a detour together, and end together for good" {
+  tab = open_tab("/")
+  for target in [square("A1"), "Hint"] { tab.click(target) }
+  click_row(tab, 3)
+  for title in ["Den", "Nook"] { enter_cave(tab, title) }
+  expect frames(tab) == "x__ ___ ___" and tab.is_visible("Hint")
+  expect heard_chalk(tab) == "A3: empty. B3: empty or gem. C3: cup."
+  for (target, left) in [(square("A1"), "___ ___ ___"), ("Undo", "o__ ___ ___")] {
+    tab.click(target)
+    expect floor(tab) == left and frames(tab) == "___ ___ ___"
+    expect speech(tab).starts_with("My floor tilted")
+    expect_no_chalk(tab)
+  }
+
+  tab.click(square("A1"))
+  expect_hints(tab, "2 hints")
 }

@@ -1,9 +1,10 @@
 // Two fingers on the board zoom the page, and change nothing.
 import random
 import test_tabs { BrowserTab, css, wait }
+import ./pixels { frames }
 import ./playing {
-  enter_cave, first_hoard, floor, lay_out, marks, open_still_tab, open_touch_tab, seen, speech,
-  square, square_at,
+  enter_cave, expect_hints, expect_no_chalk, first_hoard, floor, heard_chalk, lay_out, marks,
+  open_still_tab, open_touch_tab, seen, speech, square, square_at,
 }
 import ./stored { nook_save, save_elsewhere }
 
@@ -150,6 +151,64 @@ test "a pinch costs no hint and lifts no chalk, with the pencil or without" {
   expect seen(tab) == before
 }
 
+// Puts a finger on each, and lifts them where they landed.
+fn touch_both(tab: BrowserTab, first: Str, second: Str) {
+  tab.finger_down(first, 14.0, 14.0, finger: 1)
+  join_and_lift(tab, second)
+}
+
+// A second finger joins the one that's down, and both lift.
+fn join_and_lift(tab: BrowserTab, target: Str) {
+  tab.finger_down(target, 14.0, 14.0, finger: 2)
+  for finger in [1, 2] { tab.finger_up(finger: finger) }
+}
+
+test "a pinch leaves a framed mistake, and on a tilted floor only levels it" {
+  tab = open_on_phone("Nook")
+  for target in [square("A1"), "Hint"] { tab.tap(target) }
+  for first in ["A1", "B2"] {
+    if first == "B2" { tab.tap("Tilt left") }
+    wait(100ms)
+    touch_both(tab, square(first), square("C3"))
+    expect floor(tab) == "o__ ___ ___" and tab.attribute("Tilt left", "aria-pressed") == "false"
+    expect speech(tab) == "Hmph. A1 isn’t as I left it." and tab.is_visible("Take it back")
+  }
+}
+
+test "a pinch doesn't bring back chalk if she has given a hint since its first finger landed" {
+  tab = open_on_phone("Nook")
+  tab.tap("Chalk row 1")
+  tab.finger_down(square("A2"), 14.0, 14.0, finger: 1)
+  tab.press("h")
+  expect floor(tab) == "___ o__ ___" and speech(tab).starts_with("Row 1 reads")
+  join_and_lift(tab, square("C3"))
+  expect floor(tab) == "___ ___ ___" and tab.is_disabled("Undo") and tab.is_disabled("Redo")
+  expect tab.is_visible("Hint") and frames(tab) == "___ ___ ___"
+  expect_no_chalk(tab)
+  expect_hints(tab, "2 hints")
+}
+
+test "a pinch puts back the hint's chalk that it lifted, even if another tab has taken a hint" {
+  tab = open_on_phone("Nook")
+  for button in ["Hint", "Pencil"] { tab.tap(button) }
+  before = seen(tab)
+  tab.finger_down(square("A1"), 14.0, 14.0, finger: 1)
+  expect heard_chalk(tab) == ""
+  save_elsewhere(tab, nook_save(`{"marks": [[{"coin": true}]], "hints": 2}`))
+  join_and_lift(tab, square("C3"))
+  expect seen(tab) == before
+}
+
+test "after a key has stopped a finger's drag, a pinch takes it back unless it has moved on" {
+  (reached, left) = each(("A1", "___ ___ ___"), ("B1", "o__ ___ ___"))
+  tab = open_on_phone("Nook")
+  tab.finger_down(square("A1"), 14.0, 14.0, finger: 1)
+  for _ in 0..2 { tab.press("l") }
+  tab.finger_move(square(reached), 34.0, 14.0, finger: 1)
+  join_and_lift(tab, square("C3"))
+  expect floor(tab) == left
+}
+
 test "a hoard that the first finger restored stays restored" {
   tab = open_on_phone("Nook")
   lay_out(tab, "_go o_g ___")
@@ -185,8 +244,7 @@ test "a pinch takes back a press that had ended on its own square, and no press 
   }
 
   wait(100ms)
-  tab.finger_down(square("C2"), 14.0, 14.0, finger: 2)
-  for finger in [1, 2] { tab.finger_up(finger: finger) }
+  join_and_lift(tab, square("C2"))
   tab.reload()
   expect floor(tab) == left
 }

@@ -3,8 +3,8 @@ import json
 import random
 import test_tabs { BrowserTab, css, open_tab, wait }
 import ./playing {
-  cave_tab, enter_cave, first_hoard, floor, label, lay_out, marks, open_still_tab, pencil, speech,
-  square, square_at, tally,
+  cave_tab, enter_cave, expect_hints, first_hoard, floor, label, lay_out, marks, open_still_tab,
+  pencil, speech, square, square_at, tally,
 }
 import ./rules/caves { Cave }
 import ./rules/notation { notes_text }
@@ -49,6 +49,24 @@ test "an older save opens with no marks, and another tab's mark ends this one's 
   first.click(square("C1"))
   pencil(open_tab("/"), "B1:g")
   expect floor(first) == "__o o__ ___" and marks(first) == "B1:g" and first.is_disabled("Undo")
+}
+
+const sparse_save = `{"cave":"den","attempts":[["nook",{"number":3}],["den",{"rows":[[null,"cup"]],`
+  + `"marks":[[{"coin":true,"empty":true},{"gem":true}]],"hints":2}]]}`
+
+test "a save that leaves things out opens as it is, and the next move writes it in full" {
+  tab = open_saved(sparse_save)
+  expect tally(tab) == ["Den hoard no. 1", "2 hoards restored"] and tab.count(css(".toast")) == 0
+  expect marks(tab) == "A1:o." and label(tab, "B1") == "B1: cup"
+  tab.press_in(square("B1"), "delete")
+  expect marks(tab) == "A1:o. B1:g"
+  expect (saved_text(tab) else panic("a move is saved")).starts_with(
+    `{"cave":"den","attempts":[["nook",{"number":3,"rows":[],"marks":[],"hints":0,`
+      + `"is_restored":false}],["den",{"number":1,"rows":[[null,null,null,null],`
+  )
+
+  expect_hints(tab, "2 hints", rest: "_u_u gg_o ogg_ g___")
+  expect tally(tab)[1] == "3 hoards restored"
 }
 
 test "a save that can't be read gives a fresh game" {
@@ -176,6 +194,20 @@ test "if no other tab has saved, a move that couldn't be saved goes in with the 
   tab.click(square("C2"))
   tab.reload()
   expect floor(tab) == "_g_ __g ___"
+}
+
+test "hints, caves and Undo all work while storage is full, and the next save has all of it" {
+  tab = open_tab("/")
+  tab.set_storage_full(true)
+  for target in ["Hint", "Show me", cave_tab("Den"), cave_tab("Nook"), "Undo", "Redo"] {
+    tab.click(target)
+  }
+
+  tab.set_storage_full(false)
+  tab.click(square("A2"))
+  tab.reload()
+  expect floor(tab) == ".go o__ ___"
+  expect_hints(tab, "1 hint", rest: "___ __g __u")
 }
 
 test "a notice that's been dismissed stays away while storage stays full" {

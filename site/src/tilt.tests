@@ -1,6 +1,8 @@
 import test_tabs { open_tab, wait }
 import ./pixels { drawn_floor, rings, seals }
-import ./playing { enter_cave, first_hoard, floor, lay_out, open_still_tab, speech, square }
+import ./playing {
+  cave_tab, enter_cave, first_hoard, floor, lay_out, open_still_tab, speech, square,
+}
 import ./rules/caves { Cave }
 import ./rules/grid { Grid, Spot }
 import ./rules/notation { floor_of, text_of }
@@ -171,4 +173,17 @@ test "in every cave, a tilt's slide, seals and rings are drawn as the rules give
   wait(100ms)
   expect drawn_floor(tab) == text_of(laid) and seals(tab, wall) == verdicts
   expect floor(tab) == placed
+}
+
+test "a tilt in another cave replaces the seals toward that wall, and leaves the other wall's" {
+  tab = open_tab("/")
+  for target in ["Tilt left", "Tilt to door", cave_tab("Den"), "Tilt left", cave_tab("Nook")] {
+    tab.click(target)
+    wait(1.5s)
+  }
+
+  expect ["Tilt left", "Tilt to door"].all(
+    button => tab.attribute(button, "aria-pressed") == "false"
+  )
+  expect (seals(tab, :left), seals(tab, :door)) == ("___", "xxx")
 }
