@@ -1,10 +1,10 @@
-// How to play, and what the marks in a sketch mean.
+// How to play, and what the clues in a sketch mean.
 import icons { Icon }
 import widgets/dialog
 import widgets/shortcuts
 import ./keys
 import ./picture { Picture }
-import ./rules/sketch { Mark }
+import ./rules/sketch { Clue }
 import ./rules/slide { Thing, slide }
 
 const example: List<Thing> = [:empty, :gem, :empty, :coin, :cup]
@@ -12,13 +12,13 @@ const example: List<Thing> = [:empty, :gem, :empty, :coin, :cup]
 pub view Legend() {
   <ul class="legend" aria-label="The marks in a sketch">
     <li>
-      <Picture subject={:mark(:smudged)}/><span><b>"Smudge"</b>" Some treasure, but which?"</span>
+      <Picture subject={:clue(:smudged)}/><span><b>"Smudge"</b>" Some treasure, but which?"</span>
     </li>
     <li>
-      <Picture subject={:mark(:burnt)}/><span><b>"Burn"</b>" Treasure, or maybe not"</span>
+      <Picture subject={:clue(:burnt)}/><span><b>"Burn"</b>" Treasure, or maybe not"</span>
     </li>
     <li>
-      <Picture subject={:mark(:clear(:empty))}/><span><b>"Dot"</b>" Nothing after the slide"</span>
+      <Picture subject={:clue(:clear(:empty))}/><span><b>"Dot"</b>" Nothing after the slide"</span>
     </li>
   </ul>
 }
@@ -78,7 +78,7 @@ view Example() {
       </div>
       <Icon name={icons.arrow_right}/>
       <div class="as-sketched">
-        for i, thing in slide(example) key i { <Picture subject={:mark(Mark.clear(thing))}/> }
+        for i, thing in slide(example) key i { <Picture subject={:clue(Clue.clear(thing))}/> }
       </div>
     </div>
     <figcaption>"A slide closes the gaps in a line, but keeps its treasures in order."</figcaption>

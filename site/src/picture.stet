@@ -4,14 +4,14 @@ import browser
 import ./art/backdrop { Backdrop }
 import ./art/dragon { Dragon, dragon_width }
 import ./art/layout { Point }
-import ./art/parchment { draw_lone_mark }
+import ./art/parchment { draw_lone_clue }
 import ./art/pen { pen_for }
 import ./art/scene { Scene }
 import ./art/treasure { draw_thing }
-import ./rules/sketch { Mark }
+import ./rules/sketch { Clue }
 import ./rules/slide { Thing }
 
-pub type Subject = backdrop(Backdrop) | scene(Scene) | dragon(Dragon) | thing(Thing) | mark(Mark)
+pub type Subject = backdrop(Backdrop) | scene(Scene) | dragon(Dragon) | thing(Thing) | clue(Clue)
 
 const token_side = 100.0
 const token_center = Point { x: 50.0, y: 50.0 }
@@ -21,8 +21,8 @@ fn Subject.paint(self, canvas: HTMLCanvasElement) {
     :backdrop(backdrop) => backdrop.draw(pen_for(canvas, layout.width) else return)
     :scene(scene) => scene.draw(pen_for(canvas, layout.width) else return)
     :dragon(dragon) => dragon.draw(pen_for(canvas, dragon_width) else return)
-    :mark(mark) =>
-      draw_lone_mark(pen_for(canvas, token_side) else return, mark, token_center, 0.8 * token_side)
+    :clue(clue) =>
+      draw_lone_clue(pen_for(canvas, token_side) else return, clue, token_center, 0.8 * token_side)
     :thing(thing) =>
       draw_thing(pen_for(canvas, token_side) else return, thing, token_center, token_side)
   }

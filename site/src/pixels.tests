@@ -24,8 +24,8 @@ fn Canvas.on_floor(self, across: F64, down: F64) -> TestColor {
   @color(434.0 + across * side, 494.0 + down * side)
 }
 
-// The color near a sketch's mark. The offsets are in marks, right and down from its center.
-fn Canvas.near_mark(self, wall: Wall, line: F64, depth: F64, right: F64, down: F64) -> TestColor {
+// The color near a sketch's clue. The offsets are in clues, right and down from its center.
+fn Canvas.near_clue(self, wall: Wall, line: F64, depth: F64, right: F64, down: F64) -> TestColor {
   spacing = 316.0 / F64(@size)
   (along, away) = ((line + 0.5) * 520.0 / F64(@size), (depth + 0.5) * spacing)
   (x, y) = if wall == :left { (48.0 + away, 494.0 + along) } else { (434.0 + along, 76.0 + away) }
@@ -52,11 +52,11 @@ fn letter_for_color(color: TestColor) -> Text {
   if b > 200 and r < b { "u" } else { "." }
 }
 
-// Each mark is read at a point that no line of ink crosses.
+// Each clue is read at a point that no line of ink crosses.
 pub fn drawn_sketch(tab: BrowserTab, wall: Wall) -> Text {
   canvas = canvas_of(tab, "#backdrop")
   canvas.each_place((line, depth) => {
-    color = canvas.near_mark(wall, line, depth, 0.134, -0.261)
+    color = canvas.near_clue(wall, line, depth, 0.134, -0.261)
     if color.r < 40 { "#" } else if color.r < 100 { "?" } else { letter_for_color(color) }
   })
 }
@@ -114,7 +114,7 @@ pub fn arrowheads(tab: BrowserTab) -> Text {
 pub fn rings(tab: BrowserTab, wall: Wall) -> Text {
   canvas = canvas_of(tab, "#scene")
   canvas.each_place((line, depth) => {
-    if canvas.near_mark(wall, line, depth, 0.34, -0.34).a > 100 { "x" } else { "_" }
+    if canvas.near_clue(wall, line, depth, 0.34, -0.34).a > 100 { "x" } else { "_" }
   })
 }
 

@@ -48,8 +48,8 @@ fn about_hint(hint: Hint) -> Text {
     :mistake(spot) => "Hmph. {square_name(spot)} isn’t as I left it."
     :wrong_marks(spot) => "Hmph. Your marks on {square_name(spot)} leave out what lay there."
     :row(matched) => {
-      marks = game.puzzle.sketches.line(:left, matched.chalk.row)
-      "Row {row_name(matched.chalk.row)} reads {sequence(marks)}. I’ve chalked what each column could leave in it. "
+      clues = game.puzzle.sketches.line(:left, matched.chalk.row)
+      "Row {row_name(matched.chalk.row)} reads {sequence(clues)}. I’ve chalked what each column could leave in it. "
         + "Fit the row to those, and you can settle {listed(matched.finds.map(find => square_name(find.spot)))}."
     }
   }
@@ -67,7 +67,7 @@ fn about_find(find: Find) -> Text {
   "{square_name(find.spot)} has a {find.thing.name}"
 }
 
-// The chalk marks in words, for a screen reader.
+// The chalk in words, for a screen reader.
 fn about_offers(chalk: Chalk) -> Text {
   var text = ""
   for column, offer in chalk.offers {

@@ -1,6 +1,6 @@
 // How the page names the things on the board.
 import ./rules/grid { Spot, Wall }
-import ./rules/sketch { Mark }
+import ./rules/sketch { Clue }
 import ./rules/slide { Thing }
 
 pub fn row_name(row: Size) -> Text { "{row + 1}" }
@@ -23,16 +23,16 @@ pub fn listed(items: [Text]) -> Text {
 
 // A line of a sketch, without the empty places at its far end. Burnt places that touch are drawn as
 // one hole, so they're one burn here too.
-pub fn sequence(marks: [Mark]) -> Text {
+pub fn sequence(clues: [Clue]) -> Text {
   var phrases = List<Text>(), burnt_places = 0
-  for depth, mark in marks {
-    match mark {
+  for depth, clue in clues {
+    match clue {
       :clear(:empty) => {}
       :clear(thing) => phrases.push(thing.name)
       :smudged => phrases.push("smudge")
       :burnt => {
         burnt_places += 1
-        if marks.get(depth + 1) == some(:burnt) { continue }
+        if clues.get(depth + 1) == some(:burnt) { continue }
         burn = "a burn over {burnt_places.with_noun("place", "places")}"
         phrases.push(if phrases.is_empty() { burn } else { "then {burn}" })
         burnt_places = 0

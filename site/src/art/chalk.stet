@@ -1,4 +1,5 @@
-// A hint, chalked on the floor.
+// Her chalk on a row, whether it's a hint's or was asked for, and the frames round a hint's
+// squares.
 import browser
 import ../rules/chalk { Chalk }
 import ../rules/grid { Spot }

@@ -40,24 +40,24 @@ pub fn corner_for(size: Size, spot: Spot, thing: Thing) -> Point {
   floor_point(size, F64(spot.column) + across, F64(spot.row) + down)
 }
 
-pub fn mark_spacing(size: Size) -> F64 { sketch_length / F64(size) }
+pub fn clue_spacing(size: Size) -> F64 { sketch_length / F64(size) }
 
-// The point in a sketch that's this many lines along its wall, and this many marks away from it.
+// The point in a sketch that's this many lines along its wall, and this many clues away from it.
 pub fn sketch_point(size: Size, wall: Wall, along: F64, away: F64) -> Point {
   on_floor = floor_point(size, along, along)
   match wall {
-    :left => Point { x: 48.0 + away * mark_spacing(size), y: on_floor.y }
-    :door => Point { x: on_floor.x, y: 76.0 + away * mark_spacing(size) }
+    :left => Point { x: 48.0 + away * clue_spacing(size), y: on_floor.y }
+    :door => Point { x: on_floor.x, y: 76.0 + away * clue_spacing(size) }
   }
 }
 
-pub fn mark_center(size: Size, wall: Wall, line: Size, depth: Size) -> Point {
+pub fn clue_center(size: Size, wall: Wall, line: Size, depth: Size) -> Point {
   sketch_point(size, wall, F64(line) + 0.5, F64(depth) + 0.5)
 }
 
 // A line's seal is on the edge of its sheet that's next to the floor.
 pub fn seal_center(size: Size, wall: Wall, line: Size) -> Point {
-  sketch_point(size, wall, F64(line) + 0.5, F64(size) + 24.0 / mark_spacing(size))
+  sketch_point(size, wall, F64(line) + 0.5, F64(size) + 24.0 / clue_spacing(size))
 }
 
 // The corners of a square of the floor, drawn in by some units, in squares across and down.

@@ -1,8 +1,8 @@
 // The two sketches, each on its own sheet.
 import browser
 import ../rules/grid { Wall }
-import ../rules/sketch { Mark, Sketches }
-import ./layout { Point, mark_center, mark_spacing, sketch_point }
+import ../rules/sketch { Clue, Sketches }
+import ./layout { Point, clue_center, clue_spacing, sketch_point }
 import ./pen { Pen, at, blob, circle, fill, noise, outline, polygon, segment, shade, stroke, write }
 import ./treasure { ink, sketch_thing }
 
@@ -34,11 +34,11 @@ pub fn draw_sketch(pen: Pen, sketches: Sketches, wall: Wall, lit_line: Size?) {
   }
 
   draw_ruling(pen, sketches.size(), wall)
-  burn(pen, burn_centers(sketches, wall), mark_spacing(sketches.size()))
+  burn(pen, burn_centers(sketches, wall), clue_spacing(sketches.size()))
   for line in 0..sketches.size() {
-    for depth, mark in sketches.line(wall, line) {
-      center = mark_center(sketches.size(), wall, line, depth)
-      draw_mark(pen, mark, center, mark_spacing(sketches.size()), line * 9 + depth)
+    for depth, clue in sketches.line(wall, line) {
+      center = clue_center(sketches.size(), wall, line, depth)
+      draw_clue(pen, clue, center, clue_spacing(sketches.size()), line * 9 + depth)
     }
   }
 }
@@ -92,8 +92,8 @@ fn draw_ruling(pen: Pen, size: Size, wall: Wall) {
     stroke(pen, rule, "rgb(120 80 30 / 0.3)", 1.5)
   }
 
-  face = -3.0 / mark_spacing(size)
-  back = -16.0 / mark_spacing(size)
+  face = -3.0 / clue_spacing(size)
+  back = -16.0 / clue_spacing(size)
   stroke(
     pen,
     segment(sketch_point(size, wall, 0.0, face), sketch_point(size, wall, F64(size), face)),
@@ -129,12 +129,12 @@ fn burn(pen: Pen, centers: [Point], side: F64) {
 fn burn_centers(sketches: Sketches, wall: Wall) -> List<Point> {
   var centers = List<Point>()
   for line in 0..sketches.size() {
-    marks = sketches.line(wall, line)
-    for depth, mark in marks {
-      if mark != :burnt { continue }
-      centers.push(mark_center(marks.size, wall, line, depth))
-      if marks.get(depth + 1) == some(:burnt) {
-        centers.push(sketch_point(marks.size, wall, F64(line) + 0.5, F64(depth) + 1.0))
+    clues = sketches.line(wall, line)
+    for depth, clue in clues {
+      if clue != :burnt { continue }
+      centers.push(clue_center(clues.size, wall, line, depth))
+      if clues.get(depth + 1) == some(:burnt) {
+        centers.push(sketch_point(clues.size, wall, F64(line) + 0.5, F64(depth) + 1.0))
       }
     }
   }
@@ -142,14 +142,14 @@ fn burn_centers(sketches: Sketches, wall: Wall) -> List<Point> {
   centers
 }
 
-// One mark by itself, for a legend.
-pub fn draw_lone_mark(pen: Pen, mark: Mark, center: Point, side: F64) {
-  if mark == :burnt { burn(pen, [center], side) } else { draw_mark(pen, mark, center, side, 0) }
+// One clue by itself, for a legend.
+pub fn draw_lone_clue(pen: Pen, clue: Clue, center: Point, side: F64) {
+  if clue == :burnt { burn(pen, [center], side) } else { draw_clue(pen, clue, center, side, 0) }
 }
 
 // Burns aren't drawn here, since a line's burns make one hole together.
-fn draw_mark(pen: Pen, mark: Mark, center: Point, side: F64, seed: Int) {
-  match mark {
+fn draw_clue(pen: Pen, clue: Clue, center: Point, side: F64, seed: Int) {
+  match clue {
     :clear(thing) => sketch_thing(pen, thing, center, side, 0.24 * (noise(seed) - 0.5))
     :smudged => draw_smudge(pen, center, side, seed)
     :burnt => {}

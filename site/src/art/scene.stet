@@ -1,4 +1,5 @@
-// The floor, and the marks that tilts and hints leave on the board.
+// The floor with its pencil marks, her chalk and her frames, and the seals and rings that a tilt
+// leaves on the sketches.
 import browser
 import ../rules/chalk { Chalk }
 import ../rules/grid { Grid }

@@ -1,8 +1,8 @@
-// What a tilt found, marked on its sketch.
+// What a tilt found, drawn on its sketch.
 import browser
 import ../rules/slide { Floor }
 import ../rules/trial { Trial }
-import ./layout { mark_center, mark_spacing, seal_center }
+import ./layout { clue_center, clue_spacing, seal_center }
 import ./pen { Pen, at, circle, outline, stroke }
 
 // Each line that hasn't changed since the tilt gets a wax seal, with a tick or a cross.
@@ -26,8 +26,8 @@ pub fn ring_clashes(pen: Pen, trial: Trial) {
   size = trial.floor.size()
   for line in 0..size {
     for depth in trial.clashes(line) {
-      center = mark_center(size, trial.wall, line, depth)
-      stroke(pen, circle(center.x, center.y, 0.48 * mark_spacing(size)), "#c81e1e", 3.5)
+      center = clue_center(size, trial.wall, line, depth)
+      stroke(pen, circle(center.x, center.y, 0.48 * clue_spacing(size)), "#c81e1e", 3.5)
     }
   }
 }

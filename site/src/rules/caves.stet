@@ -75,8 +75,8 @@ fn possible_smudges(sketches: Sketches) -> List<Damage> {
   var smudges = List<Damage>()
   for wall in Wall.all {
     for line in 0..sketches.size() {
-      for depth, mark in sketches.line(wall, line) {
-        if mark is :clear(thing) and thing != :empty {
+      for depth, clue in sketches.line(wall, line) {
+        if clue is :clear(thing) and thing != :empty {
           smudges.push(Damage { harm: :smudge, wall, line, depth })
         }
       }

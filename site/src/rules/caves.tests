@@ -1,7 +1,7 @@
 import crc
 import ./notation { sketch_text, text_of }
 import ./pinned { first_pictures }
-import ./sketch { Mark }
+import ./sketch { Clue }
 
 fn show(cave: Cave, number: Int) -> List<Text> {
   puzzle = cave.puzzle(number)
@@ -30,7 +30,7 @@ test checksum {
   :abyss => 3314458827
 }
 
-fn sketch_lines(puzzle: Puzzle) -> List<List<Mark>> {
+fn sketch_lines(puzzle: Puzzle) -> List<List<Clue>> {
   Wall.all.flat_map(
     wall => List.filled_by(puzzle.size(), index => puzzle.sketches.line(wall, index))
   )
@@ -41,8 +41,8 @@ test "a hoard has its cave's size, treasures and damage" {
   puzzle = cave.puzzle(number)
   expect puzzle.size() == cave.size
   expect puzzle.hoard.rows.sum(row => row.count(thing => thing != :empty)) == cave.treasure_count
-  expect sketch_lines(puzzle).sum(marks => marks.count(mark => mark == :smudged)) == cave.smudges
-  expect sketch_lines(puzzle).count(marks => marks.has(:burnt)) == cave.burns
+  expect sketch_lines(puzzle).sum(clues => clues.count(clue => clue == :smudged)) == cave.smudges
+  expect sketch_lines(puzzle).count(clues => clues.has(:burnt)) == cave.burns
 }
 
 // This works on text, and shares no code with the sliding and fitting that the proofs are about.

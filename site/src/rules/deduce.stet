@@ -3,7 +3,7 @@
 import ./grid { Grid, Spot }
 import ./narrow { Choices, is_among, is_possible, is_within, narrow, narrowing_keeps_order }
 import ./notes { Notes, blank_notes, is_part_of, is_true_of }
-import ./sketch { Mark, Sketches, slides_into }
+import ./sketch { Clue, Sketches, slides_into }
 import ./slide { Floor, Thing }
 
 // The spot's column could be laid out with this thing there, and still agree with its notes and fit
@@ -19,10 +19,10 @@ pub spec fn could_leave(sketches: Sketches, notes: Notes, spot: Spot, thing: Thi
   }
 }
 
-// However a row is laid out from what's offered, it only fits its marks with this thing here.
-pub spec fn is_forced(offers: [Choices], marks: [Mark], column: Size, thing: Thing) -> Bool {
+// However a row is laid out from what's offered, it only fits its clues with this thing here.
+pub spec fn is_forced(offers: [Choices], clues: [Clue], column: Size, thing: Thing) -> Bool {
   column < offers.size and every row: List<Thing> {
-    if is_among(row, offers) and slides_into(row, marks) { row[column] == thing }
+    if is_among(row, offers) and slides_into(row, clues) { row[column] == thing }
   }
 }
 

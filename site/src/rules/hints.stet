@@ -149,7 +149,7 @@ fn first_wrong_marks(puzzle: Puzzle, work: Work) -> Spot? {
   none
 }
 
-// Placing a treasure feels more like progress than marking a gap, so treasures count first.
+// Placing a treasure feels more like progress than placing a gap, so treasures count first.
 fn best_row(notes: Notes, deduced: Notes) -> Size? {
   require deduced.size() == notes.size()
   claim if result is some(row) {

@@ -4,7 +4,7 @@ import ./grid { Grid, Spot, Wall }
 import ./marks { marks_where, no_marks }
 import ./notes { Notes }
 import ./puzzle { Puzzle }
-import ./sketch { Mark, Sketches }
+import ./sketch { Clue, Sketches }
 import ./slide { Floor, Thing }
 import ./work { Work }
 
@@ -25,11 +25,11 @@ pub fn grid_of<T>(text: Str, read_letter: fn(u8) -> T) -> Grid<T> {
 pub fn floor_of(text: Str) -> Floor { grid_of(text, thing_for) }
 
 // In a sketch, `?` is a smudge and `#` is a burn.
-pub fn marks_of(text: Str) -> List<Mark> {
+pub fn clues_of(text: Str) -> List<Clue> {
   text.bytes.map(letter => match letter {
-    '?' => Mark.smudged
-    '#' => Mark.burnt
-    else => Mark.clear(thing_for(letter))
+    '?' => Clue.smudged
+    '#' => Clue.burnt
+    else => Clue.clear(thing_for(letter))
   })
 }
 
@@ -68,7 +68,7 @@ pub fn notes_text(notes: Notes) -> Text {
 
 pub fn sketch_text(sketches: Sketches, wall: Wall) -> Text {
   List
-    .filled_by(sketches.size(), index => sketches.line(wall, index).map(letter_for_mark).join(""))
+    .filled_by(sketches.size(), index => sketches.line(wall, index).map(letter_for_clue).join(""))
     .join(" ")
 }
 
@@ -79,8 +79,8 @@ table letter_for(thing: Thing) -> Str {
   :cup   => "u"
 }
 
-fn letter_for_mark(mark: Mark) -> Text {
-  match mark {
+fn letter_for_clue(clue: Clue) -> Text {
+  match clue {
     :clear(thing) => letter_for(thing)
     :smudged => "?"
     :burnt => "#"

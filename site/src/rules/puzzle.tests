@@ -1,6 +1,6 @@
 import ./grid { Grid }
 import ./notation { floor_of, notes_of, puzzle_of }
-import ./sketch { Mark }
+import ./sketch { Clue }
 import ./slide { Thing }
 
 fn is_accepted(text: Str) -> Bool {

@@ -4,9 +4,9 @@ import ./slide { Floor, Thing, slide }
 
 // What one place in a sketch shows. A smudge hides which treasure was there, and a burn hides
 // whether there was one at all.
-pub type Mark = clear(Thing) | smudged | burnt
+pub type Clue = clear(Thing) | smudged | burnt
 
-pub fn Mark.allows(self, thing: Thing) -> Bool {
+pub fn Clue.allows(self, thing: Thing) -> Bool {
   match self {
     :clear(shown) => thing == shown
     :smudged => thing != :empty
@@ -14,17 +14,17 @@ pub fn Mark.allows(self, thing: Thing) -> Bool {
   }
 }
 
-// Whether a line would look like these marks once it had slid.
-pub fn slides_into(line: [Thing], marks: [Mark]) -> Bool {
+// Whether a line would look like these clues once it had slid.
+pub fn slides_into(line: [Thing], clues: [Clue]) -> Bool {
   claim result
-    == (line.size == marks.size
-      and every depth in 0..marks.size { marks[depth].allows(slide(line)[depth]) })
+    == (line.size == clues.size
+      and every depth in 0..clues.size { clues[depth].allows(slide(line)[depth]) })
 
   slid = slide(line)
-  line.size == marks.size and every depth in 0..marks.size { marks[depth].allows(slid[depth]) }
+  line.size == clues.size and every depth in 0..clues.size { clues[depth].allows(slid[depth]) }
 }
 
-pub type Sketches { left: Grid<Mark>, door: Grid<Mark> }
+pub type Sketches { left: Grid<Clue>, door: Grid<Clue> }
   claim @left.size() == @door.size()
 
 // Sketches with nothing hidden. Each is drawn from the hoard as it first lay, and not from the
@@ -42,33 +42,33 @@ pub fn Sketches.of(hoard: Floor) -> Sketches {
   Sketches {
     left: Grid.filled_by(
       hoard.size(),
-      spot => mark_after_slide(hoard, :left, spot.row, spot.column),
+      spot => clue_after_slide(hoard, :left, spot.row, spot.column),
     ),
     door: Grid.filled_by(
       hoard.size(),
-      spot => mark_after_slide(hoard, :door, spot.column, spot.row),
+      spot => clue_after_slide(hoard, :door, spot.column, spot.row),
     ),
   }
 }
 
-fn mark_after_slide(hoard: Floor, wall: Wall, index: Size, depth: Size) -> Mark {
+fn clue_after_slide(hoard: Floor, wall: Wall, index: Size, depth: Size) -> Clue {
   :clear(slide(hoard.line(wall, index))[depth])
 }
 
 pub fn Sketches.size(self) -> Size { @left.size() }
 
 // One line of the sketch for this wall, beginning at the wall.
-pub fn Sketches.line(self, wall: Wall, index: Size) -> List<Mark> {
+pub fn Sketches.line(self, wall: Wall, index: Size) -> List<Clue> {
   match wall {
     :left => @left.line(:left, index)
     :door => @door.line(:door, index)
   }
 }
 
-pub fn Sketches.set(edit self, wall: Wall, spot: Spot, mark: Mark) {
+pub fn Sketches.set(edit self, wall: Wall, spot: Spot, clue: Clue) {
   match wall {
-    :left => @left.set(spot, mark)
-    :door => @door.set(spot, mark)
+    :left => @left.set(spot, clue)
+    :door => @door.set(spot, clue)
   }
 }
 

@@ -24,9 +24,9 @@ pub fn Trial.clashes(self, index: Size) -> List<Size> {
         and not @sketches.line(@wall, index)[depth].allows(slide(@floor.line(@wall, index))[depth]))
   }
 
-  marks = @sketches.line(@wall, index)
+  clues = @sketches.line(@wall, index)
   slid = slide(@floor.line(@wall, index))
-  indexes(marks.size).filter(depth => not marks[depth].allows(slid[depth]))
+  indexes(clues.size).filter(depth => not clues[depth].allows(slid[depth]))
 }
 
 pub fn Trial.wrong_lines(self) -> List<Size> {
