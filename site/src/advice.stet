@@ -55,7 +55,7 @@ pub live can_keep_chalk = @chalk is some(chalk)
 
 fn is_still_chalked(given: Asked) -> Bool {
   given.applies_to(game.progress)
-    and not game.pencilled_rows.has((given.level.cave, given.chalk.row))
+    and not game.pencilled_rows.has((given.stage.cave, given.chalk.row))
 }
 
 // Otherwise an undo would bring back advice that the player had moved on from.
@@ -105,7 +105,7 @@ fn give_hint() {
 
   hint = hint_for(game.puzzle, game.work) else panic("an unfinished hoard always has a hint")
   if game.count_hint() {
-    @advice[game.cave] = Advice { hint, level: game.level, work: game.work }
+    @advice[game.cave] = Advice { hint, stage: game.stage, work: game.work }
     _ = @asked.swap_remove(game.cave)
   }
 }
@@ -123,7 +123,7 @@ pub fn ask_for_chalk(row: Size) {
   // There's no chalk only if a wrong square has spoiled it, and then her hint is a mistake.
   chalked = chalk_for(game.puzzle, game.notes, row) else return give_hint()
   if not game.count_hint() { return }
-  @asked[game.cave] = Asked { chalk: chalked, level: game.level, notes: game.notes }
+  @asked[game.cave] = Asked { chalk: chalked, stage: game.stage, notes: game.notes }
   if not @is_mistake_framed { _ = @advice.swap_remove(game.cave) }
 }
 
@@ -133,11 +133,11 @@ pub fn keep_chalk() {
 
 fn carry_out(hint: Hint) {
   // A tab that was behind may be showing another cave once it has played.
-  level = copy game.level
+  stage = copy game.stage
   var work = copy game.work
   hint.carry_out(edit work)
 
   // A tab that had only missed some marks still has its row's hint once it has caught up.
   if not game.step_to(work) { return }
-  @advice[level.cave] = Advice { hint, level, work, is_carried_out: true }
+  @advice[stage.cave] = Advice { hint, stage, work, is_carried_out: true }
 }

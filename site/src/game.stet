@@ -3,7 +3,7 @@ import page
 import storage
 import extra/undo { History }
 import widgets/toasts
-import ./rules/caves { Cave, Level }
+import ./rules/caves { Cave, Stage }
 import ./rules/chalk { Chalk }
 import ./rules/grid { Spot }
 import ./rules/marks { no_marks }
@@ -30,10 +30,10 @@ var has_given_way = false
 live attempt = @progress.attempt(@cave)
 
 pub live progress = if @has_given_way { @stored.value } else { @saved.value }
-pub live level = Level(@cave, @number)
+pub live stage = Stage(@cave, @number)
 pub live cave = @progress.cave
 pub live number = Int(@attempt.number)
-pub live puzzle = @level.puzzle
+pub live puzzle = @stage.puzzle
 pub live work = @attempt.work(@cave)
 pub live notes = @work.notes
 pub live is_restored = @puzzle.is_solved_by(@notes)
@@ -224,7 +224,7 @@ fn sound_change(before: Notes, changed: Notes) {
 
 // Every change to the saved game comes through here. Returns whether the move was made.
 fn play(move: Move) -> ignorable Bool {
-  shown = copy @level
+  shown = copy @stage
 
   // This tab may have missed the write that spoiled the save, which it's about to replace.
   @saved.read_again()
@@ -242,7 +242,7 @@ fn play(move: Move) -> ignorable Bool {
 }
 
 // By now `change` would refuse for good if anything else had touched the save.
-fn play_after_failure(shown: Level, move: Move) -> Bool {
+fn play_after_failure(shown: Stage, move: Move) -> Bool {
   var played = copy @progress
   is_made = played.play(shown, move)
   @saved.set(played)

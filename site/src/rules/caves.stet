@@ -13,12 +13,13 @@ pub table Cave | title: Str | size: Size | treasure_count: Size | smudges: Size 
   abyss        | "Abyss"    | 7          | 31                   | 16            | 6
 }
 
-// A puzzle is slow to make, so this keeps one beside the cave and the number that it's made from.
-pub type Level { pub readonly cave: Cave, pub readonly number: Int, pub readonly puzzle: Puzzle }
+// One numbered hoard of a cave. A puzzle is slow to make, so this keeps it beside the cave and the
+// number that it's made from.
+pub type Stage { pub readonly cave: Cave, pub readonly number: Int, pub readonly puzzle: Puzzle }
   claim @puzzle.size() == @cave.size
 
-pub fn Level.new(cave: Cave, number: Int) -> Level {
-  Level { cave, number, puzzle: cave.puzzle(number) }
+pub fn Stage.new(cave: Cave, number: Int) -> Stage {
+  Stage { cave, number, puzzle: cave.puzzle(number) }
 }
 
 // A cave and a number always give the same puzzle, so only the number needs saving.

@@ -1,7 +1,7 @@
 // How far the player has got in each cave, and the moves that change that. This is what the browser
 // saves.
 import json { Json }
-import ./caves { Cave, Level }
+import ./caves { Cave, Stage }
 import ./grid { Grid }
 import ./marks { Marks, no_marks }
 import ./notes { Notes }
@@ -61,8 +61,8 @@ pub fn Attempt.work(self, cave: Cave) -> Work {
 pub fn Attempt.is_last(self) -> Bool { @number == u32.max_value() }
 
 // Whether the saved floor fits the sketches, whatever the saved `is_restored` says.
-spec fn is_won(level: Level, attempt: Attempt) -> Bool {
-  level.puzzle.is_solved_by(attempt.notes(level.cave.size))
+spec fn is_won(stage: Stage, attempt: Attempt) -> Bool {
+  stage.puzzle.is_solved_by(attempt.notes(stage.cave.size))
 }
 
 pub type Move = enter(Cave) | change_floor(from: Work, to: Work) | take_hint(on: Work) | go_on
@@ -74,33 +74,33 @@ pub fn Progress.new() -> Progress { Progress {} }
 
 pub fn Progress.attempt(self, cave: Cave) -> Attempt { @attempts.get(cave) else Attempt {} }
 
-// Makes a move at the level that a tab is showing, and returns whether it was made.
-pub fn Progress.play(edit self, level: Level, move: Move) -> Bool {
-  spec before = (old self).attempt(level.cave)
-  spec is_hint_elsewhere = move is :take_hint(_) and level.cave != old @cave
-  spec changed = if is_hint_elsewhere { none } else { before.after(level, move) }
+// Makes a move at the stage that a tab is showing, and returns whether it was made.
+pub fn Progress.play(edit self, stage: Stage, move: Move) -> Bool {
+  spec before = (old self).attempt(stage.cave)
+  spec is_hint_elsewhere = move is :take_hint(_) and stage.cave != old @cave
+  spec changed = if is_hint_elsewhere { none } else { before.after(stage, move) }
   claim never panics
   claim result == (move is :enter(_) or changed is not none)
-  claim @attempt(level.cave) == (changed else before)
+  claim @attempt(stage.cave) == (changed else before)
   claim @cave == if move is :enter(other) { other } else { old @cave }
 
   // A restored hoard stays as it is until the player goes on, and no other hoard can be left.
-  claim if is_won(level, before) and move != :go_on { @attempt(level.cave) == before }
-  claim if not is_won(level, before) { @attempt(level.cave).number == before.number }
+  claim if is_won(stage, before) and move != :go_on { @attempt(stage.cave) == before }
+  claim if not is_won(stage, before) { @attempt(stage.cave).number == before.number }
 
   // The next hoard begins with no rows and no marks, which Attempt.work reads as a bare floor.
   claim if result and move == :go_on {
-    @attempt(level.cave).rows.is_empty() and @attempt(level.cave).marks.is_empty()
+    @attempt(stage.cave).rows.is_empty() and @attempt(stage.cave).marks.is_empty()
   }
 
   // A hint is only counted if it's for the floor that the player then sees.
-  claim if @attempt(level.cave).hints > before.hints {
-    @cave == level.cave and move == :take_hint(on: @attempt(level.cave).work(level.cave))
+  claim if @attempt(stage.cave).hints > before.hints {
+    @cave == stage.cave and move == :take_hint(on: @attempt(stage.cave).work(stage.cave))
   }
 
   // Play in one cave leaves the others alone.
   claim every other: Cave {
-    other == level.cave or @attempt(other) == (old self).attempt(other)
+    other == stage.cave or @attempt(other) == (old self).attempt(other)
   }
 
   if move is :enter(other) {
@@ -109,22 +109,22 @@ pub fn Progress.play(edit self, level: Level, move: Move) -> Bool {
   }
 
   // Another tab has left this cave, so the hint would never be seen.
-  if move is :take_hint(_) and level.cave != @cave { return false }
-  @attempts[level.cave] = @attempt(level.cave).after(level, move) else return false
+  if move is :take_hint(_) and stage.cave != @cave { return false }
+  @attempts[stage.cave] = @attempt(stage.cave).after(stage, move) else return false
   true
 }
 
 // A tab may have missed another's saves, so a move is dropped if it's for a hoard or a floor that
 // has gone.
-fn Attempt.after(self, level: Level, move: Move) -> Attempt? {
-  spec size = level.cave.size
+fn Attempt.after(self, stage: Stage, move: Move) -> Attempt? {
+  spec size = stage.cave.size
   claim (result is not none)
-    == (@number == level.number and match move {
+    == (@number == stage.number and match move {
       :enter(_) => false
       :change_floor(from, to) =>
-        not is_won(level, self) and from == @work(level.cave) and to.size() == size
-      :take_hint(on) => not is_won(level, self) and on == @work(level.cave)
-      :go_on => is_won(level, self) and @number < u32.max_value()
+        not is_won(stage, self) and from == @work(stage.cave) and to.size() == size
+      :take_hint(on) => not is_won(stage, self) and on == @work(stage.cave)
+      :go_on => is_won(stage, self) and @number < u32.max_value()
     })
 
   claim if result is some(now) {
@@ -132,7 +132,7 @@ fn Attempt.after(self, level: Level, move: Move) -> Attempt? {
       :enter(_) => false
       :change_floor(_, to) => now.rows == to.notes.rows
         and now.marks == to.marks.rows
-        and now.is_restored == level.puzzle.is_solved_by(to.notes)
+        and now.is_restored == stage.puzzle.is_solved_by(to.notes)
         and (now.number, now.hints) == (@number, @hints)
       :take_hint(_) => now.hints == min(@hints + 1, u32.max_value())
         and now == Attempt { ..self, hints: now.hints }
@@ -141,23 +141,23 @@ fn Attempt.after(self, level: Level, move: Move) -> Attempt? {
   }
 
   // A floor reads back just as it was given, with its hidden marks.
-  claim if result is some(now) and move is :change_floor(_, to) { now.work(level.cave) == to }
+  claim if result is some(now) and move is :change_floor(_, to) { now.work(stage.cave) == to }
 
   // Marks alone never restore a hoard.
   claim if result is some(now) and move is :change_floor(from, to) and from.notes == to.notes {
-    not is_won(level, now) and not now.is_restored
+    not is_won(stage, now) and not now.is_restored
   }
 
-  if @number != level.number { return none }
-  work = @work(level.cave)
-  is_solved = level.puzzle.is_solved_by(work.notes)
+  if @number != stage.number { return none }
+  work = @work(stage.cave)
+  is_solved = stage.puzzle.is_solved_by(work.notes)
   match move {
     :change_floor(from, to)
       if not is_solved and from == work and to.size() == work.size() => Attempt {
         ..self,
         rows: to.notes.rows,
         marks: to.marks.rows,
-        is_restored: level.puzzle.is_solved_by(to.notes),
+        is_restored: stage.puzzle.is_solved_by(to.notes),
       }
     :take_hint(on) if not is_solved and on == work => Attempt {
       ..self,

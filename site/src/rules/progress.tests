@@ -12,15 +12,15 @@ test "saved marks of the wrong shape still give marks of the cave's size" {
   expect attempt.work(:nook) == work_of("___ ___ ___", marks: "B1:g A2:u")
 }
 
-fn restore(edit progress: Progress, level: Level) -> Bool {
-  from = progress.attempt(level.cave).work(level.cave)
-  to = unmarked(Grid.filled_by(level.cave.size, spot => some(level.puzzle.hoard.at(spot))))
-  progress.play(level, :change_floor(from, to))
+fn restore(edit progress: Progress, stage: Stage) -> Bool {
+  from = progress.attempt(stage.cave).work(stage.cave)
+  to = unmarked(Grid.filled_by(stage.cave.size, spot => some(stage.puzzle.hoard.at(spot))))
+  progress.play(stage, :change_floor(from, to))
 }
 
 test "a change for a hoard that's been left behind is dropped" {
   var progress = Progress()
-  first = Level(:den, 1)
+  first = Stage(:den, 1)
   expect restore(edit progress, first) and progress.play(first, :go_on)
   expect not progress.play(first, each(Move.take_hint(on: Attempt {}.work(:den)), :go_on))
     and not restore(edit progress, first)
@@ -31,17 +31,17 @@ test "the count takes in every cave, and a current hoard only once it's restored
   var progress = Progress()
   expect progress.restored_count() == 0
   for number in 1..=3 {
-    level = Level(:nook, number)
-    expect restore(edit progress, level) and progress.play(level, :go_on)
+    stage = Stage(:nook, number)
+    expect restore(edit progress, stage) and progress.play(stage, :go_on)
   }
 
-  hall = Level(:hall, 1)
+  hall = Stage(:hall, 1)
   expect restore(edit progress, hall) and progress.play(hall, :go_on)
   expect progress.restored_count() == 4
-  expect restore(edit progress, Level(:hall, 2)) and progress.restored_count() == 5
+  expect restore(edit progress, Stage(:hall, 2)) and progress.restored_count() == 5
 }
 
 test "a save that calls a bare floor restored can still be played, and can't be skipped" {
   var progress = json.decode<Progress>(`{"attempts": [["nook", {"is_restored": true}]]}`)
-  expect not progress.play(Level(:nook, 1), :go_on) and restore(edit progress, Level(:nook, 1))
+  expect not progress.play(Stage(:nook, 1), :go_on) and restore(edit progress, Stage(:nook, 1))
 }
