@@ -4,6 +4,10 @@ stet 56 sha384:658c0ceddce032c2ec93ad0d6c2df790ca35b82e3f3ce2910de0543e517042ed5
 limits site
   may connect to self
 
+  // Every move reaches the save by way of the game.
+  only site/src/game may use site/src/saving.play
+  only site/src/saving may use site/src/game.catch_up
+
   // Only the player's own presses change the floor. A tilt, an animation or a drawing can't.
   only site/src/squares may use site/src/game.begin_stroke, site/src/game.extend_stroke, site/src/game.press, site/src/game.take_back
   only site/src/controls, site/src/keys may use site/src/game.clear, site/src/game.undo_step, site/src/game.redo_step, site/src/game.next_hoard, site/src/advice.ask, site/src/advice.keep_chalk

@@ -5,12 +5,13 @@ import ./rules/chalk { chalk_for }
 import ./rules/given { Advice, Asked }
 import ./rules/hints { Hint, hint_for }
 import ./rules/notes { has_undecided }
+import ./saving
 import ./tilt
 
 var advice = Map<Cave, Advice>()
 var asked = Map<Cave, Asked>()
 
-live current = if @advice.get(game.cave) is some(given) and given.applies_to(game.progress) {
+live current = if @advice.get(game.cave) is some(given) and given.applies_to(saving.progress) {
   some(given)
 } else {
   none
@@ -54,15 +55,15 @@ pub live can_keep_chalk = @chalk is some(chalk)
   and has_undecided(game.notes, chalk.row)
 
 fn is_still_chalked(given: Asked) -> Bool {
-  given.applies_to(game.progress)
+  given.applies_to(saving.progress)
     and not game.pencilled_rows.has((given.stage.cave, given.chalk.row))
 }
 
 // Otherwise an undo would bring back advice that the player had moved on from.
 task forget_stale_advice {
-  run while @advice.any((_, given) => not given.applies_to(game.progress))
+  run while @advice.any((_, given) => not given.applies_to(saving.progress))
 
-  @advice.retain((_, given) => given.applies_to(game.progress))
+  @advice.retain((_, given) => given.applies_to(saving.progress))
 }
 
 task forget_stale_chalk {
@@ -85,7 +86,7 @@ pub fn help() -> Help {
 
 // What a press ended comes back when a pinch takes that press back, unless she has said more since.
 pub fn bring_back(help: Help) {
-  if game.progress.attempt(help.cave).hints != help.hints_taken { return }
+  if saving.progress.attempt(help.cave).hints != help.hints_taken { return }
   if help.advice is some(given) { @advice[help.cave] = given }
   if help.asked is some(given) { @asked[help.cave] = given }
 }

@@ -1,16 +1,16 @@
 import widgets/toasts
 import ./board { Board }
 import ./controls { Controls }
-import ./game
 import ./header { Header }
 import ./help { Legend }
 import ./keys
+import ./saving
 import ./sound
 import ./speech { Speech }
 
-// No handler or task can go round these two. What they themselves write is only tested: game.play
+// No handler or task can go round these two. What they themselves write is only tested: saving.play
 // saves what Progress.play gives, and sound.toggle has a key of its own.
-claim never uses Storage.set except [game.play, sound.toggle]
+claim never uses Storage.set except [saving.play, sound.toggle]
 
 view Page() {
   <main class="game dark" on.keydown={keys.press(event)}>

@@ -1,37 +1,21 @@
-// The game that's being played. The browser's storage holds it, so it outlasts a reload.
-import page
-import storage
+// The game that's being played. saving.stet keeps it in the browser.
 import extra/undo { History }
-import widgets/toasts
 import ./rules/caves { Cave, Stage }
 import ./rules/chalk { Chalk }
 import ./rules/grid { Spot }
 import ./rules/marks { no_marks }
 import ./rules/notes { Notes }
-import ./rules/progress { Move, Progress }
 import ./rules/slide { Thing }
 import ./rules/steps { Steps, Trail }
 import ./rules/stroke { Stroke }
 import ./rules/work { Work, blank_work }
+import ./saving
 import ./sound
 
-const save_key = "sliding-hoard"
-const unreadable_notice = "Your saved game couldn’t be read, so every cave starts afresh."
+live attempt = saving.progress.attempt(@cave)
 
-live saved = storage.slot(save_key, Progress(), on.outside_change: catch_up())
-
-// Once a save has failed, that slot holds on to its own moves and no longer follows the storage.
-// This one never saves, so it always does.
-live stored = storage.slot(save_key, Progress(), on.outside_change: give_way())
-
-// Another tab has saved since this one's save failed, so this one's unsaved moves have gone.
-var has_given_way = false
-
-live attempt = @progress.attempt(@cave)
-
-pub live progress = if @has_given_way { @stored.value } else { @saved.value }
 pub live stage = Stage(@cave, @number)
-pub live cave = @progress.cave
+pub live cave = saving.progress.cave
 pub live number = Int(@attempt.number)
 pub live puzzle = @stage.puzzle
 pub live work = @attempt.work(@cave)
@@ -40,7 +24,7 @@ pub live is_restored = @puzzle.is_solved_by(@notes)
 pub live shown_marks = if @is_restored { blank_work(@cave.size).marks } else { @work.shown_marks() }
 pub live is_last_hoard = @attempt.is_last()
 pub live hints_taken = Int(@attempt.hints)
-pub live restored_count = @progress.restored_count()
+pub live restored_count = saving.progress.restored_count()
 
 // What a press on the floor puts down.
 pub var chosen = Thing.coin
@@ -52,9 +36,6 @@ pub var pencilled_rows = Set<(Cave, Size)>()
 var stroke: Stroke? = none
 var steps = Steps()
 
-// The unreadable text that the player has been told about, for as long as it's the save.
-var announced: Text? = none
-
 live history = @steps.history(@cave)
 
 // A restored hoard stays as it is, so that a stray press can't spoil it.
@@ -65,16 +46,16 @@ pub live can_clear = @work != blank_work(@work.size()) and not @is_restored
 pub fn enter(other: Cave) {
   if other == @cave { return }
   end_stroke()
-  play(:enter(other))
+  saving.play(@stage, :enter(other))
 }
 
 pub fn next_hoard() {
-  if play(:go_on) { catch_up() }
+  if saving.play(@stage, :go_on) { catch_up() }
 }
 
 // Returns false if this tab was behind, so that its hint is for a floor that has gone.
 pub fn count_hint() -> Bool {
-  if not play(:take_hint(on: @work)) { return false }
+  if not saving.play(@stage, :take_hint(on: @work)) { return false }
   @pencilled_rows.retain(((pencilled, _)) => pencilled != @cave)
   true
 }
@@ -207,7 +188,7 @@ fn write(changed: Work, history_after: History<Work>) -> Bool {
   // A tab that was behind may be showing another cave once it has played.
   (played_cave, played_number, before) = (@cave, @number, copy @work)
   if changed == before { return true }
-  if not play(:change_floor(from: before, to: changed)) { return false }
+  if not saving.play(@stage, :change_floor(from: before, to: changed)) { return false }
   @steps.keep(played_cave, Trail { number: played_number, floor: changed, history: history_after })
   sound_change(before.notes, changed.notes)
   if @is_restored { sound.fanfare() }
@@ -222,59 +203,8 @@ fn sound_change(before: Notes, changed: Notes) {
   for i, thing in placed { sound.clink(thing, delay: 0.03 * F64(i)) }
 }
 
-// Every change to the saved game comes through here. Returns whether the move was made.
-fn play(move: Move) -> ignorable Bool {
-  shown = copy @stage
-
-  // This tab may have missed the write that spoiled the save, which it's about to replace.
-  @saved.read_again()
-  @stored.read_again()
-  announce_if_unreadable()
-  is_made = if @saved.has_failed {
-    play_after_failure(shown, move)
-  } else {
-    @saved.change(it => it.play(shown, move))
-  }
-
-  // It would otherwise go on calling the save unreadable until it had heard of this one.
-  @stored.read_again()
-  is_made
-}
-
-// By now `change` would refuse for good if anything else had touched the save.
-fn play_after_failure(shown: Stage, move: Move) -> Bool {
-  var played = copy @progress
-  is_made = played.play(shown, move)
-  @saved.set(played)
-  @has_given_way = false
-  is_made
-}
-
-fn give_way() {
-  // A save that has been removed holds nobody's work.
-  if not @saved.has_failed or @stored.found is none { return }
-  @has_given_way = true
-  catch_up()
-}
-
-fn catch_up() {
+// The floor or the hoard may no longer be as this tab's own steps left it.
+pub fn catch_up() {
   end_stroke()
-  @steps.catch_up(@progress)
-}
-
-task watch_save {
-  restart on @stored.is_unreadable, @announced
-
-  announce_if_unreadable()
-}
-
-fn announce_if_unreadable() {
-  unreadable = if @stored.is_unreadable { Storage.get(:local, save_key) } else { none }
-  is_news = unreadable is not none and unreadable != @announced
-  @announced = unreadable
-
-  // A notice that's still up will do for this save too.
-  if is_news and page.rect(".toast") is none {
-    toasts.show(unreadable_notice, kind: :error, duration: 0s)
-  }
+  @steps.catch_up(saving.progress)
 }

@@ -225,10 +225,10 @@ data Game { shown: Size = 0, floors: List<Text> = ["___ ___ ___", "____ ____ ___
 
 fn saved_game(tab: BrowserTab) -> Game {
   text = saved_text(tab) else return Game {}
-  progress = json.try_decode<Progress>(text) else panic("the save can be read")
+  saved = json.try_decode<Progress>(text) else panic("the save can be read")
   Game {
-    shown: two_caves.find(progress.cave) else panic("no other cave is entered"),
-    floors: two_caves.map(cave => notes_text(progress.attempt(cave).notes(cave.size))),
+    shown: two_caves.find(saved.cave) else panic("no other cave is entered"),
+    floors: two_caves.map(cave => notes_text(saved.attempt(cave).notes(cave.size))),
   }
 }
 
