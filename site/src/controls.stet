@@ -6,6 +6,7 @@ import ./picture { Picture }
 import ./rules/caves { Cave }
 import ./rules/slide { Thing }
 import ./tilt
+import ./tool
 import ./words { title_of }
 
 pub const things_to_place: List<Thing> = [:coin, :gem, :cup, :empty]
@@ -35,7 +36,7 @@ view NextHoard() {
 view Things() {
   <div class="things" role="group" aria-label="What to put down">
     for thing in things_to_place {
-      <button aria-pressed={game.chosen == thing} on.click={game.choose(thing)}>
+      <button aria-pressed={tool.chosen == thing} on.click={tool.choose(thing)}>
         <Picture subject={:thing(thing)}/>
         {title_of(thing)}
       </button>
@@ -44,8 +45,8 @@ view Things() {
 }
 
 view PencilButton() {
-  <button id="pencil" aria-pressed={game.is_pencil_on} on.click={game.toggle_pencil()}>
-    <Icon name={if game.is_pencil_on { icons.pencil_line } else { icons.pencil_off }}/>"Pencil"
+  <button id="pencil" aria-pressed={tool.is_pencil_on} on.click={tool.toggle_pencil()}>
+    <Icon name={if tool.is_pencil_on { icons.pencil_line } else { icons.pencil_off }}/>"Pencil"
   </button>
 }
 

@@ -4,13 +4,13 @@ import ./rules/caves { Cave, Stage }
 import ./rules/chalk { Chalk }
 import ./rules/grid { Spot }
 import ./rules/marks { no_marks }
-import ./rules/notes { Notes }
 import ./rules/slide { Thing }
 import ./rules/steps { Steps, Trail }
 import ./rules/stroke { Stroke }
 import ./rules/work { Work, blank_work }
 import ./saving
 import ./sound
+import ./tool
 
 live attempt = saving.progress.attempt(@cave)
 
@@ -25,10 +25,6 @@ pub live shown_marks = if @is_restored { blank_work(@cave.size).marks } else { @
 pub live is_last_hoard = @attempt.is_last()
 pub live hints_taken = Int(@attempt.hints)
 pub live restored_count = saving.progress.restored_count()
-
-// What a press on the floor puts down.
-pub var chosen = Thing.coin
-pub var is_pencil_on = false
 
 // The rows that have been pencilled in since their cave's latest hint, whose chalk then gives way.
 pub var pencilled_rows = Set<(Cave, Size)>()
@@ -60,15 +56,11 @@ pub fn count_hint() -> Bool {
   true
 }
 
-pub fn choose(thing: Thing) { @chosen = thing }
-
-pub fn toggle_pencil() { @is_pencil_on = not @is_pencil_on }
-
 pub fn begin_stroke(spot: Spot, thing: Thing) {
   if @is_restored { return }
 
   // A press that does nothing mustn't carry on another pointer's stroke.
-  @stroke = if @is_pencil_on {
+  @stroke = if tool.is_pencil_on {
     Stroke.of_pencil(@work, spot, thing)
   } else {
     Stroke(@notes, spot, thing)
@@ -190,17 +182,9 @@ fn write(changed: Work, history_after: History<Work>) -> Bool {
   if changed == before { return true }
   if not saving.play(@stage, :change_floor(from: before, to: changed)) { return false }
   @steps.keep(played_cave, Trail { number: played_number, floor: changed, history: history_after })
-  sound_change(before.notes, changed.notes)
+  sound.clink_placed(before.notes, changed.notes)
   if @is_restored { sound.fanfare() }
   true
-}
-
-// Several squares can change at once, and then they sound one after another.
-fn sound_change(before: Notes, changed: Notes) {
-  placed = changed.spots()
-    .filter(spot => changed.at(spot) != before.at(spot))
-    .filter_map(spot => changed.at(spot))
-  for i, thing in placed { sound.clink(thing, delay: 0.03 * F64(i)) }
 }
 
 // The floor or the hoard may no longer be as this tab's own steps left it.

@@ -5,6 +5,7 @@ import ./game
 import ./rules/grid { Wall }
 import ./rules/slide { Thing }
 import ./tilt
+import ./tool
 
 pub type Shortcut = choose(Thing) | pencil | tilt(Wall) | hint | keep_chalk | undo | redo
 
@@ -30,8 +31,8 @@ pub fn press(event: KeyEvent) {
   // A held key would flick the pencil, rock the floor, or spend every hint there is.
   if event.repeat and shortcut is :pencil | :tilt(_) | :hint { return }
   match shortcut {
-    :choose(thing) => game.choose(thing)
-    :pencil => game.toggle_pencil()
+    :choose(thing) => tool.choose(thing)
+    :pencil => tool.toggle_pencil()
     :tilt(wall) => tilt.toggle(wall)
     :hint => advice.ask()
     :keep_chalk => advice.keep_chalk()

@@ -1,6 +1,7 @@
 // The page's sounds, which are all made of bell-like notes.
 import browser
 import storage
+import ./rules/notes { Notes }
 import ./rules/slide { Thing }
 
 live setting = storage.slot("sliding-hoard-sound", true)
@@ -21,6 +22,14 @@ table pitch_of(thing: Thing) -> F64 {
 
 pub fn clink(thing: Thing, delay: F64 = 0.0) {
   ring(pitch_of(thing), delay, if thing == :empty { 0.08 } else { 0.35 })
+}
+
+// Several squares can change at once, and then they sound one after another.
+pub fn clink_placed(before: Notes, after: Notes) {
+  placed = after.spots()
+    .filter(spot => after.at(spot) != before.at(spot))
+    .filter_map(spot => after.at(spot))
+  for i, thing in placed { clink(thing, delay: 0.03 * F64(i)) }
 }
 
 pub fn fanfare() {

@@ -11,6 +11,7 @@ import ./pinch
 import ./rules/grid { Spot }
 import ./rules/slide { Thing }
 import ./tilt
+import ./tool
 import ./words { square_name }
 
 // The square that the pointer or the keyboard is on, unless the floor has shrunk from under it.
@@ -80,7 +81,7 @@ fn press(event: PointerEvent) {
   if tilt.level() { return }
   @drag = Drag { pointer: event.id, last_seen: place, floor: floor_position() }
   spot = place.nearest_spot()
-  thing = if event.button == right_button { Thing.empty } else { game.chosen }
+  thing = if event.button == right_button { Thing.empty } else { tool.chosen }
   pinch.press_for_now(event, spot, () => game.begin_stroke(spot, thing))
 }
 
@@ -190,7 +191,7 @@ view Square(spot: Spot) {
     class="plain"
     aria-label={label_of(spot)}
     tabindex={if spot == @tab_stop { 0 } else { -1 }}
-    on.click={if event.click_count == 0 and not tilt.level() { game.press(spot, game.chosen) }}
+    on.click={if event.click_count == 0 and not tilt.level() { game.press(spot, tool.chosen) }}
     on.keydown={press_key(event, spot)}
     on.focus={
       @cursor = spot
