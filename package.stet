@@ -9,9 +9,11 @@ limits site
   only site/src/saving may use site/src/game.catch_up
 
   // Only the player's own presses change the floor. A tilt, an animation or a drawing can't.
-  only site/src/squares may use site/src/game.begin_stroke, site/src/game.extend_stroke, site/src/game.press, site/src/game.take_back
+  only site/src/squares may use site/src/game.begin_stroke, site/src/game.extend_stroke, site/src/game.press
+  only site/src/square_keys may use site/src/game.take_back
+  only site/src/squares may use site/src/square_keys.handle
   only site/src/controls, site/src/keys may use site/src/game.clear, site/src/game.undo_step, site/src/game.redo_step, site/src/game.next_hoard, site/src/advice.ask, site/src/advice.keep_chalk
-  only site/src/squares, site/src/sketch_rows may use site/src/advice.ask_for_chalk
+  only site/src/square_keys, site/src/sketch_rows may use site/src/advice.ask_for_chalk
   only site/src/advice may use site/src/game.step_to, site/src/game.keep_chalk
   only site/src/pinch may use site/src/game.go_back, site/src/advice.bring_back
 

@@ -1,4 +1,4 @@
-// The keyboard's shortcuts. The keys that work on a square are in squares.stet.
+// The keyboard's shortcuts. The keys that work on a square are in square_keys.stet.
 import widgets/shortcuts { Command }
 import ./advice
 import ./game

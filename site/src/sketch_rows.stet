@@ -5,9 +5,8 @@ import ./advice
 import ./art/layout
 import ./game
 import ./pinch
+import ./pointer { main_button }
 import ./words { row_name }
-
-const main_button = 0
 
 pub view SketchRows() {
   <div

@@ -1,5 +1,6 @@
 // How the page names the things on the board.
 import ./rules/grid { Spot, Wall }
+import ./rules/marks { Marks }
 import ./rules/sketch { Clue }
 import ./rules/slide { Thing }
 
@@ -44,6 +45,13 @@ pub fn sequence(clues: [Clue]) -> Text {
 }
 
 pub fn square_name(spot: Spot) -> Text { column_name(spot.column) + row_name(spot.row) }
+
+// What a screen reader hears of a square, such as "B1: gem" or "A1: undecided, marked coin, empty".
+pub fn square_label(spot: Spot, note: Thing?, marks: Marks) -> Text {
+  label = "{square_name(spot)}: {note?.name else "undecided"}"
+  marked = marks.things().map(thing => thing.name)
+  if marked.is_empty() { label } else { "{label}, marked {marked.join(", ")}" }
+}
 
 pub table title_of(thing: Thing) -> Str {
   :empty => "Empty"
