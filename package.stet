@@ -14,8 +14,9 @@ limits site
   only site/src/squares may use site/src/square_keys.handle
   only site/src/controls, site/src/keys may use site/src/game.clear, site/src/game.undo_step, site/src/game.redo_step, site/src/game.next_hoard, site/src/advice.ask, site/src/advice.keep_chalk
   only site/src/square_keys, site/src/sketch_rows may use site/src/advice.ask_for_chalk
-  only site/src/advice may use site/src/game.step_to, site/src/game.keep_chalk
-  only site/src/pinch may use site/src/game.go_back, site/src/advice.bring_back
+  only site/src/squares, site/src/square_keys may use site/src/advice.lift_chalk
+  only site/src/advice may use site/src/game.step_to
+  only site/src/pinch may use site/src/game.go_back, site/src/advice.go_back
 
   // Every canvas is a Picture, which knows when it has to be painted again.
   only site/src/picture may use site/src/art/pen.pen_for

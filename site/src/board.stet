@@ -18,11 +18,7 @@ live pointed = if tilt.toward is none { squares.pointed } else { none }
 
 live backdrop = Backdrop {
   sketches: game.puzzle.sketches,
-  lit_row: if advice.open_hint is some(:row(matched)) {
-    some(matched.chalk.row)
-  } else {
-    advice.asked_chalk?.row else @pointed?.row
-  },
+  lit_row: advice.showing.lit_row else @pointed?.row,
   lit_column: @pointed?.column,
   rows_to_press: indexes(game.notes.size()).filter(row => advice.can_chalk(row)),
 }
@@ -31,8 +27,8 @@ live scene = Scene {
   slab: Slab { notes: game.notes, lean: tilt.lean, pointed: @pointed, cheer: celebration.progress },
   marks: game.shown_marks,
   trials: tilt.trials,
-  hint: advice.framed_hint,
-  chalk: advice.chalk,
+  framed: advice.showing.framed,
+  chalk: advice.showing.chalk,
 }
 
 pub view Board() {

@@ -65,10 +65,10 @@ view Tries() {
 view HintButton() {
   <button disabled={game.is_restored} on.click={advice.ask()}>
     <Icon name={icons.lightbulb}/>
-    match advice.open_hint {
-      none => "Hint"
-      some(:mistake(_) | :wrong_marks(_)) => "Take it back"
-      some(:row(_)) => "Show me"
+    match advice.showing.topic {
+      :hint(:mistake(_) | :wrong_marks(_)) => "Take it back"
+      :hint(:row(_)) => "Show me"
+      :nothing | :answer(_) | :asked_chalk(_) => "Hint"
     }
   </button>
 }

@@ -15,10 +15,10 @@ const poses_a_second = 24.0
 fn mood() -> Mood {
   if game.is_restored { return :delighted }
   if tilt.result is some(trial) and not trial.wrong_lines().is_empty() { return :cross }
-  match advice.open_hint {
-    some(:mistake(_) | :wrong_marks(_)) => :cross
-    some(:row(_)) => :thoughtful
-    none => if advice.asked_chalk is none { :content } else { :thoughtful }
+  match advice.showing.topic {
+    :hint(:mistake(_) | :wrong_marks(_)) => :cross
+    :hint(:row(_)) | :asked_chalk(_) => :thoughtful
+    :nothing | :answer(_) => :content
   }
 }
 

@@ -1,7 +1,6 @@
 // The game that's being played. saving.stet keeps it in the browser.
 import extra/undo { History }
 import ./rules/caves { Cave, Stage }
-import ./rules/chalk { Chalk }
 import ./rules/grid { Spot }
 import ./rules/marks { no_marks }
 import ./rules/slide { Thing }
@@ -26,9 +25,6 @@ pub live is_last_hoard = @attempt.is_last()
 pub live hints_taken = Int(@attempt.hints)
 pub live restored_count = saving.progress.restored_count()
 
-// The rows that have been pencilled in since their cave's latest hint, whose chalk then gives way.
-pub var pencilled_rows = Set<(Cave, Size)>()
-
 var stroke: Stroke? = none
 var steps = Steps()
 
@@ -50,14 +46,10 @@ pub fn next_hoard() {
 }
 
 // Returns false if this tab was behind, so that its hint is for a floor that has gone.
-pub fn count_hint() -> Bool {
-  if not saving.play(@stage, :take_hint(on: @work)) { return false }
-  @pencilled_rows.retain(((pencilled, _)) => pencilled != @cave)
-  true
-}
+pub fn count_hint() -> Bool { saving.play(@stage, :take_hint(on: @work)) }
 
-pub fn begin_stroke(spot: Spot, thing: Thing) {
-  if @is_restored { return }
+pub fn begin_stroke(spot: Spot, thing: Thing) -> Change? {
+  if @is_restored { return none }
 
   // A press that does nothing mustn't carry on another pointer's stroke.
   @stroke = if tool.is_pencil_on {
@@ -66,46 +58,31 @@ pub fn begin_stroke(spot: Spot, thing: Thing) {
     Stroke(@notes, spot, thing)
   }
 
-  paint(@stroke else return, spot, with_new_step())
+  paint(try @stroke, spot, with_new_step())
 }
 
-pub fn extend_stroke(spot: Spot) { paint(@stroke else return, spot, @history) }
+pub fn extend_stroke(spot: Spot) -> Change? { paint(try @stroke, spot, @history) }
 
-fn paint(take going: Stroke, spot: Spot, history_after: History<Work>) {
-  (played_cave, before) = (@cave, copy @work)
-  var changed = copy before
+fn paint(take going: Stroke, spot: Spot, history_after: History<Work>) -> Change? {
+  var changed = copy @work
   going.extend_to(edit changed, spot)
   @stroke = going
-  if not write(changed, history_after) { return }
-  for row, marks in changed.marks.rows {
-    if marks != before.marks.rows[row] { @pencilled_rows.add((played_cave, row)) }
-  }
+  write(changed, history_after)
 }
 
 pub fn end_stroke() { @stroke = none }
 
-pub fn press(spot: Spot, thing: Thing) {
-  begin_stroke(spot, thing)
+pub fn press(spot: Spot, thing: Thing) -> Change? {
+  change = begin_stroke(spot, thing)
   end_stroke()
+  change
 }
 
-// All of the game that a press can change.
-pub type Bookmark {
-  cave: Cave,
-  number: Int,
-  work: Work,
-  history: History<Work>,
-  pencilled_rows: Set<(Cave, Size)>,
-}
+// The floor and its steps as they were before a press.
+pub type Bookmark { cave: Cave, number: Int, work: Work, history: History<Work> }
 
 pub fn bookmark() -> Bookmark {
-  Bookmark {
-    cave: @cave,
-    number: @number,
-    work: @work,
-    history: @history,
-    pencilled_rows: @pencilled_rows,
-  }
+  Bookmark { cave: @cave, number: @number, work: @work, history: @history }
 }
 
 // Takes back the press that was made since the bookmark and left this floor, as if it had never
@@ -116,33 +93,22 @@ pub fn go_back(bookmark: Bookmark, left: Work) -> Bool {
     return false
   }
 
-  if not jump_to(bookmark.work, bookmark.history) { return false }
-  @pencilled_rows.retain(row => bookmark.pencilled_rows.has(row))
-  true
+  jump_to(bookmark.work, bookmark.history) is not none
 }
 
 // Makes a square undecided, or if it already is, rubs out its marks.
-pub fn take_back(spot: Spot) {
-  if @is_restored { return }
+pub fn take_back(spot: Spot) -> Change? {
+  if @is_restored { return none }
   var changed = copy @work
   if @notes.at(spot) is not none {
     changed.set_note(spot, none)
-    step_to(changed)
   } else if @work.marks.at(spot) != no_marks {
     changed.set_marks(spot, no_marks)
-    pencil_in(spot.row, changed)
+  } else {
+    return none
   }
-}
 
-pub fn keep_chalk(chalk: Chalk) {
-  var changed = copy @work
-  chalk.keep(edit changed)
-  pencil_in(chalk.row, changed)
-}
-
-fn pencil_in(row: Size, changed: Work) {
-  played_cave = @cave
-  if step_to(changed) { @pencilled_rows.add((played_cave, row)) }
+  step_to(changed)
 }
 
 pub fn clear() {
@@ -160,7 +126,7 @@ pub fn redo_step() {
 }
 
 // Changes the floor as one step, which can be undone.
-pub fn step_to(changed: Work) -> ignorable Bool { jump_to(changed, with_new_step()) }
+pub fn step_to(changed: Work) -> ignorable Change? { jump_to(changed, with_new_step()) }
 
 fn with_new_step() -> History<Work> {
   var longer = copy @history
@@ -169,22 +135,26 @@ fn with_new_step() -> History<Work> {
 }
 
 // A key can be pressed in the middle of a drag, and the drag mustn't go on over what it did.
-fn jump_to(changed: Work, history_after: History<Work>) -> ignorable Bool {
+fn jump_to(changed: Work, history_after: History<Work>) -> ignorable Change? {
   end_stroke()
   write(changed, history_after)
 }
 
+// A change that has been made to a floor. A tab that was behind may be showing another cave once it
+// has played, so whatever follows from a change goes by this stage, and not by the one on show.
+pub data Change { stage: Stage, before: Work, after: Work }
+
 // Every change to the floor comes through here, and the cave's steps only change along with it.
-// Returns false if this tab was behind, so that the change was dropped.
-fn write(changed: Work, history_after: History<Work>) -> Bool {
-  // A tab that was behind may be showing another cave once it has played.
-  (played_cave, played_number, before) = (@cave, @number, copy @work)
-  if changed == before { return true }
-  if not saving.play(@stage, :change_floor(from: before, to: changed)) { return false }
-  @steps.keep(played_cave, Trail { number: played_number, floor: changed, history: history_after })
-  sound.clink_placed(before.notes, changed.notes)
+// Gives none if this tab was behind, so that the change was dropped.
+fn write(changed: Work, history_after: History<Work>) -> Change? {
+  change = Change { stage: @stage, before: @work, after: changed }
+  if change.after == change.before { return change }
+  if not saving.play(change.stage, :change_floor(from: change.before, to: changed)) { return none }
+  trail = Trail { number: change.stage.number, floor: changed, history: history_after }
+  @steps.keep(change.stage.cave, trail)
+  sound.clink_placed(change.before.notes, changed.notes)
   if @is_restored { sound.fanfare() }
-  true
+  change
 }
 
 // The floor or the hoard may no longer be as this tab's own steps left it.

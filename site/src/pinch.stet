@@ -6,7 +6,13 @@ import ./rules/grid { Spot }
 import ./rules/work { Work }
 
 // A finger's press acts at once, so this has what's needed to take it back if a second one lands.
-data Press { finger: Int, spot: Spot, bookmark: game.Bookmark, help: advice.Help, left: Work }
+data Press {
+  finger: Int,
+  spot: Spot,
+  bookmark: game.Bookmark,
+  advised: advice.Bookmark,
+  left: Work,
+}
 
 var press: Press? = none
 
@@ -20,10 +26,10 @@ pub fn includes(event: PointerEvent) -> Bool { event.touch and @is_pinching }
 
 // Makes a press that a pinch can take back, until its finger lifts or reaches another square.
 pub fn press_for_now(event: PointerEvent, spot: Spot, make_press: fn()) {
-  (bookmark, help) = (game.bookmark(), advice.help())
+  (bookmark, advised) = (game.bookmark(), advice.bookmark())
   make_press()
   @press = if event.touch {
-    Press { finger: event.id, spot, bookmark, help, left: game.work }
+    Press { finger: event.id, spot, bookmark, advised, left: game.work }
   } else {
     none
   }
@@ -70,5 +76,5 @@ fn cancel(event: browser.PointerEvent) {
 fn begin() {
   @is_pinching = true
   first = @press.take() else return
-  if game.go_back(first.bookmark, first.left) { advice.bring_back(first.help) }
+  if game.go_back(first.bookmark, first.left) { advice.go_back(first.advised) }
 }

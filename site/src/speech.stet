@@ -12,13 +12,12 @@ import ./words { line_names, listed, row_name, sequence, square_name }
 fn remark() -> Text {
   if game.is_restored { return praise() }
   if tilt.result is some(trial) { return about_trial(trial) }
-  if advice.asked_chalk is some(chalk) {
-    return "I’ve chalked what each column could leave in row {row_name(chalk.row)}."
+  match advice.showing.topic {
+    :nothing => greeting(game.cave)
+    :hint(hint) => about_hint(hint)
+    :answer(hint) => about_answer(hint)
+    :asked_chalk(row) => "I’ve chalked what each column could leave in row {row_name(row)}."
   }
-
-  if advice.open_hint is some(hint) { return about_hint(hint) }
-  if advice.carried_out is some(hint) { return about_answer(hint) }
-  greeting(game.cave)
 }
 
 table greeting(cave: Cave) -> Str {
@@ -68,14 +67,11 @@ fn about_find(find: Find) -> Text {
 }
 
 // The chalk in words, for a screen reader.
-fn about_offers(chalk: Chalk) -> Text {
+fn about_offers(chalk: Chalk, columns: [Size]) -> Text {
   var text = ""
-  for column, offer in chalk.offers {
-    spot = Spot { row: chalk.row, column }
-
-    // A row that was asked for may have a wrong square, where its column could leave nothing.
-    if advice.asked_chalk is not none and game.notes.at(spot) is not none { continue }
-    text.add("{square_name(spot)}: {offer.map(thing => thing.name).join(" or ")}. ")
+  for column in columns {
+    offer = chalk.offers[column].map(thing => thing.name).join(" or ")
+    text.add("{square_name(Spot { row: chalk.row, column })}: {offer}. ")
   }
 
   text
@@ -99,6 +95,8 @@ fn about_trial(trial: Trial) -> Text {
 pub view Speech() {
   <section class="speech" aria-label="The dragon says">
     <p role="status">{remark()}</p>
-    if advice.chalk is some(chalk) { <p class="sr-only">{about_offers(chalk)}</p> }
+    if advice.showing.chalk is some(chalk) {
+      <p class="sr-only">{about_offers(chalk, advice.showing.spoken_columns)}</p>
+    }
   </section>
 }

@@ -12,9 +12,7 @@ pub fn handle(event: KeyEvent, spot: Spot) {
   } else if list_keys.move_for(event.key, :column) is some(step) {
     focus(Spot { ..spot, row: index_after(step, spot.row) })
   } else if event.key is "Backspace" | "Delete" {
-    // A held key would take a square back, and then rub out the marks that it had been hiding.
-    is_held_over_marks = event.repeat and game.notes.at(spot) is none
-    if not tilt.level() and not is_held_over_marks { game.take_back(spot) }
+    delete(spot, event.repeat)
   } else if shortcuts.keys_of(event) == "c" {
     // A held key would spend another hint as soon as the chalk went.
     if not event.repeat { advice.ask_for_chalk(spot.row) }
@@ -23,6 +21,14 @@ pub fn handle(event: KeyEvent, spot: Spot) {
   }
 
   event.prevent_default()
+}
+
+fn delete(spot: Spot, is_held: Bool) {
+  if tilt.level() { return }
+
+  // A held key would take a square back, and then rub out the marks that it had been hiding.
+  if is_held and game.notes.at(spot) is none { return }
+  if game.take_back(spot) is some(change) { advice.lift_chalk(change) }
 }
 
 fn index_after(step: list_keys.Move, index: Size) -> Size {

@@ -1,5 +1,6 @@
 // An unseen button lies over each square of the floor. The canvas does all the drawing, and these
 // give the floor its pointer, its keys and its names for a screen reader.
+import ./advice
 import ./art/layout
 import ./game
 import ./pinch
@@ -39,7 +40,13 @@ fn press(event: PointerEvent) {
   @drag = Drag { pointer: event.id, last_seen: aim, floor: floor_position() }
   spot = aim.nearest_spot(game.notes.size())
   thing = if event.button == right_button { Thing.empty } else { tool.chosen }
-  pinch.press_for_now(event, spot, () => game.begin_stroke(spot, thing))
+  pinch.press_for_now(event, spot, () => {
+    if game.begin_stroke(spot, thing) is some(change) { advice.lift_chalk(change) }
+  })
+}
+
+fn press_by_key(spot: Spot) {
+  if game.press(spot, tool.chosen) is some(change) { advice.lift_chalk(change) }
 }
 
 fn move(event: PointerEvent) {
@@ -52,7 +59,7 @@ fn move(event: PointerEvent) {
 
   // A quick drag that's reported from beyond a wall has crossed the squares on its way there.
   reached = going.last_seen.farthest_toward(aim).nearest_spot(game.notes.size())
-  game.extend_stroke(reached)
+  if game.extend_stroke(reached) is some(change) { advice.lift_chalk(change) }
   pinch.drag_to(reached)
   if aim.is_on_floor() { @drag = Drag { ..going, last_seen: aim } } else { release(event) }
 }
@@ -117,7 +124,7 @@ view Square(spot: Spot) {
     class="plain"
     aria-label={square_label(spot, game.notes.at(spot), marks)}
     tabindex={if spot == @tab_stop { 0 } else { -1 }}
-    on.click={if event.click_count == 0 and not tilt.level() { game.press(spot, tool.chosen) }}
+    on.click={if event.click_count == 0 and not tilt.level() { press_by_key(spot) }}
     on.keydown={square_keys.handle(event, spot)}
     on.focus={
       @cursor = spot
