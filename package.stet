@@ -9,14 +9,16 @@ limits site
   only site/src/saving may use site/src/game.catch_up
 
   // Only the player's own presses change the floor. A tilt, an animation or a drawing can't.
-  only site/src/squares may use site/src/game.begin_stroke, site/src/game.extend_stroke, site/src/game.press
-  only site/src/square_keys may use site/src/game.take_back
-  only site/src/squares may use site/src/square_keys.handle
+  only site/src/squares may use site/src/press.land, site/src/press.move, site/src/press.leave, site/src/press.by_key, site/src/square_keys.handle
+  only site/src/pinch may use site/src/press.lift, site/src/press.take_back
+  only site/src/press may use site/src/game.open_step, site/src/game.add_to_step, site/src/game.go_back, site/src/advice.go_back
+  only site/src/square_keys may use site/src/game.erase
   only site/src/controls, site/src/keys may use site/src/game.clear, site/src/game.undo_step, site/src/game.redo_step, site/src/game.next_hoard, site/src/advice.ask, site/src/advice.keep_chalk
-  only site/src/square_keys, site/src/sketch_rows may use site/src/advice.ask_for_chalk
-  only site/src/squares, site/src/square_keys may use site/src/advice.lift_chalk
   only site/src/advice may use site/src/game.step_to
-  only site/src/pinch may use site/src/game.go_back, site/src/advice.go_back
+
+  // The same goes for asking for her chalk, and for lifting it.
+  only site/src/square_keys, site/src/sketch_rows may use site/src/advice.ask_for_chalk
+  only site/src/press, site/src/square_keys may use site/src/advice.lift_chalk
 
   // Every canvas is a Picture, which knows when it has to be painted again.
   only site/src/picture may use site/src/art/pen.pen_for

@@ -1,15 +1,13 @@
-// The game that's being played. saving.stet keeps it in the browser.
+// The cave that's on show, its floor, and the steps that change that floor and can be undone.
+// saving.stet keeps the progress in the browser.
 import extra/undo { History }
 import ./rules/caves { Cave, Stage }
 import ./rules/grid { Spot }
 import ./rules/marks { no_marks }
-import ./rules/slide { Thing }
 import ./rules/steps { Steps, Trail }
-import ./rules/stroke { Stroke }
 import ./rules/work { Work, blank_work }
 import ./saving
 import ./sound
-import ./tool
 
 live attempt = saving.progress.attempt(@cave)
 
@@ -25,8 +23,10 @@ pub live is_last_hoard = @attempt.is_last()
 pub live hints_taken = Int(@attempt.hints)
 pub live restored_count = saving.progress.restored_count()
 
-var stroke: Stroke? = none
 var steps = Steps()
+
+// Whether a drag can still add to the latest step.
+pub var is_step_open = false
 
 live history = @steps.history(@cave)
 
@@ -37,7 +37,7 @@ pub live can_clear = @work != blank_work(@work.size()) and not @is_restored
 
 pub fn enter(other: Cave) {
   if other == @cave { return }
-  end_stroke()
+  close_step()
   saving.play(@stage, :enter(other))
 }
 
@@ -48,56 +48,8 @@ pub fn next_hoard() {
 // Returns false if this tab was behind, so that its hint is for a floor that has gone.
 pub fn count_hint() -> Bool { saving.play(@stage, :take_hint(on: @work)) }
 
-pub fn begin_stroke(spot: Spot, thing: Thing) -> Change? {
-  if @is_restored { return none }
-
-  // A press that does nothing mustn't carry on another pointer's stroke.
-  @stroke = if tool.is_pencil_on {
-    Stroke.of_pencil(@work, spot, thing)
-  } else {
-    Stroke(@notes, spot, thing)
-  }
-
-  paint(try @stroke, spot, with_new_step())
-}
-
-pub fn extend_stroke(spot: Spot) -> Change? { paint(try @stroke, spot, @history) }
-
-fn paint(take going: Stroke, spot: Spot, history_after: History<Work>) -> Change? {
-  var changed = copy @work
-  going.extend_to(edit changed, spot)
-  @stroke = going
-  write(changed, history_after)
-}
-
-pub fn end_stroke() { @stroke = none }
-
-pub fn press(spot: Spot, thing: Thing) -> Change? {
-  change = begin_stroke(spot, thing)
-  end_stroke()
-  change
-}
-
-// The floor and its steps as they were before a press.
-pub type Bookmark { cave: Cave, number: Int, work: Work, history: History<Work> }
-
-pub fn bookmark() -> Bookmark {
-  Bookmark { cave: @cave, number: @number, work: @work, history: @history }
-}
-
-// Takes back the press that was made since the bookmark and left this floor, as if it had never
-// been. Returns false if anything else has changed the floor, or the hoard is restored.
-pub fn go_back(bookmark: Bookmark, left: Work) -> Bool {
-  // Another tab's change has ended the steps to undo, even if it came before the press.
-  if (@cave, @number, @work) != (bookmark.cave, bookmark.number, left) or not @can_undo {
-    return false
-  }
-
-  jump_to(bookmark.work, bookmark.history) is not none
-}
-
 // Makes a square undecided, or if it already is, rubs out its marks.
-pub fn take_back(spot: Spot) -> Change? {
+pub fn erase(spot: Spot) -> Change? {
   if @is_restored { return none }
   var changed = copy @work
   if @notes.at(spot) is not none {
@@ -125,8 +77,39 @@ pub fn redo_step() {
   if @can_redo and replayed.redo(edit later) { jump_to(later, replayed) }
 }
 
+// The floor and its steps as they were before a press.
+pub type Bookmark { cave: Cave, number: Int, work: Work, history: History<Work> }
+
+pub fn bookmark() -> Bookmark {
+  Bookmark { cave: @cave, number: @number, work: @work, history: @history }
+}
+
+// Takes back the press that was made since the bookmark and left this floor, as if it had never
+// been. Returns false if anything else has changed the floor, or the hoard is restored.
+pub fn go_back(bookmark: Bookmark, left: Work) -> Bool {
+  // Another tab's change has ended the steps to undo, even if it came before the press.
+  if (@cave, @number, @work) != (bookmark.cave, bookmark.number, left) or not @can_undo {
+    return false
+  }
+
+  jump_to(bookmark.work, bookmark.history) is not none
+}
+
 // Changes the floor as one step, which can be undone.
 pub fn step_to(changed: Work) -> ignorable Change? { jump_to(changed, with_new_step()) }
+
+// The same, but a drag can add to this step until it's closed.
+pub fn open_step(changed: Work) -> Change? {
+  @is_step_open = true
+  write(changed, with_new_step())
+}
+
+pub fn add_to_step(changed: Work) -> Change? {
+  if not @is_step_open { panic("a drag only adds to its own step") }
+  write(changed, @history)
+}
+
+pub fn close_step() { @is_step_open = false }
 
 fn with_new_step() -> History<Work> {
   var longer = copy @history
@@ -136,7 +119,7 @@ fn with_new_step() -> History<Work> {
 
 // A key can be pressed in the middle of a drag, and the drag mustn't go on over what it did.
 fn jump_to(changed: Work, history_after: History<Work>) -> ignorable Change? {
-  end_stroke()
+  close_step()
   write(changed, history_after)
 }
 
@@ -159,6 +142,6 @@ fn write(changed: Work, history_after: History<Work>) -> Change? {
 
 // The floor or the hoard may no longer be as this tab's own steps left it.
 pub fn catch_up() {
-  end_stroke()
+  close_step()
   @steps.catch_up(saving.progress)
 }

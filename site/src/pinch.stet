@@ -1,20 +1,7 @@
-// Two fingers on the board are a pinch, which zooms the page and leaves the game as it was.
+// Two fingers on the board are a pinch, which zooms the page and leaves the game as it was. This
+// only notices one, and press.stet takes back what its first finger did.
 import browser
-import ./advice
-import ./game
-import ./rules/grid { Spot }
-import ./rules/work { Work }
-
-// A finger's press acts at once, so this has what's needed to take it back if a second one lands.
-data Press {
-  finger: Int,
-  spot: Spot,
-  bookmark: game.Bookmark,
-  advised: advice.Bookmark,
-  left: Work,
-}
-
-var press: Press? = none
+import ./press
 
 // Each finger that's down, and whether it landed on the board.
 var fingers = Map<Int, Bool>()
@@ -23,21 +10,6 @@ var fingers = Map<Int, Bool>()
 var is_pinching = false
 
 pub fn includes(event: PointerEvent) -> Bool { event.touch and @is_pinching }
-
-// Makes a press that a pinch can take back, until its finger lifts or reaches another square.
-pub fn press_for_now(event: PointerEvent, spot: Spot, make_press: fn()) {
-  (bookmark, advised) = (game.bookmark(), advice.bookmark())
-  make_press()
-  @press = if event.touch {
-    Press { finger: event.id, spot, bookmark, advised, left: game.work }
-  } else {
-    none
-  }
-}
-
-pub fn drag_to(spot: Spot) {
-  if @press?.spot != spot { @press = none }
-}
 
 // These hear each finger before the square or the row that's under it does.
 task watch_fingers {
@@ -52,8 +24,8 @@ fn land(event: browser.PointerEvent) {
 
   // No other finger is down, even if its lifting was never reported.
   if event.is_primary {
+    for finger, _ in @fingers { press.lift(finger) }
     @fingers.clear()
-    @press = none
   }
 
   is_on_board = event.target?.as<browser.Element>()?.closest(".board") is not none
@@ -62,10 +34,7 @@ fn land(event: browser.PointerEvent) {
   @fingers[event.pointer_id] = is_on_board
 }
 
-fn lift(event: browser.PointerEvent) {
-  _ = @fingers.swap_remove(event.pointer_id)
-  if @press?.finger == event.pointer_id { @press = none }
-}
+fn lift(event: browser.PointerEvent) { _ = @fingers.swap_remove(event.pointer_id) }
 
 // The browser also takes two fingers for a pinch when one of them is off the board.
 fn cancel(event: browser.PointerEvent) {
@@ -75,6 +44,5 @@ fn cancel(event: browser.PointerEvent) {
 
 fn begin() {
   @is_pinching = true
-  first = @press.take() else return
-  if game.go_back(first.bookmark, first.left) { advice.go_back(first.advised) }
+  press.take_back()
 }

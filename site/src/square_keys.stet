@@ -28,7 +28,7 @@ fn delete(spot: Spot, is_held: Bool) {
 
   // A held key would take a square back, and then rub out the marks that it had been hiding.
   if is_held and game.notes.at(spot) is none { return }
-  if game.take_back(spot) is some(change) { advice.lift_chalk(change) }
+  if game.erase(spot) is some(change) { advice.lift_chalk(change) }
 }
 
 fn index_after(step: list_keys.Move, index: Size) -> Size {

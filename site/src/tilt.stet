@@ -24,7 +24,7 @@ pub live result = @trials.first_where(trial => @toward == trial.wall and @lean.h
 pub fn toggle(wall: Wall) {
   claim never uses Storage.set
 
-  game.end_stroke()
+  game.close_step()
   @toward = if @toward == wall { none } else { wall }
 }
 
