@@ -19,36 +19,33 @@ pub data Attempt {
   is_restored: Bool = false,
 }
 
-// Saved rows can be missing or of the wrong size, and any square that they lack is undecided.
-pub fn Attempt.notes(self, size: Size) -> Notes {
-  claim result.size() == size
-  claim if @rows.size == size and @rows.all(row => row.size == size) { result.rows == @rows }
-  claim every row in 0..size {
-    every column in 0..size {
-      result.rows[row][column]
-        == if row < @rows.size and column < @rows[row].size { @rows[row][column] } else { none }
+// Saved rows can be missing or of the wrong size. Each square has what was saved for it, if
+// anything was.
+spec fn is_read_from<T: Equal>(grid: Grid<T>, saved: [List<T>], missing: T) -> Bool {
+  every row in 0..grid.size() {
+    every column in 0..grid.size() {
+      grid.rows[row][column]
+        == if row < saved.size and column < saved[row].size { saved[row][column] } else { missing }
     }
   }
+}
 
-  Grid.filled_by(size, spot => try (try @rows.get(spot.row)).get(spot.column))
+fn grid_from<T: Copy>(saved: [List<T>], size: Size, missing: T) -> Grid<T> {
+  Grid.filled_by(size, spot => saved.get(spot.row)?.get(spot.column) else missing)
+}
+
+// Any square that the save lacks is undecided.
+pub fn Attempt.notes(self, size: Size) -> Notes {
+  claim result.size() == size and is_read_from(result, @rows, none)
+
+  grid_from(@rows, size, none)
 }
 
 // Any square that the saved marks lack has none, as in a save from before there were marks.
 pub fn Attempt.marks_grid(self, size: Size) -> Grid<Marks> {
-  claim result.size() == size
-  claim if @marks.size == size and @marks.all(row => row.size == size) { result.rows == @marks }
-  claim every row in 0..size {
-    every column in 0..size {
-      result.rows[row][column]
-        == if row < @marks.size and column < @marks[row].size {
-          @marks[row][column]
-        } else {
-          no_marks
-        }
-    }
-  }
+  claim result.size() == size and is_read_from(result, @marks, no_marks)
 
-  Grid.filled_by(size, spot => @marks.get(spot.row)?.get(spot.column) else no_marks)
+  grid_from(@marks, size, no_marks)
 }
 
 pub fn Attempt.work(self, cave: Cave) -> Work {

@@ -34,6 +34,8 @@ pub fn Steps.catch_up(edit self, progress: Progress) {
         and progress.attempt(cave).work(cave) == trail.floor)
   }
 
+  // This compares the work by its two parts, for the proof's sake. Inside this closure the prover
+  // doesn't know that the grids get built, so it can't show that Attempt.work may pair them.
   @trails.retain((cave, trail) => {
     saved = progress.attempt(cave)
     saved.number == trail.number
