@@ -19,8 +19,12 @@ data Advice {
   pencilled_rows: Set<Size> = Set(),
 }
 
-// Leaves out what has ended. A hint and asked chalk each end when the floor moves on from what they
-// were given for, and asked chalk also when its row is pencilled in.
+// Leaves out what has ended. Restoring or leaving the hoard ends everything, and before that:
+// - A mistake ends when its square changes, or its marks if they're what was wrong.
+// - A row's hint ends when its framed squares are right, and asked chalk when its row is full or is
+//   pencilled in. Both end when any square changes, but for those of their row that were undecided.
+// - The answer to a hint ends with any change to the floor.
+// All of that but the pencilling is in `applies_to`, where the rules can prove things of it.
 fn Advice.standing(self, progress: Progress) -> Advice {
   has_hint = @hint is some(hint) and hint.applies_to(progress)
   has_asked = @asked is some(asked)
@@ -163,8 +167,8 @@ pub fn bookmark() -> Bookmark {
   Bookmark { cave: game.cave, hints_taken: game.hints_taken, given: @given }
 }
 
-// When a pinch takes a press back, no row counts as pencilled since. What the press ended comes
-// back too, unless she has said more.
+// When a pinch takes a press back, the rows that have been pencilled in since no longer count. What
+// the press ended comes back too, unless she has counted another hint.
 pub fn go_back(bookmark: Bookmark) {
   for cave, earlier in bookmark.given {
     @given[cave].pencilled_rows.retain(row => earlier.pencilled_rows.has(row))
