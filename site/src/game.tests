@@ -1,8 +1,22 @@
-import test_tabs { BrowserTab, open_tab }
+import test_tabs { BrowserTab, open_tab, wait }
 import ./playing { first_hoard, floor, lay_out, speech, square, tally }
 import ./stored { nook_save, open_saved }
 
 with test_tabs
+
+test "the example in README.md goes as it says" {
+  tab = open_tab("/")
+  for target in [square("C1"), square("A2"), "Gem", square("B1"), square("C2"), "Tilt left"] {
+    tab.click(target)
+  }
+
+  wait(1s)
+  expect speech(tab) == "Hmph. Row 3 doesn’t match my sketch. Touch the floor to level it."
+  for target in ["Tilt left", "Cup", square("C3")] { tab.click(target) }
+  expect floor(tab) == first_hoard and tab.is_visible("Next hoard")
+  expect speech(tab)
+    == "Every piece where it lay, and not a whisper of help! I may not eat you after all."
+}
 
 test "the hoard is restored by its last treasure, and then stays as it is" {
   tab = open_tab("/")
